@@ -1,0 +1,46 @@
+// How a clip sounds, and when two sounds clash.
+
+// Each measurement is a distance from the house voice, which the actor is asked to match. Loudness
+// is in tenths of a decibel, pitch in tenths of a semitone, and speed in words a minute.
+pub data Sound { loudness: Int = 0, pitch: Int = 0, speed: Int = 0 }
+
+pub const house_voice = Sound {}
+
+// The widest gaps that go unnoticed at a join, in the same units as a Sound.
+pub data Limits { loudness: Size = 30, pitch: Size = 15, speed: Size = 16 }
+
+pub type Measure = loudness | pitch | speed
+
+// A join is jarring if it needs the actor, and uneven if a level adjustment is enough.
+pub type Verdict = jarring | uneven | smooth
+
+pub fn Sound.get(self, measure: Measure) -> Int {
+  match measure {
+    :loudness => @loudness
+    :pitch => @pitch
+    :speed => @speed
+  }
+}
+
+pub fn Limits.get(self, measure: Measure) -> Size {
+  match measure {
+    :loudness => @loudness
+    :pitch => @pitch
+    :speed => @speed
+  }
+}
+
+pub fn Limits.is_exceeded(self, measure: Measure, a: Sound, b: Sound) -> Bool {
+  (a.get(measure) - b.get(measure)).abs() > @get(measure)
+}
+
+pub fn Limits.judge(self, a: Sound, b: Sound) -> Verdict {
+  spec is_same_delivery =
+    -@pitch <= a.pitch - b.pitch <= @pitch and -@speed <= a.speed - b.speed <= @speed
+  spec is_same_level = -@loudness <= a.loudness - b.loudness <= @loudness
+  claim (result == :jarring) == not is_same_delivery
+  claim (result == :uneven) == (is_same_delivery and not is_same_level)
+
+  if @is_exceeded(:pitch, a, b) or @is_exceeded(:speed, a, b) { return :jarring }
+  if @is_exceeded(:loudness, a, b) { :uneven } else { :smooth }
+}
