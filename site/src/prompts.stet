@@ -1,0 +1,68 @@
+// Prompts, and the joins that they make between clips.
+import ./sound { Limits, Sound, Verdict }
+
+// A clip's position in the library.
+pub type ClipId = Size
+
+// One clip that plays straight after another. Many prompts may share a join.
+pub data Join { first: ClipId, second: ClipId }
+
+pub fn Join.has(self, clip: ClipId) -> Bool { @first == clip or @second == clip }
+
+// `plays` is how many times children hear the prompt in a week.
+pub data Prompt { game: Text, clips: List<ClipId>, plays: u32 }
+
+spec fn Prompt.plays_together(self, join: Join) -> Bool {
+  any i in 1..@clips.size { @clips[i - 1] == join.first and @clips[i] == join.second }
+}
+
+pub fn Prompt.joins(self) -> List<Join> {
+  claim every join: Join { result.has(join) == @plays_together(join) }
+  claim result.size == max(@clips.size - 1, 0)
+  claim every i in 1..@clips.size {
+    result[i - 1] == Join { first: @clips[i - 1], second: @clips[i] }
+  }
+
+  var joins = List<Join>()
+  for i in 1..@clips.size { joins.push(Join { first: @clips[i - 1], second: @clips[i] }) }
+  joins
+}
+
+// Returns each join that children hear, with how many times they hear it in a week. Everything that
+// looks for clashes looks only at these.
+pub fn heard_joins(prompts: [Prompt]) -> Map<Join, Int> {
+  claim every join: Join {
+    result.has(join) == any prompt in prompts { prompt.plays_together(join) }
+  }
+
+  var heard = Map<Join, Int>()
+  for prompt in prompts {
+    for join in prompt.joins() { heard.get_or_insert(join, 0) += prompt.plays }
+  }
+
+  heard
+}
+
+// How every clip sounds at one time, and the limits that its joins are held to.
+pub data Mix { sounds: List<Sound>, limits: Limits }
+
+pub fn Mix.judge(self, join: Join) -> Verdict {
+  @limits.judge(@sounds[join.first], @sounds[join.second])
+}
+
+// A prompt is as bad as its worst join.
+pub fn Mix.judge_prompt(self, prompt: Prompt) -> Verdict {
+  require every clip in prompt.clips { clip < @sounds.size }
+  spec clips = prompt.clips
+  claim (result == :smooth) == every i in 1..clips.size {
+    @limits.judge(@sounds[clips[i - 1]], @sounds[clips[i]]) == :smooth
+  }
+
+  claim (result == :jarring) == any i in 1..clips.size {
+    @limits.judge(@sounds[clips[i - 1]], @sounds[clips[i]]) == :jarring
+  }
+
+  joins = prompt.joins()
+  if joins.any(join => @judge(join) == :jarring) { return :jarring }
+  if joins.any(join => @judge(join) == :uneven) { :uneven } else { :smooth }
+}
