@@ -1,6 +1,6 @@
 import random
 import ./prompts { Prompt, heard_joins }
-import ./sound { Limits }
+import ./sound { Limits, Sound, house_voice }
 
 const limits = Limits { loudness: 30, pitch: 15, speed: 20 }
 
@@ -12,56 +12,64 @@ fn join(first: ClipId, second: ClipId) -> Join { Join { first, second } }
 
 fn heard_once(joins: [Join]) -> Map<Join, Int> { Map.of(joins, it => (it, 1)) }
 
+fn retakes(joins: [Join], pitches: [Int]) -> List<Step> {
+  Plan(:retake, heard_once(joins), pitched(pitches)).steps
+}
+
 test "one stray question is retaken, and not the three names that follow it" {
   joins: List<Join> = [join(0, 1), join(0, 2), join(0, 3)]
-  steps = plan(:retake, heard_once(joins), pitched([30, 1, -2, 3]))
-  expect steps == [Step { clip: 0, fixes: joins, opens: [] }]
+  expect retakes(joins, [30, 1, -2, 3])
+    == [Step { clip: 0, aim: house_voice, fixes: joins, opens: [] }]
 }
 
 test "a good question isn't retaken, though it's in the most jarring joins" {
-  steps = plan(:retake, heard_once([join(0, 1), join(0, 2), join(0, 3)]), pitched([1, 30, 30, -30]))
-  expect steps.map(step => step.clip) == [1, 2, 3]
+  joins = [join(0, 1), join(0, 2), join(0, 3), join(0, 4), join(0, 5)]
+  expect retakes(joins, [1, 30, -30, 0, 2, 3]).map(step => step.clip) == [1, 2]
 }
 
 test "a join that either clip could fix goes to the first, and the other drops down the list" {
   // Clip 1 starts with two joins to fix, as clip 2 does, but clip 0 takes one of them.
   joins = [join(0, 1), join(0, 3), join(0, 4), join(1, 5), join(2, 6), join(2, 7)]
-  steps = plan(:retake, heard_once(joins), pitched([12, -12, 30, -8, -8, 8, 0, 0]))
+  steps = retakes(joins, [12, -12, 30, -8, -8, 8, 0, 0])
   expect steps.map(step => (step.clip, step.fixes.size)) == [(0, 3), (2, 2), (1, 1)]
 }
 
 test "more joins beat more plays, and plays settle a tie" {
-  var heard = heard_once([join(1, 0), join(2, 0), join(3, 0), join(0, 3)])
-  heard[join(2, 0)] = 5000
-  expect plan(:retake, heard, pitched([0, 30, 30, 30])).map(step => step.clip) == [3, 2, 1]
+  var heard = heard_once([join(0, 3), join(1, 4), join(2, 5), join(2, 6)])
+  heard[join(1, 4)] = 5000
+  plan = Plan(:retake, heard, pitched([30, 30, 30, 0, 0, 0, 0]))
+  expect plan.steps.map(step => step.clip) == [2, 1, 0]
 }
 
 test "a clip that strayed with its neighbor opens a join, which a later retake fixes" {
-  steps = plan(:retake, heard_once([join(0, 1), join(0, 2)]), pitched([30, 0, 32]))
-  expect steps == [
-    Step { clip: 0, fixes: [join(0, 1)], opens: [join(0, 2)] },
-    Step { clip: 2, fixes: [join(0, 2)], opens: [] },
+  joins = [join(0, 1), join(0, 2), join(0, 3), join(3, 4)]
+  expect retakes(joins, [30, 0, 0, 32, 0]) == [
+    Step { clip: 0, aim: house_voice, fixes: [join(0, 1), join(0, 2)], opens: [join(0, 3)] },
+    Step { clip: 3, aim: house_voice, fixes: [join(0, 3), join(3, 4)], opens: [] },
   ]
 }
 
-test "a join that needs both of its clips retaken is credited to the second alone" {
-  steps = plan(:retake, heard_once([join(0, 1)]), pitched([30, -30]))
-  expect steps.map(step => (step.clip, step.fixes.size)) == [(0, 0), (1, 1)]
+test "a clip that jars nowhere isn't dragged in, so the others match its neighbor" {
+  steps = retakes([join(0, 1), join(0, 2), join(0, 3)], [30, 0, 0, 32])
+  expect steps.map(step => (step.clip, step.aim.pitch)) == [(1, 30), (2, 30)]
+}
+
+test "a join that no retake can fix without opening another is left over" {
+  plan = Plan(:retake, heard_once([join(0, 1), join(1, 2), join(2, 3)]), pitched([0, 0, 40, 40]))
+  expect plan.steps.is_empty() and plan.leftovers() == [join(1, 2)]
 }
 
 test "a clash in loudness alone is leveled, and calls nobody back" {
-  mix = Mix { sounds: [Sound { pitch: 5 }, Sound { loudness: -70, pitch: 9 }], limits }
+  mix = Mix { sounds: [Sound { loudness: -70, pitch: 9 }, Sound { pitch: 5 }], limits }
   heard = heard_once([join(0, 1)])
-  expect plan(:retake, heard, mix).is_empty()
-
-  levels = plan(:level, heard, mix)
-  expect levels == [Step { clip: 1, fixes: [join(0, 1)], opens: [] }]
-  expect carry_out(:level, levels, mix).sounds == [Sound { pitch: 5 }, Sound { pitch: 9 }]
+  expect Plan(:retake, heard, mix).steps.is_empty()
+  expect Plan(:level, heard, mix).steps
+    == [Step { clip: 0, aim: Sound { pitch: 9 }, fixes: [join(0, 1)], opens: [] }]
 }
 
 test "a clip that plays beside no other is left alone, however far it strays" {
-  expect plan(:retake, heard_once([join(0, 1)]), pitched([0, 5, 90])).is_empty()
-  expect plan(:retake, Map(), pitched([])).is_empty()
+  expect retakes([join(0, 1)], [0, 5, 90]).is_empty()
+  expect retakes([], []).is_empty()
 }
 
 // A few clips, so that ties, repeats and clips that follow themselves are all common.
@@ -83,47 +91,44 @@ fn small_library(seed: u32) -> (Map<Join, Int>, Mix) {
   (heard_joins(prompts), Mix { sounds, limits: tight })
 }
 
-fn jarring_joins(heard: Map<Join, Int>, mix: Mix) -> List<Join> {
-  heard.keys().filter(it => mix.judge(it) == :jarring)
-}
-
-fn retaken(take mix: Mix, clip: ClipId) -> Mix {
-  mix.sounds[clip] = house_voice
-  mix
+fn clashes(remedy: Remedy, heard: Map<Join, Int>, mix: Mix) -> List<Join> {
+  heard.keys().filter(it => mix.judge(it) == remedy.cures)
 }
 
 fn missing_from(after: [Join], before: [Join]) -> List<Join> {
   before.filter(it => not after.has(it))
 }
 
-test "the list matches a slow model that tries every retake and listens to every join" (seed: u32) {
+test "a list does what it says, when it's carried out and every join is judged again" (
+  seed: u32,
+  remedy: Remedy,
+) {
   (heard, start) = small_library(seed)
+  plan = Plan(remedy, heard, start)
   var mix = copy start, credited = Set<Join>()
-  for step in plan(:retake, heard, start) {
-    before = jarring_joins(heard, mix)
-    for clip in 0..mix.sounds.size {
-      expect missing_from(jarring_joins(heard, retaken(mix, clip)), before).size <= step.fixes.size
-    }
-
-    mix = retaken(mix, step.clip)
-    after = jarring_joins(heard, mix)
+  for step in plan.steps {
+    before = clashes(remedy, heard, mix)
+    mix.sounds[step.clip] = step.aim
+    after = clashes(remedy, heard, mix)
     expect step.fixes == missing_from(after, before)
     expect step.opens == missing_from(before, after)
+    expect after.size < before.size
     for fixed in step.fixes { expect credited.add(fixed) }
   }
 
-  expect jarring_joins(heard, mix).is_empty()
+  expect plan.leftovers() == clashes(remedy, heard, mix)
 }
 
-test "loudness makes no difference to the retake list" (seed: u32) {
+test "loudness makes no difference to which clips are retaken, or to their credit" (seed: u32) {
   (heard, mix) = small_library(seed)
   leveled = Mix { ..mix, sounds: mix.sounds.map(sound => Sound { ..sound, loudness: 0 }) }
-  expect plan(:retake, heard, mix) == plan(:retake, heard, leveled)
+  expect Plan(:retake, heard, mix).steps.map(step => (step.clip, step.fixes))
+    == Plan(:retake, heard, leveled).steps.map(step => (step.clip, step.fixes))
 }
 
-test "leveling clears every uneven join, and no jarring one" (seed: u32) {
+test "leveling neither fixes a jarring join nor makes one" (seed: u32) {
   (heard, mix) = small_library(seed)
-  leveled = carry_out(:level, plan(:level, heard, mix), mix)
-  expect heard.keys().all(it => leveled.judge(it) != :uneven)
-  expect jarring_joins(heard, leveled) == jarring_joins(heard, mix)
+  for stage in Plan(:level, heard, mix).stages {
+    expect clashes(:retake, heard, stage) == clashes(:retake, heard, mix)
+  }
 }

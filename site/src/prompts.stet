@@ -9,6 +9,10 @@ pub data Join { first: ClipId, second: ClipId }
 
 pub fn Join.has(self, clip: ClipId) -> Bool { @first == clip or @second == clip }
 
+pub fn Join.other(self, clip: ClipId) -> ClipId {
+  if @first == clip { @second } else { @first }
+}
+
 // `plays` is how many times children hear the prompt in a week.
 pub data Prompt { game: Text, clips: List<ClipId>, plays: u32 }
 
@@ -45,6 +49,11 @@ pub fn heard_joins(prompts: [Prompt]) -> Map<Join, Int> {
 
 // How every clip sounds at one time, and the limits that its joins are held to.
 pub data Mix { sounds: List<Sound>, limits: Limits }
+
+pub fn Mix.with_sound(take self, clip: ClipId, sound: Sound) -> Mix {
+  @sounds[clip] = sound
+  self
+}
 
 pub fn Mix.judge(self, join: Join) -> Verdict {
   @limits.judge(@sounds[join.first], @sounds[join.second])
