@@ -11,8 +11,52 @@ pub type Plan {
   // The clips that were in a clash at the start, and haven't had a step yet.
   waiting: List<ClipId>,
 }
+  claim @stages.size == @steps.size + 1
+  claim every stage in @stages {
+    stage.sounds.size == @stages[0].sounds.size and stage.covers(@joins)
+  }
+  // A step is credited with just the joins that clashed before it and don't after it.
+  claim every i in 0..@steps.size { @steps[i].leads(@remedy, @joins, @stages[i], @stages[i + 1]) }
+  // A join that one step fixed is never credited to another, and it stays fixed.
+  claim every later in 0..@steps.size {
+    every earlier in 0..later {
+      every join in @steps[earlier].fixes { not @steps[later].fixes.has(join) }
+    }
+  }
+  claim every step in @steps {
+    every join in step.fixes {
+      @joins.has(join) and join.has(step.clip) and not @remedy.is_needed(join, @stages[@steps.size])
+    }
+  }
+  // Only a clip that was in a clash at the start gets a step, and every step is worth taking.
+  claim every step in @steps { is_in_clash(step.clip, @remedy, @joins, @stages[0]) }
+  claim every step in @steps { step.fixes.size > step.opens.size }
+  // A clip that was in no clash at the start is never put in one.
+  claim every step in @steps {
+    every join in step.opens {
+      is_in_clash(join.first, @remedy, @joins, @stages[0])
+        and is_in_clash(join.second, @remedy, @joins, @stages[0])
+    }
+  }
+  // The rest say just which clips are waiting.
+  claim every step in @steps { not @waiting.has(step.clip) }
+  claim every clip in @waiting {
+    clip < @stages[0].sounds.size and is_in_clash(clip, @remedy, @joins, @stages[0])
+  }
+  claim every clip in 0..@stages[0].sounds.size {
+    if is_in_clash(clip, @remedy, @joins, @stages[0]) {
+      @waiting.has(clip) or @steps.any(step => step.clip == clip)
+    }
+  }
 
 pub fn Plan.new(remedy: Remedy, heard: Map<Join, Int>, start: Mix) -> Plan {
+  require every join, _ in heard {
+    join.first < start.sounds.size and join.second < start.sounds.size
+  }
+
+  claim result.remedy == remedy and result.joins == heard.keys() and result.stages[0] == start
+  claim result.has_none_better(0)
+
   joins = heard.keys()
   waiting = clashing_clips(remedy, joins, start)
   var plan = Plan { remedy, joins, steps: [], stages: [start], waiting }
@@ -25,10 +69,14 @@ pub fn Plan.leftovers(self) -> List<Join> {
   @joins.filter(join => @remedy.is_needed(join, @stages[@steps.size]))
 }
 
+fn is_in_clash(clip: ClipId, remedy: Remedy, joins: [Join], mix: Mix) -> Bool {
+  joins.any(join => join.has(clip) and remedy.is_needed(join, mix))
+}
+
 fn clashing_clips(remedy: Remedy, joins: [Join], mix: Mix) -> List<ClipId> {
   var clips = List<ClipId>()
   for clip in 0..mix.sounds.size {
-    if joins.any(join => join.has(clip) and remedy.is_needed(join, mix)) { clips.push(clip) }
+    if is_in_clash(clip, remedy, joins, mix) { clips.push(clip) }
   }
 
   clips
@@ -36,9 +84,40 @@ fn clashing_clips(remedy: Remedy, joins: [Join], mix: Mix) -> List<ClipId> {
 
 // A tie goes to the step whose fixes are heard most, and then to the one that opens the fewest.
 fn Plan.best_step(self, heard: Map<Join, Int>) -> Step? {
-  choices = @waiting.flat_map(clip => options(@remedy, clip, @joins, @stages[@steps.size]))
-  worthwhile = choices.filter(step => @is_worthwhile(step))
-  worthwhile.max_by(step => (step.fixes.size, step.times_heard(heard), -step.opens.size))
+  claim if result is some(step) {
+    @can_take(step) and @has_none_better(step.fixes.size)
+  } else {
+    @has_none_better(0)
+  }
+
+  @choices().max_by(step => (step.fixes.size, step.times_heard(heard), -step.opens.size))
+}
+
+fn Plan.choices(self) -> List<Step> {
+  claim every step in result { @can_take(step) }
+  claim every clip in @waiting {
+    every step in options(@remedy, clip, @joins, @stages[@steps.size]) {
+      if @is_worthwhile(step) { result.has(step) }
+    }
+  }
+
+  var choices = List<Step>()
+  for clip in @waiting {
+    for step in options(@remedy, clip, @joins, @stages[@steps.size]) {
+      if @is_worthwhile(step) { choices.push(step) }
+    }
+  }
+
+  choices
+}
+
+// No clip that's waiting has a worthwhile step that fixes more joins than this.
+spec fn Plan.has_none_better(self, fixed: Int) -> Bool {
+  every clip in @waiting {
+    every step in options(@remedy, clip, @joins, @stages[@steps.size]) {
+      if @is_worthwhile(step) { step.fixes.size <= fixed }
+    }
+  }
 }
 
 // A step has to leave fewer clashes than it found. It can open a join only with a clip that's still
@@ -48,8 +127,35 @@ fn Plan.is_worthwhile(self, step: Step) -> Bool {
     and step.opens.all(join => @waiting.has(join.first) and @waiting.has(join.second))
 }
 
+spec fn Plan.can_take(self, step: Step) -> Bool {
+  mix = @stages[@steps.size]
+  @waiting.has(step.clip)
+    and @is_worthwhile(step)
+    and step.clip < mix.sounds.size
+    and step.leads(@remedy, @joins, mix, mix.with_sound(step.clip, step.aim))
+}
+
+// Every step comes through here, so each one was the best that could be taken at its turn.
 fn Plan.add(edit self, take step: Step) {
+  proved require @can_take(step) and @has_none_better(step.fixes.size)
+  claim @remedy == old @remedy and @joins == old @joins and @stages[0] == old @stages[0]
+
+  after = @stages[@steps.size].with_sound(step.clip, step.aim)
+  prove every earlier in @steps {
+    every join in earlier.fixes { not step.opens.has(join) }
+  }
+
+  prove every join in @joins {
+    if @remedy.is_cured(join, after, @stages[@steps.size]) { step.opens.has(join) }
+  }
+
+  prove every earlier in @steps {
+    every join in earlier.fixes { not @remedy.is_needed(join, after) }
+  }
+
+  prove every join in step.fixes { not @remedy.is_needed(join, after) }
+
   @waiting.retain(clip => clip != step.clip)
-  @stages.push(@stages[@steps.size].with_sound(step.clip, step.aim))
+  @stages.push(after)
   @steps.push(step)
 }

@@ -119,6 +119,20 @@ test "a list does what it says, when it's carried out and every join is judged a
   expect plan.leftovers() == clashes(remedy, heard, mix)
 }
 
+test "no harmless retake at the house voice fixes more than the one that's chosen" (seed: u32) {
+  (heard, start) = small_library(seed)
+  plan = Plan(:retake, heard, start)
+  for turn, mix in plan.stages {
+    before = clashes(:retake, heard, mix)
+    for clip in 0..mix.sounds.size {
+      after = clashes(:retake, heard, (copy mix).with_sound(clip, house_voice))
+      is_done = plan.steps[..turn].any(step => step.clip == clip)
+      if is_done or not missing_from(before, after).is_empty() { continue }
+      expect missing_from(after, before).size <= (plan.steps.get(turn)?.fixes.size else 0)
+    }
+  }
+}
+
 test "loudness makes no difference to which clips are retaken, or to their credit" (seed: u32) {
   (heard, mix) = small_library(seed)
   leveled = Mix { ..mix, sounds: mix.sounds.map(sound => Sound { ..sound, loudness: 0 }) }

@@ -50,6 +50,10 @@ pub fn heard_joins(prompts: [Prompt]) -> Map<Join, Int> {
 // How every clip sounds at one time, and the limits that its joins are held to.
 pub data Mix { sounds: List<Sound>, limits: Limits }
 
+pub spec fn Mix.covers(self, joins: [Join]) -> Bool {
+  every join in joins { join.first < @sounds.size and join.second < @sounds.size }
+}
+
 pub fn Mix.with_sound(take self, clip: ClipId, sound: Sound) -> Mix {
   @sounds[clip] = sound
   self

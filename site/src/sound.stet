@@ -1,8 +1,10 @@
 // How a clip sounds, and when two sounds clash.
 
-// Each measurement is a distance from the house voice, which the actor is asked to match. Loudness
-// is in tenths of a decibel, pitch in tenths of a semitone, and speed in words a minute.
-pub data Sound { loudness: Int = 0, pitch: Int = 0, speed: Int = 0 }
+// A distance from the house voice, which the first session set. No voice comes near these bounds.
+pub type Offset = Int where -10_000 <= it <= 10_000
+
+// Loudness is in tenths of a decibel, pitch in tenths of a semitone, and speed in words a minute.
+pub data Sound { loudness: Offset = 0, pitch: Offset = 0, speed: Offset = 0 }
 
 pub const house_voice = Sound {}
 

@@ -9,8 +9,14 @@ pub table Remedy | cures: Verdict {
 
 pub fn Remedy.is_needed(self, join: Join, mix: Mix) -> Bool { mix.judge(join) == @cures }
 
+pub fn Remedy.is_cured(self, join: Join, before: Mix, after: Mix) -> Bool {
+  @is_needed(join, before) and not @is_needed(join, after)
+}
+
 // A retake can match anything about a sound, and a level adjustment only its loudness.
 fn Remedy.matching(self, sound: Sound, target: Sound) -> Sound {
+  claim if self == :level { result.pitch == sound.pitch and result.speed == sound.speed }
+
   match self {
     :retake => target
     :level => Sound { ..sound, loudness: target.loudness }
@@ -21,24 +27,53 @@ fn Remedy.matching(self, sound: Sound, target: Sound) -> Sound {
 // its neighbors may stop matching them, and `opens` has those joins.
 pub data Step { clip: ClipId, aim: Sound, fixes: List<Join>, opens: List<Join> }
 
+// The step changes one clip, and its `fixes` and `opens` are just the joins that this changes.
+pub spec fn Step.leads(self, remedy: Remedy, joins: [Join], before: Mix, after: Mix) -> Bool {
+  @clip < before.sounds.size
+    and @aim == remedy.matching(before.sounds[@clip], @aim)
+    and after == before.with_sound(@clip, @aim)
+    and @fixes == joins.filter(join => remedy.is_cured(join, before, after))
+    and @opens == joins.filter(join => remedy.is_cured(join, after, before))
+}
+
 // A clip can match the house voice, or else the clips that it plays beside. The second saves
 // redoing a whole game that drifted together, for the sake of one clip that didn't.
 pub fn options(remedy: Remedy, clip: ClipId, joins: [Join], mix: Mix) -> List<Step> {
+  proved require mix.covers(joins) and clip < mix.sounds.size
+  claim every step in result {
+    step.clip == clip and step.leads(remedy, joins, mix, mix.with_sound(clip, step.aim))
+  }
+
+  claim if joins.any(join => join.has(clip) and remedy.is_needed(join, mix)) {
+    result.size == 2 and result[0].aim == remedy.matching(mix.sounds[clip], house_voice)
+  }
+
   own = joins.filter(join => join.has(clip))
   if not own.any(join => remedy.is_needed(join, mix)) { return [] }
 
-  [
-    step_toward(house_voice, remedy, clip, own, mix),
-    step_toward(typical_neighbor(clip, own, mix), remedy, clip, own, mix),
-  ]
+  var steps = List<Step>()
+  for target in [house_voice, typical_neighbor(clip, own, mix)] {
+    aim = remedy.matching(mix.sounds[clip], target)
+    after = (copy mix).with_sound(clip, aim)
+    fixes = own.filter(join => remedy.is_cured(join, mix, after))
+    opens = own.filter(join => remedy.is_cured(join, after, mix))
+    proof only_own_joins_change(remedy, clip, joins, mix, after)
+    proof only_own_joins_change(remedy, clip, joins, after, mix)
+    steps.push(Step { clip, aim, fixes, opens })
+  }
+
+  steps
 }
 
-fn step_toward(target: Sound, remedy: Remedy, clip: ClipId, own: [Join], mix: Mix) -> Step {
-  aim = remedy.matching(mix.sounds[clip], target)
-  after = mix.with_sound(clip, aim)
-  fixes = own.filter(join => remedy.is_needed(join, mix) and not remedy.is_needed(join, after))
-  opens = own.filter(join => remedy.is_needed(join, after) and not remedy.is_needed(join, mix))
-  Step { clip, aim, fixes, opens }
+proof fn only_own_joins_change(remedy: Remedy, clip: ClipId, joins: [Join], a: Mix, b: Mix) {
+  require a.covers(joins) and a.limits == b.limits and a.sounds.size == b.sounds.size
+  require every other in 0..a.sounds.size { other == clip or a.sounds[other] == b.sounds[other] }
+  claim joins.filter(join => join.has(clip)).filter(join => remedy.is_cured(join, a, b))
+    == joins.filter(join => remedy.is_cured(join, a, b))
+
+  if joins.size > 0 {
+    only_own_joins_change(remedy, clip, joins[..joins.size - 1], a, b)
+  }
 }
 
 fn typical_neighbor(clip: ClipId, own: [Join], mix: Mix) -> Sound {
