@@ -39,3 +39,17 @@ body { background: light-dark(#f6f3ee, #131211); }
   background: var(--primary);
   color: var(--primary-foreground);
 }
+
+.panel {
+  display: flex;
+  flex-direction: column;
+  gap: 0.75rem;
+  min-width: 0;
+  padding: 1rem;
+  border: 1px solid var(--border);
+  border-radius: 14px;
+  background: var(--card);
+}
+
+.panel > header { display: flex; flex-wrap: wrap; justify-content: space-between; align-items: start; gap: 0.25rem 1rem; }
+.panel h2 { font: 700 1.15rem/1.3 var(--font-script); }

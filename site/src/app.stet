@@ -1,4 +1,5 @@
 import icons { Icon }
+import ./charts { Charts }
 import ./summary { Summary }
 
 view Page() {
@@ -13,5 +14,6 @@ view Page() {
       </hgroup>
     </header>
     <Summary/>
+    <Charts/>
   </main>
 }

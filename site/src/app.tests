@@ -13,3 +13,19 @@ test "the summary counts the joins, the prompts and their plays" {
     "130 jump in loudness alone",
   ]
 }
+
+test "each chart puts a clip at its own measurement, in its session's row" {
+  tab = open_tab("/")
+  expect tab.count(css(".chart-pitch .dot")) == 87
+
+  // The penguin is 2.5 dB loud, 2.3 semitones high and 12 wpm fast, and is from the ninth session.
+  expect tab.attribute(css(`.chart-loudness [data-tip="“penguin” +2.5 dB"]`), "cx") == "65.625%"
+  expect tab.attribute(css(`.chart-pitch [data-tip="“penguin” +2.3 semitones"]`), "cx") == "78.75%"
+  penguin = css(`.chart-speed [data-tip="“penguin” +12 wpm"]`)
+  expect tab.attribute(penguin, "cx") == "62%"
+  expect 8.0 * 34.0 < (tab.attribute(penguin, "cy")?.to_float() else 0.0) < 9.0 * 34.0
+
+  // "snowflakes" is on both lists, and is drawn as a retake.
+  expect tab.count(css(".chart-speed .dot.is-jarring")) == 17
+  expect tab.count(css(".chart-speed .dot.is-uneven")) == 14
+}

@@ -1,7 +1,7 @@
 // The library that's open, and all that's worked out from it.
 import ./library { invent }
 import ./plan { Plan }
-import ./prompts { heard_joins }
+import ./prompts { ClipId, heard_joins }
 import ./sound { Limits }
 
 pub live library = invent(6)
@@ -9,3 +9,14 @@ pub live heard = heard_joins(@library.prompts)
 pub live mix = @library.mix(Limits {})
 pub live retakes = Plan(:retake, @heard, @mix)
 pub live levels = Plan(:level, @heard, @mix)
+
+pub table Fate | tone: Literal {
+  retake       | "is-jarring"
+  level        | "is-uneven"
+  keep         | "is-fine"
+}
+
+pub fn fate_of(clip: ClipId) -> Fate {
+  if @retakes.steps.any(step => step.clip == clip) { return :retake }
+  if @levels.steps.any(step => step.clip == clip) { :level } else { :keep }
+}

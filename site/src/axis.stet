@@ -1,0 +1,28 @@
+// How each measure is named, written and laid out.
+import ./sound { Measure }
+
+// An axis runs from -reach to reach, with the house voice in the middle.
+pub data Axis { title: Str, unit: Str, reach: Int, is_in_tenths: Bool, less: Str, more: Str }
+
+pub table axis_of(measure: Measure) -> Axis {
+  :loudness => Axis { title: "Loudness", unit: "dB", reach: 80, is_in_tenths: true, less: "quieter", more: "louder" }
+  :pitch    => Axis { title: "Pitch", unit: "semitones", reach: 40, is_in_tenths: true, less: "lower", more: "higher" }
+  :speed    => Axis { title: "Speed", unit: "wpm", reach: 50, is_in_tenths: false, less: "slower", more: "faster" }
+}
+
+// Returns how far along the axis a value is, as a percentage.
+pub fn Axis.place(self, value: Int) -> F64 { 50.0 + 50.0 * F64(value) / F64(@reach) }
+
+pub fn Axis.ticks(self) -> List<Int> { [-@reach / 2, 0, @reach / 2] }
+
+pub fn Axis.digits(self, value: Int) -> Text {
+  size = value.abs()
+  if @is_in_tenths { "{size / 10}.{size % 10}" } else { "{size}" }
+}
+
+pub fn Axis.signed(self, value: Int) -> Text {
+  if value == 0 { "0" } else if value < 0 { "−{@digits(value)}" } else { "+{@digits(value)}" }
+}
+
+expect axis_of(:pitch).signed(-7) == "−0.7" and axis_of(:speed).signed(25) == "+25"
+expect axis_of(:pitch).place(-40) == 0.0 and axis_of(:pitch).place(20) == 75.0

@@ -1,0 +1,64 @@
+.charts {
+  display: grid;
+  grid-template-columns: 9.25rem repeat(3, minmax(0, 1fr));
+  align-items: start;
+}
+
+/* The sessions start below a chart's title and ticks, so that each lines up with its row. */
+.sessions { display: grid; padding-top: 42px; }
+h3 { height: 24px; font-size: 0.95rem; line-height: 24px; text-align: center; }
+h3 small { font-weight: 400; color: var(--muted-foreground); }
+
+.session {
+  display: grid;
+  align-content: center;
+  justify-content: start;
+  gap: 0;
+  min-height: 0;
+  padding: 0 0.5rem;
+  border-radius: 6px;
+  font-size: 11.5px;
+  line-height: 1.15;
+  text-align: start;
+  white-space: nowrap;
+  color: var(--muted-foreground);
+}
+
+.session b { margin-right: 2px; font-size: 13px; font-weight: 600; color: var(--foreground); }
+.session small { font-size: inherit; }
+
+.ticks {
+  position: relative;
+  display: flex;
+  justify-content: space-between;
+  height: 18px;
+  margin-inline: 16px;
+  font-size: 11px;
+  color: var(--muted-foreground);
+}
+
+.tick { position: absolute; translate: -50%; }
+.chart { container-type: inline-size; }
+
+@container (max-width: 16.5rem) {
+  .ticks span:not(.tick) { display: none; }
+}
+
+svg { display: block; width: calc(100% - 32px); margin-inline: 16px; }
+.band { fill: var(--muted); }
+.grid { stroke: var(--border); }
+.grid.house { stroke: var(--input); stroke-dasharray: 3 3; }
+.dot { fill: var(--mark); stroke: var(--card); stroke-width: 1; }
+
+.legend { display: flex; flex-wrap: wrap; gap: 0 0.9rem; margin: 0; padding: 0; list-style: none; }
+.legend li { display: flex; align-items: center; gap: 0.3rem; margin: 0; font-size: 0.8rem; }
+.legend li::before { content: ""; width: 9px; height: 9px; border-radius: 50%; background: var(--mark); }
+
+@media (width > 46rem) {
+  .chart-switch { display: none; }
+}
+
+@media (width <= 46rem) {
+  .charts { grid-template-columns: 8.5rem minmax(0, 1fr); margin-inline: -0.5rem; }
+  .chart:not(.shown) { display: none; }
+}
