@@ -8,7 +8,7 @@
   --font-script: "Iowan Old Style", Charter, Georgia, serif;
 }
 
-body { background: light-dark(#f6f3ee, #131211); }
+html { background: light-dark(#f6f3ee, #131211); }
 
 /* Each verdict has one color for marks, one for text and one for backgrounds, all over the page. */
 .is-fine { --mark: light-dark(#a5a3ad, #77757f); --ink: var(--muted-foreground); --wash: var(--muted); }
@@ -53,3 +53,19 @@ body { background: light-dark(#f6f3ee, #131211); }
 
 .panel > header { display: flex; flex-wrap: wrap; justify-content: space-between; align-items: start; gap: 0.25rem 1rem; }
 .panel h2 { font: 700 1.15rem/1.3 var(--font-script); }
+hgroup { gap: 0; }
+hgroup > p { margin-top: 0.15rem; }
+
+.verdict {
+  padding: 0.1rem 0.5rem;
+  border-radius: 1rem;
+  font-size: 0.8rem;
+  font-weight: 600;
+  white-space: nowrap;
+  background: var(--wash);
+  color: var(--ink);
+}
+
+.legend { display: flex; flex-wrap: wrap; gap: 0 0.9rem; margin: 0; padding: 0; list-style: none; }
+.legend li { display: flex; align-items: center; gap: 0.3rem; margin: 0; font-size: 0.8rem; }
+.legend li::before { content: ""; width: 9px; height: 9px; border-radius: 50%; background: var(--mark); }

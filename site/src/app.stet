@@ -1,4 +1,6 @@
 import icons { Icon }
+import widgets/tooltips
+import ./affected { Affected }
 import ./charts { Charts }
 import ./summary { Summary }
 
@@ -15,5 +17,7 @@ view Page() {
     </header>
     <Summary/>
     <Charts/>
+    <Affected/>
+    <tooltips.Tooltips/>
   </main>
 }

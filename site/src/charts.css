@@ -6,7 +6,7 @@
 
 /* The sessions start below a chart's title and ticks, so that each lines up with its row. */
 .sessions { display: grid; padding-top: 42px; }
-h3 { height: 24px; font-size: 0.95rem; line-height: 24px; text-align: center; }
+h3 { margin: 0; height: 24px; font-size: 0.95rem; line-height: 24px; text-align: center; }
 h3 small { font-weight: 400; color: var(--muted-foreground); }
 
 .session {
@@ -24,6 +24,8 @@ h3 small { font-weight: 400; color: var(--muted-foreground); }
   color: var(--muted-foreground);
 }
 
+.session:hover { background: var(--muted); }
+.session[aria-pressed="true"] { background: var(--selected); box-shadow: inset 3px 0 var(--primary); }
 .session b { margin-right: 2px; font-size: 13px; font-weight: 600; color: var(--foreground); }
 .session small { font-size: inherit; }
 
@@ -32,7 +34,7 @@ h3 small { font-weight: 400; color: var(--muted-foreground); }
   display: flex;
   justify-content: space-between;
   height: 18px;
-  margin-inline: 16px;
+  margin: 0 16px;
   font-size: 11px;
   color: var(--muted-foreground);
 }
@@ -46,13 +48,11 @@ h3 small { font-weight: 400; color: var(--muted-foreground); }
 
 svg { display: block; width: calc(100% - 32px); margin-inline: 16px; }
 .band { fill: var(--muted); }
+.band.chosen { fill: var(--selected); }
 .grid { stroke: var(--border); }
 .grid.house { stroke: var(--input); stroke-dasharray: 3 3; }
 .dot { fill: var(--mark); stroke: var(--card); stroke-width: 1; }
-
-.legend { display: flex; flex-wrap: wrap; gap: 0 0.9rem; margin: 0; padding: 0; list-style: none; }
-.legend li { display: flex; align-items: center; gap: 0.3rem; margin: 0; font-size: 0.8rem; }
-.legend li::before { content: ""; width: 9px; height: 9px; border-radius: 50%; background: var(--mark); }
+.dot.faded { opacity: 0.25; }
 
 @media (width > 46rem) {
   .chart-switch { display: none; }

@@ -2,6 +2,7 @@
 import locale
 import ./axis { axis_of }
 import ./library { Library }
+import ./picker
 import ./prompts { ClipId }
 import ./sound { Measure }
 import ./studio
@@ -28,7 +29,7 @@ pub view Charts() {
     <header>
       <hgroup>
         <h2 id="charts-title">"Every clip, by session"</h2>
-        <p>"Zero is the house voice."</p>
+        <p>"Click a session to see its prompts. Zero is the house voice."</p>
       </hgroup>
       <ul class="legend">
         <li class="is-jarring">"Retake"</li>
@@ -53,13 +54,18 @@ pub view Charts() {
 view Sessions() {
   <div class="sessions">
     for i, session in studio.library.sessions key i {
-      <div class="session" style.height="{row_height}px">
+      <button
+        class="session plain"
+        style.height="{row_height}px"
+        aria-pressed={picker.selection.session == i}
+        on.click={picker.toggle_session(i)}
+      >
         <span>
           <b>{session.name}</b>
           " {locale.date(session.date, style: :short_month)} {session.date.year}"
         </span>
         <small>{session.quirk.note}</small>
-      </div>
+      </button>
     }
   </div>
 }
@@ -82,7 +88,14 @@ view Chart(measure: Measure, is_shown: Bool) {
       aria-label="{axis.title} of each clip"
     >
       for row in 0..studio.library.sessions.size {
-        <rect class="band" y={row * row_height + 1} width="100%" height={row_height - 2} rx="5"/>
+        <rect
+          class="band"
+          class.chosen={picker.selection.session == row}
+          y={row * row_height + 1}
+          width="100%"
+          height={row_height - 2}
+          rx="5"
+        />
       }
       for tick in axis.ticks() {
         <line
@@ -104,6 +117,7 @@ view Dot(clip: ClipId, measure: Measure) {
 
   <circle
     class="dot {studio.fate_of(clip).tone}"
+    class.faded={not picker.clips.has(clip)}
     cx="{axis.place(reading)}%"
     cy={@heights[clip]}
     r="4"

@@ -1,0 +1,58 @@
+import test_tabs { BrowserTab, css, open_tab }
+
+with test_tabs
+
+fn click_session(tab: BrowserTab, name: Str) { tab.click(css(".session", showing: name)) }
+
+test "the table begins with the jarring prompts that are heard most" {
+  tab = open_tab("/")
+  expect tab.texts(css(".reach"))
+    == ["87 clips in 568 prompts, heard 388,243 times a week (100% of all plays)."]
+  expect tab.texts(css("td .sentence"))[..3]
+    == ["Where is the polar bear", "Show me the sheep", "Where is the seal"]
+  expect tab.texts(css(".plays"))[..3] == ["4,769", "3,129", "3,104"]
+  expect tab.count(css(`.seam.is-jarring[aria-label="2.2 semitones higher"]`)) == 1
+}
+
+test "clicking a session shows its prompts, and clicking it again shows them all" {
+  tab = open_tab("/")
+  click_session(tab, "Snow")
+  expect tab.texts(css(".reach"))
+    == ["8 clips in 108 prompts, heard 75,686 times a week (19% of all plays)."]
+  expect tab.texts(css(".share-legend li")) == [
+    "Jarring 100 prompts, 62,767 plays",
+    "Uneven 0 prompts, 0 plays",
+    "Smooth 8 prompts, 12,919 plays",
+  ]
+  expect tab.count(css(".chart-pitch .dot:not(.faded)")) == 8
+
+  click_session(tab, "Snow")
+  expect tab.is_visible("All prompts")
+}
+
+test "the bedtime session is far from the house voice, and yet all of its prompts are smooth" {
+  tab = open_tab("/")
+  click_session(tab, "Bedtime")
+  expect tab.texts(css(".share-legend li")) == [
+    "Jarring 0 prompts, 0 plays",
+    "Uneven 0 prompts, 0 plays",
+    "Smooth 12 prompts, 25,442 plays",
+  ]
+
+  tab.click("Clear selection")
+  expect tab.is_visible("All prompts")
+}
+
+test "a new selection starts at the table's first page" {
+  tab = open_tab("/")
+  tab.click("Next page")
+  click_session(tab, "Snow")
+  expect tab.texts(css("td .sentence"))[0] == "Where is the polar bear"
+}
+
+test "a search finds a prompt by its words" {
+  tab = open_tab("/")
+  tab.type("Search prompts", "sweet moon")
+  expect tab.texts(css("td .sentence")) == ["Sweet dreams, Mr. Moon"]
+  expect tab.texts(css(".plays")) == ["5,426"] and tab.texts(css("td .verdict")) == ["Smooth"]
+}
