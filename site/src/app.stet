@@ -2,10 +2,11 @@ import icons { Icon }
 import widgets/tooltips
 import ./affected { Affected }
 import ./charts { Charts }
+import ./pointer
 import ./summary { Summary }
 
 view Page() {
-  <main class="dashboard">
+  <main class="dashboard" on.keydown.escape={pointer.cancel()}>
     <header class="masthead">
       <span class="logo"><Icon name={icons.audio_lines}/></span>
       <hgroup>

@@ -13,6 +13,11 @@ pub table axis_of(measure: Measure) -> Axis {
 // Returns how far along the axis a value is, as a percentage.
 pub fn Axis.place(self, value: Int) -> F64 { 50.0 + 50.0 * F64(value) / F64(@reach) }
 
+// Returns the value that's `x` pixels along a drawing of the axis, or else the nearer end.
+pub fn Axis.value_at(self, x: F64, width: F64) -> Int {
+  ((2.0 * x / width - 1.0) * F64(@reach)).round().to_int_clamped(-@reach, @reach)
+}
+
 pub fn Axis.ticks(self) -> List<Int> { [-@reach / 2, 0, @reach / 2] }
 
 pub fn Axis.digits(self, value: Int) -> Text {

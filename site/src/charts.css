@@ -46,14 +46,6 @@ h3 small { font-weight: 400; color: var(--muted-foreground); }
   .ticks span:not(.tick) { display: none; }
 }
 
-svg { display: block; width: calc(100% - 32px); margin-inline: 16px; }
-.band { fill: var(--muted); }
-.band.chosen { fill: var(--selected); }
-.grid { stroke: var(--border); }
-.grid.house { stroke: var(--input); stroke-dasharray: 3 3; }
-.dot { fill: var(--mark); stroke: var(--card); stroke-width: 1; }
-.dot.faded { opacity: 0.25; }
-
 @media (width > 46rem) {
   .chart-switch { display: none; }
 }

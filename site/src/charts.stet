@@ -1,25 +1,10 @@
 // Three charts side by side, with a row for each session and a dot for each clip.
 import locale
 import ./axis { axis_of }
-import ./library { Library }
 import ./picker
-import ./prompts { ClipId }
+import ./plot { Plot, row_height }
 import ./sound { Measure }
 import ./studio
-
-const row_height = 34
-
-live heights = dot_heights(studio.library)
-
-// A session's clips are spread down its row, so that those that sound alike don't hide each other.
-fn dot_heights(library: Library) -> List<F64> {
-  List.filled_by(library.clips.size, id => {
-    session = library.clips[id].session
-    earlier = library.clips[..id].count(clip => clip.session == session)
-    count = library.clips.count(clip => clip.session == session)
-    F64(row_height) * (F64(session) + 0.12 + 0.76 * (F64(earlier) + 0.5) / F64(count))
-  })
-}
 
 pub view Charts() {
   // A phone has room for only one chart at a time.
@@ -29,7 +14,7 @@ pub view Charts() {
     <header>
       <hgroup>
         <h2 id="charts-title">"Every clip, by session"</h2>
-        <p>"Click a session to see its prompts. Zero is the house voice."</p>
+        <p>"Drag across a chart, or click a session or a dot. Zero is the house voice."</p>
       </hgroup>
       <ul class="legend">
         <li class="is-jarring">"Retake"</li>
@@ -82,45 +67,7 @@ view Chart(measure: Measure, is_shown: Bool) {
       }
       <span>{axis.more}</span>
     </div>
-    <svg
-      height={row_height * studio.library.sessions.size}
-      role="img"
-      aria-label="{axis.title} of each clip"
-    >
-      for row in 0..studio.library.sessions.size {
-        <rect
-          class="band"
-          class.chosen={picker.selection.session == row}
-          y={row * row_height + 1}
-          width="100%"
-          height={row_height - 2}
-          rx="5"
-        />
-      }
-      for tick in axis.ticks() {
-        <line
-          class="grid"
-          class.house={tick == 0}
-          x1="{axis.place(tick)}%"
-          x2="{axis.place(tick)}%"
-          y2="100%"
-        />
-      }
-      for clip in 0..studio.library.clips.size { <Dot clip={clip} measure={measure}/> }
-    </svg>
+    <Plot measure={measure}/>
+    <picker.BrushSlider measure={measure}/>
   </div>
-}
-
-view Dot(clip: ClipId, measure: Measure) {
-  axis = axis_of(measure)
-  reading = studio.mix.sounds[clip].get(measure)
-
-  <circle
-    class="dot {studio.fate_of(clip).tone}"
-    class.faded={not picker.clips.has(clip)}
-    cx="{axis.place(reading)}%"
-    cy={@heights[clip]}
-    r="4"
-    data-tip="“{studio.library.clips[clip].text}” {axis.signed(reading)} {axis.unit}"
-  />
 }

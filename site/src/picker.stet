@@ -1,14 +1,46 @@
 // The selection, which the charts, the lists and the table of prompts all share.
+import widgets/range_slider { Range }
+import ./axis { axis_of }
+import ./prompts { ClipId }
 import ./selection { Selection }
+import ./sound { Measure }
 import ./studio
 
 pub var selection = Selection {}
 
-pub live clips = @selection.clips(studio.library)
+pub live clips = @selection.clips(studio.library, studio.mix)
 pub live is_narrowed = @selection != Selection {}
 
+// Picking a clip replaces the selection, and selecting anything else lets the clip go.
+pub fn toggle_clip(clip: ClipId) {
+  @selection = if @selection.clip == clip { Selection {} } else { Selection { clip } }
+}
+
 pub fn toggle_session(session: Size) {
+  @selection.clip = none
   @selection.session = if @selection.session == session { none } else { session }
 }
 
+pub fn brush(measure: Measure, range: Range) {
+  @selection.clip = none
+  @selection.ranges[Int(measure)] = range
+}
+
+pub fn restore(earlier: Selection) { @selection = earlier }
+
 pub fn clear() { @selection = Selection {} }
+
+// A chart's brush as a slider, for fine adjustment and for the keyboard.
+pub view BrushSlider(measure: Measure) {
+  axis = axis_of(measure)
+
+  <range_slider.Slider
+    aria-label="{axis.title} brush"
+    low_label="{axis.title} from"
+    high_label="{axis.title} to"
+    min={-axis.reach}
+    max={axis.reach}
+    value={edit @selection.ranges[Int(measure)]}
+    on.input={@selection.clip = none}
+  />
+}

@@ -1,5 +1,5 @@
 // Prompts, and the joins that they make between clips.
-import ./sound { Limits, Sound, Verdict }
+import ./sound { Limits, Measure, Sound, Verdict }
 
 // A clip's position in the library.
 pub type ClipId = Size
@@ -61,6 +61,10 @@ pub fn Mix.with_sound(take self, clip: ClipId, sound: Sound) -> Mix {
 
 pub fn Mix.judge(self, join: Join) -> Verdict {
   @limits.judge(@sounds[join.first], @sounds[join.second])
+}
+
+pub fn Mix.jumps_in(self, measure: Measure, join: Join) -> Bool {
+  @limits.is_exceeded(measure, @sounds[join.first], @sounds[join.second])
 }
 
 // A prompt is as bad as its worst join.

@@ -1,21 +1,58 @@
 // Which clips someone has picked out, and which prompts those affect.
+import widgets/range_slider { Range }
+import ./axis { axis_of }
 import ./library { Library }
-import ./prompts { ClipId, Prompt }
+import ./prompts { ClipId, Mix, Prompt }
+import ./sound { Measure, Sound }
 
-pub data Selection { session: Size? = none }
+// A clip is selected if it passes all of these. `ranges` has one for each measure, which is the
+// whole axis until that chart is brushed.
+pub data Selection {
+  clip: ClipId? = none,
+  session: Size? = none,
+  ranges: List<Range> = Measure.all.map(whole_axis),
+}
 
-pub fn Selection.clips(self, library: Library) -> Set<ClipId> {
+pub fn whole_axis(measure: Measure) -> Range {
+  reach = axis_of(measure).reach
+  Range { low: -reach, high: reach }
+}
+
+pub fn Selection.brush(self, measure: Measure) -> Range? {
+  range = @ranges[Int(measure)]
+  if range == whole_axis(measure) { none } else { range }
+}
+
+pub fn Selection.clips(self, library: Library, mix: Mix) -> Set<ClipId> {
   var clips = Set<ClipId>()
   for id, clip in library.clips {
-    if @session is none or @session == clip.session { clips.add(id) }
+    is_picked = @clip is none or @clip == id
+    is_in_session = @session is none or @session == clip.session
+    if is_picked and is_in_session and @is_brushed(mix.sounds[id]) { clips.add(id) }
   }
 
   clips
 }
 
+fn Selection.is_brushed(self, sound: Sound) -> Bool {
+  Measure.all.all(measure => {
+    range = @brush(measure) else return true
+    range.low <= sound.get(measure) <= range.high
+  })
+}
+
 pub fn Selection.title(self, library: Library) -> Text {
-  session = @session else return "All prompts"
-  "Prompts with a clip from the {library.sessions[session].name} session"
+  if @clip is some(clip) { return "Prompts with “{library.clips[clip].text}”" }
+
+  var terms = List<Text>()
+  if @session is some(session) { terms.push("the {library.sessions[session].name} session") }
+  for measure in Measure.all {
+    range = @brush(measure) else continue
+    axis = axis_of(measure)
+    terms.push("{axis.signed(range.low)} to {axis.signed(range.high)} {axis.unit}")
+  }
+
+  if terms.is_empty() { "All prompts" } else { "Prompts with clips from {terms.join(" and ")}" }
 }
 
 // Returns the position of each prompt that plays any of the clips, once, however many it plays.

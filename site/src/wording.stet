@@ -33,6 +33,6 @@ expect change(:speed, Sound { pitch: 20 }, Sound {}) == "same speed"
 // Names each jump at a join that's over its limit.
 pub fn jumps(join: Join, mix: Mix) -> Text {
   (from, to) = (mix.sounds[join.first], mix.sounds[join.second])
-  over = Measure.all.filter(measure => mix.limits.is_exceeded(measure, from, to))
+  over = Measure.all.filter(measure => mix.jumps_in(measure, join))
   if over.is_empty() { "smooth" } else { over.map(measure => change(measure, from, to)).join(", ") }
 }
