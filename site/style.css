@@ -41,6 +41,7 @@ html { background: light-dark(#f6f3ee, #131211); }
 }
 
 .panel {
+  --background: var(--card);
   display: flex;
   flex-direction: column;
   gap: 0.75rem;
@@ -69,3 +70,17 @@ hgroup > p { margin-top: 0.15rem; }
 .legend { display: flex; flex-wrap: wrap; gap: 0 0.9rem; margin: 0; padding: 0; list-style: none; }
 .legend li { display: flex; align-items: center; gap: 0.3rem; margin: 0; font-size: 0.8rem; }
 .legend li::before { content: ""; width: 9px; height: 9px; border-radius: 50%; background: var(--mark); }
+
+/* With room to spare, the lists stay in view beside the charts and the prompts. */
+.board { display: grid; grid-template-columns: minmax(0, 1fr); align-items: start; gap: 1rem; }
+
+@media (width >= 72rem) {
+  .board { grid-template: auto 1fr / minmax(0, 1fr) 27.5rem; }
+
+  .board > .lists {
+    grid-area: 1 / 2 / span 2;
+    position: sticky;
+    top: 1rem;
+    max-height: calc(100dvh - 2rem);
+  }
+}

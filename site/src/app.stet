@@ -2,6 +2,7 @@ import icons { Icon }
 import widgets/tooltips
 import ./affected { Affected }
 import ./charts { Charts }
+import ./lists { Lists }
 import ./pointer
 import ./summary { Summary }
 
@@ -17,8 +18,11 @@ view Page() {
       </hgroup>
     </header>
     <Summary/>
-    <Charts/>
-    <Affected/>
+    <div class="board">
+      <Charts/>
+      <Affected/>
+      <Lists/>
+    </div>
     <tooltips.Tooltips/>
   </main>
 }

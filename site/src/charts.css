@@ -2,6 +2,7 @@
   display: grid;
   grid-template-columns: 9.25rem repeat(3, minmax(0, 1fr));
   align-items: start;
+  column-gap: 0.5rem;
 }
 
 /* The sessions start below a chart's title and ticks, so that each lines up with its row. */
@@ -41,8 +42,9 @@ h3 small { font-weight: 400; color: var(--muted-foreground); }
 
 .tick { position: absolute; translate: -50%; }
 .chart { container-type: inline-size; }
+.chart:not(.brushed) > :global(:last-child) { filter: grayscale(1); opacity: 0.6; }
 
-@container (max-width: 16.5rem) {
+@container (max-width: 14.5rem) {
   .ticks span:not(.tick) { display: none; }
 }
 

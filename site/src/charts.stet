@@ -58,7 +58,11 @@ view Sessions() {
 view Chart(measure: Measure, is_shown: Bool) {
   axis = axis_of(measure)
 
-  <div class="chart chart-{measure.name}" class.shown={is_shown}>
+  <div
+    class="chart chart-{measure.name}"
+    class.shown={is_shown}
+    class.brushed={picker.selection.brush(measure) is not none}
+  >
     <h3>{axis.title}" "<small>{axis.unit}</small></h3>
     <div class="ticks" aria-hidden="true">
       <span>{axis.less}</span>

@@ -1,7 +1,9 @@
 // Puts figures into words.
 import ./axis { axis_of }
+import ./plan { Plan }
 import ./prompts { Join, Mix }
-import ./sound { Measure, Sound, Verdict }
+import ./sound { Measure, Sound, Verdict, house_voice }
+import ./steps { Remedy }
 
 // Rounding never turns a few into none, or most into all.
 pub fn percent(part: Int, whole: Int) -> Text {
@@ -36,3 +38,28 @@ pub fn jumps(join: Join, mix: Mix) -> Text {
   over = Measure.all.filter(measure => mix.jumps_in(measure, join))
   if over.is_empty() { "smooth" } else { over.map(measure => change(measure, from, to)).join(", ") }
 }
+
+pub table list_title(remedy: Remedy) -> Str {
+  :retake => "Retakes"
+  :level  => "Level adjustments"
+}
+
+// What to tell the actor, or the engineer, about one step.
+pub fn direction(plan: Plan, turn: Size) -> Text {
+  step = plan.steps[turn]
+  now = plan.stages[turn].sounds[step.clip]
+  if plan.remedy == :level { return "Make it {change(:loudness, now, step.aim)}" }
+
+  model = if step.aim == house_voice { "house voice" } else { "neighbors" }
+  "Match {model}: {change(:pitch, now, step.aim)}, {change(:speed, now, step.aim)}"
+}
+
+// A retake always leaves fewer jarring joins, but one that it opens may be in many prompts.
+pub table relief(fewer_prompts: Int) -> Text {
+  -1   => "1 more prompt jars"
+  0    => "as many prompts jar"
+  1    => "1 fewer prompt jars"
+  else => "{fewer_prompts.abs()} {if fewer_prompts > 0 { "fewer" } else { "more" }} prompts jar"
+}
+
+expect relief(12) == "12 fewer prompts jar" and relief(-3) == "3 more prompts jar"

@@ -1,0 +1,45 @@
+.lists :global([role="tablist"]) { flex: none; margin-top: -0.5rem; }
+.lists :global([role="tab"]) { font: 700 1.1rem var(--font-script); }
+.list-panel { display: flex; flex-direction: column; gap: 0.6rem; min-height: 0; margin: 0; padding: 0; }
+.advice { margin: 0; color: var(--muted-foreground); }
+.scroller { min-height: 0; margin-inline: -0.5rem; overflow-y: auto; }
+.steps, .leftovers ul { margin: 0; padding: 0; list-style: none; }
+.steps li { margin: 0; border-top: 1px solid var(--border); }
+
+.step {
+  display: grid;
+  grid-template-columns: auto minmax(0, 1fr) auto;
+  align-items: start;
+  gap: 0.6rem;
+  width: 100%;
+  padding: 0.55rem 0.5rem;
+  border-radius: 0;
+  font-size: 12px;
+  line-height: 1.4;
+  text-align: start;
+  outline-offset: -2px;
+}
+
+.step:hover { background: var(--muted); }
+.step[aria-pressed="true"] { background: var(--selected); box-shadow: inset 3px 0 var(--primary); }
+
+.rank {
+  display: grid;
+  place-items: center;
+  width: 26px;
+  height: 26px;
+  border-radius: 50%;
+  font-weight: 700;
+  background: var(--wash);
+  color: var(--ink);
+}
+
+.about { display: grid; }
+.words { font: 700 1.05rem/1.4 var(--font-script); }
+.effect { color: var(--muted-foreground); }
+.credit { display: grid; justify-items: end; color: var(--muted-foreground); }
+.credit b { font-size: 1.2rem; line-height: 1.2; color: var(--foreground); }
+.opens { color: var(--destructive); text-decoration: underline dotted; }
+
+.leftovers { display: grid; gap: 0.35rem; padding: 0.75rem 0.5rem; border-top: 1px solid var(--border); }
+.leftovers > * { margin: 0; }

@@ -1,0 +1,107 @@
+// The voice director's two lists: retakes for the actor, and level adjustments for the engineer.
+import widgets/tabs
+import ./picker
+import ./plan { Plan }
+import ./sentence { Sentence }
+import ./steps { Remedy, Step }
+import ./studio
+import ./wording
+
+pub view Lists() {
+  var remedy = Remedy.retake
+
+  live plan = studio.plan_for(@remedy)
+
+  <section class="panel lists" aria-label="What to fix">
+    <tabs.Tabs
+      id="lists"
+      aria-label="Lists"
+      items={Remedy.all}
+      selected={@remedy}
+      on.select={@remedy = value}
+    >
+      view label(tab) {
+        "{wording.list_title(tab)} ({studio.plan_for(tab).steps.size})"
+      }
+    </tabs.Tabs>
+    <tabs.Panel id="lists" class="list-panel">
+      <p class="advice">{advice(@plan)}</p>
+      <div class="scroller" key={@remedy}>
+        <ol class="steps">
+          for turn, step in @plan.steps key step.clip {
+            <StepRow
+              rank={turn + 1}
+              step={step}
+              direction={wording.direction(@plan, turn)}
+              effect={effect(@plan, turn)}
+              remedy={@remedy}
+            />
+          }
+        </ol>
+        <Leftovers plan={@plan}/>
+      </div>
+    </tabs.Panel>
+  </section>
+}
+
+fn advice(plan: Plan) -> Str {
+  is_clear = plan.steps.is_empty() and plan.leftovers().is_empty()
+  match plan.remedy {
+    :retake if is_clear => "No join jumps in pitch or speed. The actor can stay home."
+    :retake => "Each retake fixes the most joins that the ones above it left."
+    :level if is_clear => "No join jumps in loudness alone, so there’s nothing to adjust."
+    :level => "These fix joins that jump in loudness alone. They need a fader, and never the actor."
+  }
+}
+
+fn effect(plan: Plan, turn: Size) -> Text {
+  match plan.remedy {
+    :retake =>
+      wording.relief(studio.still_jarring[turn].prompts - studio.still_jarring[turn + 1].prompts)
+    :level => "heard {plan.steps[turn].times_heard(studio.heard).with_commas()} times a week"
+  }
+}
+
+view StepRow(rank: Int, step: Step, direction: Str, effect: Str, remedy: Remedy) {
+  clip = studio.library.clips[step.clip]
+
+  <li>
+    <button
+      class="step plain is-{remedy.cures.name}"
+      aria-pressed={picker.selection.clip == step.clip}
+      on.click={picker.toggle_clip(step.clip)}
+    >
+      <span class="rank">"{rank}"</span>
+      <span class="about">
+        <span class="words">{clip.text}</span>
+        <span class="direction">{direction}</span>
+        <span class="effect">
+          "{studio.library.sessions[clip.session].name} session · {effect}"
+        </span>
+      </span>
+      <span class="credit">
+        <b>"{step.fixes.size}"</b>
+        if step.fixes.size == 1 { " join fixed" } else { " joins fixed" }
+        if not step.opens.is_empty() {
+          <span class="opens" data-tip="It stops matching a clip that drifted with it.">
+            " opens {step.opens.size}"
+          </span>
+        }
+      </span>
+    </button>
+  </li>
+}
+
+view Leftovers(plan: Plan) {
+  joins = plan.leftovers()
+
+  if joins.is_empty() { return }
+
+  <div class="leftovers">
+    <h3>"{joins.size.with_noun("join", "joins")} left over"</h3>
+    <p>"Changing one more clip wouldn’t fix these, or would spoil other joins."</p>
+    <ul>
+      for i, join in joins key i { <li><Sentence clips={[join.first, join.second]}/></li> }
+    </ul>
+  </div>
+}

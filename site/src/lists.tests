@@ -1,0 +1,37 @@
+import test_tabs { css, open_tab }
+
+with test_tabs
+
+test "the retake list gives each clip its rank, its credit and its direction" {
+  tab = open_tab("/")
+  expect tab.texts(css(".step .words")).join(", ")
+    == "Show me the, polar bear, seal, puffin, penguin, reindeer, walrus, ten, seven, nine, "
+      + "eight, snowflakes, white, diamond, W, F, R"
+
+  // These add up to the 134 joins that jar today, and the three that are opened along the way.
+  expect tab.texts(css(".credit b")).join(" ") == "23 9 9 9 9 9 9 8 8 8 8 9 7 6 2 2 2"
+  expect tab.texts(css(".opens")) == ["opens 1", "opens 1", "opens 1"]
+
+  expect tab.texts(css(".effect"))[0] == "Extras session · 43 fewer prompts jar"
+  expect tab.texts(css(".direction"))[1] == "Match house voice: 2.2 semitones lower, 10 wpm slower"
+  expect tab.texts(css(".direction"))[14] == "Match neighbors: 3.0 semitones lower, 36 wpm slower"
+}
+
+test "clashes in loudness alone have a list of their own" {
+  tab = open_tab("/")
+  tab.click("Level adjustments (15)")
+  expect tab.texts(css(".step .words"))[..2] == ["Can you spot the", "have a tail?"]
+  expect tab.texts(css(".direction"))[..2] == ["Make it 4.6 dB louder", "Make it 5.2 dB quieter"]
+  expect tab.texts(css(".effect"))[0] == "Ocean session · heard 13,422 times a week"
+  expect tab.texts(css(".credit b")).join(" ") == "16 15 15 14 14 14 9 8 8 8 4 3 3 2 1"
+}
+
+test "clicking a retake shows its prompts, whatever was selected, and a second click lets it go" {
+  tab = open_tab("/")
+  tab.click(css(".session", showing: "Bedtime"))
+  tab.click(css(".step", showing: "polar bear"))
+  expect tab.texts(css(".reach"))
+    == ["1 clip in 11 prompts, heard 17,389 times a week (4% of all plays)."]
+  tab.click(css(".step", showing: "polar bear"))
+  expect tab.is_visible("All prompts")
+}
