@@ -22,7 +22,7 @@ html { background: light-dark(#f6f3ee, #131211); }
   gap: 1.25rem;
   max-width: 96rem;
   margin-inline: auto;
-  padding: 1.25rem clamp(0.75rem, 2vw, 2rem) 2rem;
+  padding: 1.25rem clamp(0.75rem, 2vw, 2rem) 4.5rem;
 }
 
 .masthead { display: flex; flex-wrap: wrap; align-items: center; gap: 0.75rem; }

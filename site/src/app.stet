@@ -4,6 +4,7 @@ import ./affected { Affected }
 import ./charts { Charts }
 import ./lists { Lists }
 import ./pointer
+import ./preview { PreviewNotice }
 import ./summary { Summary }
 
 view Page() {
@@ -23,6 +24,7 @@ view Page() {
       <Affected/>
       <Lists/>
     </div>
+    <PreviewNotice/>
     <tooltips.Tooltips/>
   </main>
 }

@@ -17,9 +17,7 @@ pub view Charts() {
         <p>"Drag across a chart, or click a session or a dot. Zero is the house voice."</p>
       </hgroup>
       <ul class="legend">
-        <li class="is-jarring">"Retake"</li>
-        <li class="is-uneven">"Adjust level"</li>
-        <li class="is-fine">"Keep"</li>
+        for fate in studio.Fate.all { <li class={fate.tone}>{fate.label}</li> }
       </ul>
     </header>
     <div class="segmented chart-switch" role="group" aria-label="Chart to show">

@@ -2,6 +2,7 @@
 import widgets/tabs
 import ./picker
 import ./plan { Plan }
+import ./preview { LevelPreview, RetakePreview }
 import ./sentence { Sentence }
 import ./steps { Remedy, Step }
 import ./studio
@@ -25,6 +26,10 @@ pub view Lists() {
       }
     </tabs.Tabs>
     <tabs.Panel id="lists" class="list-panel">
+      match @remedy {
+        :retake => <RetakePreview/>
+        :level => <LevelPreview/>
+      }
       <p class="advice">{advice(@plan)}</p>
       <div class="scroller" key={@remedy}>
         <ol class="steps">
@@ -68,6 +73,7 @@ view StepRow(rank: Int, step: Step, direction: Str, effect: Str, remedy: Remedy)
   <li>
     <button
       class="step plain is-{remedy.cures.name}"
+      class.is-smooth={rank <= studio.steps_done(remedy)}
       aria-pressed={picker.selection.clip == step.clip}
       on.click={picker.toggle_clip(step.clip)}
     >

@@ -21,3 +21,7 @@
 .dot { fill: var(--mark); stroke: var(--card); cursor: pointer; }
 .dot.faded { opacity: 0.3; }
 .dot:hover { stroke: var(--foreground); opacity: 1; }
+
+@media (prefers-reduced-motion: no-preference) {
+  .dot { transition: cx 300ms, fill 300ms; }
+}

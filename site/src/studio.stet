@@ -6,14 +6,31 @@ import ./sound { Limits }
 import ./steps { Remedy }
 import ./tally { Tally }
 
+// The page can show the library as it would be after the first few retakes, and after leveling.
+type Preview { retakes: Size = 0, is_leveled: Bool = false }
+
+var asked_for = Preview {}
+
 pub live library = invent(6)
 pub live heard = heard_joins(@library.prompts)
-pub live mix = @library.mix(Limits {})
-pub live retakes = Plan(:retake, @heard, @mix)
-pub live levels = Plan(:level, @heard, @mix)
+pub live retakes = Plan(:retake, @heard, @library.mix(Limits {}))
+pub live retakes_done: Size = min(@asked_for.retakes, @retakes.steps.size)
+
+// Levels are set last, since a retake changes which joins are left with only a jump in loudness.
+pub live levels = Plan(:level, @heard, @retakes.stages[@retakes_done])
+pub live levels_done: Size = if @asked_for.is_leveled { @levels.steps.size } else { 0 }
+
+// How the clips sound in the preview. Every figure, chart and prompt is drawn from this.
+pub live mix = @levels.stages[@levels_done]
 
 // The prompts that jar today, then after one retake, and so on.
 pub live still_jarring = @retakes.stages.map(stage => Tally(@library.prompts, stage).jarring)
+
+pub fn preview_retakes(count: Size) { @asked_for.retakes = count }
+
+pub fn preview_levels(is_leveled: Bool) { @asked_for.is_leveled = is_leveled }
+
+pub fn end_preview() { @asked_for = Preview {} }
 
 pub fn plan_for(remedy: Remedy) -> Plan {
   match remedy {
@@ -22,13 +39,25 @@ pub fn plan_for(remedy: Remedy) -> Plan {
   }
 }
 
-pub table Fate | tone: Literal {
-  retake       | "is-jarring"
-  level        | "is-uneven"
-  keep         | "is-fine"
+pub fn steps_done(remedy: Remedy) -> Size {
+  match remedy {
+    :retake => @retakes_done
+    :level => @levels_done
+  }
 }
 
+pub table Fate | label: Str        | tone: Literal {
+  retake       | "Retake"          | "is-jarring"
+  level        | "Adjust level"    | "is-uneven"
+  keep         | "Keep"            | "is-fine"
+  changed      | "Done in preview" | "is-smooth"
+}
+
+// A clip is known by the next thing that's to be done to it.
 pub fn fate_of(clip: ClipId) -> Fate {
-  if @retakes.steps.any(step => step.clip == clip) { return :retake }
-  if @levels.steps.any(step => step.clip == clip) { :level } else { :keep }
+  retake = @retakes.steps.find_where(step => step.clip == clip)
+  level = @levels.steps.find_where(step => step.clip == clip)
+  if retake is some(turn) and turn >= @retakes_done { return :retake }
+  if level is some(turn) and turn >= @levels_done { return :level }
+  if retake is none and level is none { :keep } else { :changed }
 }

@@ -1,0 +1,52 @@
+import test_tabs { BrowserTab, css, open_tab }
+
+with test_tabs
+
+fn figures(tab: BrowserTab) -> Text { tab.texts(css(".figures strong")).join(" | ") }
+
+test "the bars show the jarring plays that are left after each retake" {
+  tab = open_tab("/")
+  expect tab.is_visible("After 5 retakes, jarring plays fall by 54%.")
+  expect tab.count(css(".bar")) == 18
+
+  tab.type("Retakes to preview", "1")
+  expect tab.is_visible("After 1 retake, jarring plays fall by 25%.")
+  expect tab.attribute(css(".bar.current"), "data-tip")
+    == "101,744 jarring plays a week after 1 retake"
+  expect tab.attribute(css(".bar.current"), "style")?.contains("75%") == true
+}
+
+test "previewing retakes changes the figures, the dots and the prompts, but not the list" {
+  tab = open_tab("/")
+  list = tab.texts(css(".step"))
+  tab.type("Retakes to preview", "2")
+  expect figures(tab) == "102 | 164 | 87,923 | 141"
+  expect tab.attribute(css(`.chart-pitch .is-smooth[data-tip^="“polar bear”"]`), "cx") == "50%"
+  expect tab.texts(css("td .sentence"))[0] == "Where is the seal"
+  expect tab.texts(css(".step")) == list and tab.count(css(".step.is-smooth")) == 2
+
+  tab.click("Back to today")
+  expect figures(tab) == "134 | 217 | 135,257 | 130"
+  expect tab.value("Retakes to preview") == "0" and not tab.is_visible("Back to today")
+}
+
+test "leveling alone clears the uneven joins, and none of the jarring ones" {
+  tab = open_tab("/")
+  tab.click("Level adjustments (15)")
+  tab.click("Preview these adjustments")
+  expect figures(tab) == "134 | 217 | 135,257 | 0"
+
+  tab.click("Back to today")
+  expect not tab.is_checked("Preview these adjustments")
+}
+
+test "the level list follows the retakes, and the two together make every prompt smooth" {
+  tab = open_tab("/")
+  tab.type("Retakes to preview", "17")
+  tab.click("Level adjustments (15)")
+  expect tab.texts(css(".credit b"))[..2] == ["23", "21"]
+
+  tab.click("Preview these adjustments")
+  expect tab.is_visible("Previewing 17 retakes and 15 level adjustments")
+  expect figures(tab) == "0 | 0 | 0 | 0"
+}
