@@ -28,6 +28,8 @@ pub fn Library.mix(self, limits: Limits) -> Mix {
   Mix { sounds: @clips.map(clip => clip.sound), limits }
 }
 
+pub fn Library.session_of(self, clip: ClipId) -> Session { @sessions[@clips[clip].session] }
+
 pub fn Library.sentence(self, clips: [ClipId]) -> Text {
   clips.map(clip => @clips[clip].text).join(" ")
 }

@@ -24,5 +24,5 @@ test "the bedtime clips are far from the house voice, but never play beside the 
   library = invent(each(1..=5))
   retakes = Plan(:retake, heard_joins(library.prompts), library.mix(Limits {})).steps
   expect not retakes.is_empty()
-  expect retakes.all(step => library.sessions[library.clips[step.clip].session].quirk != :hushed)
+  expect retakes.all(step => library.session_of(step.clip).quirk != :hushed)
 }

@@ -81,9 +81,7 @@ view StepRow(rank: Int, step: Step, direction: Str, effect: Str, remedy: Remedy)
       <span class="about">
         <span class="words">{clip.text}</span>
         <span class="direction">{direction}</span>
-        <span class="effect">
-          "{studio.library.sessions[clip.session].name} session · {effect}"
-        </span>
+        <span class="effect">"{studio.library.session_of(step.clip).name} session · {effect}"</span>
       </span>
       <span class="credit">
         <b>"{step.fixes.size}"</b>

@@ -1,6 +1,7 @@
 // The prompts, worst and most heard first.
 import fields
 import extra/data_table { FilterOption, Query }
+import ./close_up { CloseUp }
 import ./picker
 import ./sentence { Sentence }
 import ./sound { Verdict }
@@ -12,6 +13,7 @@ pub Row is fields.Fields
 
 pub view PromptTable(prompts: [Size]) {
   var query = Query { page_size: 10 }
+  var opened: Size? = none
 
   live rows = prompts.map(row_for)
   live most_plays = @rows.map(row => row.plays).max() else 1
@@ -41,11 +43,18 @@ pub view PromptTable(prompts: [Size]) {
     <data_table.Search table={@table} label="Search prompts"/>
     <data_table.Filter table={@table} field="game"/>
     <data_table.Filter table={@table} field="verdict"/>
+    <small class="muted end">"Click a prompt to see its joins close up."</small>
   </div>
   <data_table.Table table={@table} label="Prompts" empty="There are no prompts to show.">
     view cell(row, field) {
       match field {
-        "sentence" => <Sentence clips={studio.library.prompts[row.id].clips}/>
+        "sentence" => <button
+          class="open plain"
+          aria-label={row.sentence}
+          on.click={@opened = row.id}
+        >
+          <Sentence clips={studio.library.prompts[row.id].clips}/>
+        </button>
         "verdict" => <span class="verdict is-{row.verdict.name}">{verdict_label(row.verdict)}</span>
         "plays" => <Plays plays={row.plays} most={@most_plays}/>
         else => "{row.game}"
@@ -53,6 +62,9 @@ pub view PromptTable(prompts: [Size]) {
     }
   </data_table.Table>
   <data_table.Footer table={@table}/>
+  if @opened is some(id) {
+    <CloseUp prompt={studio.library.prompts[id]} on.close={@opened = none}/>
+  }
 }
 
 fn row_for(id: Size) -> Row {

@@ -1,0 +1,107 @@
+// One prompt, close up: how each measure steps from clip to clip, and what will fix each join.
+import icons { Icon }
+import locale
+import widgets/dialog
+import ./axis { axis_of }
+import ./prompts { ClipId, Join, Prompt }
+import ./sentence { Sentence }
+import ./sound { Measure }
+import ./studio
+import ./wording { change, verdict_label }
+
+pub view CloseUp(prompt: Prompt, on.close) {
+  <dialog.Dialog class="close-up" aria-labelledby="close-up-title" on.close={on.close()}>
+    <header>
+      <hgroup>
+        <h2 id="close-up-title">"“{studio.library.sentence(prompt.clips)}”"</h2>
+        <p>
+          "Children hear this {Int(prompt.plays).with_commas()} times a week, in {prompt.game}."
+        </p>
+      </hgroup>
+      <button class="ghost icon" aria-label="Close" on.click={on.close()}>
+        <Icon name={icons.x}/>
+      </button>
+    </header>
+    <div class="score">
+      <div class="takes">
+        for i, clip in prompt.clips key i { <Take clip={clip}/> }
+      </div>
+      for measure in Measure.all { <Contour prompt={prompt} measure={measure}/> }
+    </div>
+    <ul class="stories">
+      for i, join in prompt.joins() key i { <Story join={join}/> }
+    </ul>
+  </dialog.Dialog>
+}
+
+view Take(clip: ClipId) {
+  session = studio.library.session_of(clip)
+
+  <div>
+    <b>{studio.library.clips[clip].text}</b>
+    <small>" {session.name}, {locale.date(session.date)}"</small>
+  </div>
+}
+
+view Contour(prompt: Prompt, measure: Measure) {
+  axis = axis_of(measure)
+  sounds = prompt.clips.map(clip => studio.mix.sounds[clip])
+  width = 100.0 / F64(sounds.size)
+
+  // The bottom quarter is kept for the labels.
+  heights = sounds.map(sound => 75.0 - 0.72 * axis.place(sound.get(measure)))
+
+  <h3>
+    {axis.title}<small>" limit {axis.digits(studio.mix.limits.get(measure))} {axis.unit}"</small>
+  </h3>
+  <svg class="contour-{measure.name}" height="104">
+    for i, y in heights key i {
+      <line
+        class="take"
+        x1="{width * F64(i) + 2.0}%"
+        x2="{width * F64(i + 1) - 2.0}%"
+        y1="{y}%"
+        y2="{y}%"
+      />
+    }
+    for i, join in prompt.joins() key i {
+      x = width * F64(i + 1)
+      <g
+        class="gap is-{studio.mix.judge(join).name}"
+        class.over={studio.mix.jumps_in(measure, join)}
+      >
+        <line x1="{x - 2.0}%" x2="{x + 2.0}%" y1="{heights[i]}%" y2="{heights[i + 1]}%"/>
+        <text x="{x}%" y="92%">{change(measure, sounds[i], sounds[i + 1])}</text>
+      </g>
+    }
+  </svg>
+}
+
+view Story(join: Join) {
+  verdict = studio.mix.judge(join)
+
+  <li>
+    <Sentence clips={[join.first, join.second]}/>
+    <span class="verdict is-{verdict.name}">{verdict_label(verdict)}</span>
+    <p>"{time_apart(join)} {cure(join)}"</p>
+  </li>
+}
+
+fn time_apart(join: Join) -> Text {
+  first = studio.library.session_of(join.first).date
+  second = studio.library.session_of(join.second).date
+  if first == second { return "Recorded on the same day." }
+  "Recorded {first.months_until(second).abs().with_noun("month", "months")} apart."
+}
+
+fn cure(join: Join) -> Text {
+  (plan, name) = match studio.mix.judge(join) {
+    :smooth => return "There’s nothing to fix."
+    :jarring => (studio.retakes, "Retake")
+    :uneven => (studio.levels, "Level adjustment")
+  }
+
+  turn = plan.steps.find_where(step => step.fixes.has(join))
+    else return "It’s left over at the end of the list."
+  "{name} {turn + 1}, of “{studio.library.clips[plan.steps[turn].clip].text}”, fixes it."
+}

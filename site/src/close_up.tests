@@ -1,0 +1,43 @@
+import test_tabs { BrowserTab, css, open_tab }
+
+with test_tabs
+
+fn open_prompt(tab: BrowserTab, sentence: Str) {
+  tab.type("Search prompts", sentence)
+  tab.click(sentence)
+}
+
+test "a close-up gives every gap, and names the step that fixes each clash" {
+  tab = open_tab("/")
+  open_prompt(tab, "That's right! You found the seal")
+  expect tab.texts(css(".gap text")) == [
+    "3.8 dB quieter",
+    "0.9 dB louder",
+    "0.6 semitones higher",
+    "1.6 semitones higher",
+    "4 wpm slower",
+    "10 wpm faster",
+  ]
+  expect tab.texts(css(".gap.over text")) == ["3.8 dB quieter", "1.6 semitones higher"]
+  expect tab.texts(css(".stories p")) == [
+    "Recorded 15 months apart. Level adjustment 15, of “That's right!”, fixes it.",
+    "Recorded 19 months apart. Retake 3, of “seal”, fixes it.",
+  ]
+
+  // The pitch rises from +0.5 to +2.1 semitones, and so does its line.
+  rise = css(".contour-pitch .over line")
+  expect tab.attribute(rise, "y1") == "34.5%" and tab.attribute(rise, "y2") == "20.1%"
+
+  tab.click("Close")
+  expect tab.count(css(".close-up")) == 0
+}
+
+test "a close-up follows the preview" {
+  tab = open_tab("/")
+  tab.type("Retakes to preview", "3")
+  open_prompt(tab, "Well done! You found the seal")
+  expect tab.texts(css(".stories p")) == [
+    "Recorded on the same day. There’s nothing to fix.",
+    "Recorded 19 months apart. There’s nothing to fix.",
+  ]
+}
