@@ -1,7 +1,9 @@
 import icons { Icon }
+import widgets/toasts
 import widgets/tooltips
 import ./affected { Affected }
 import ./charts { Charts }
+import ./controls { Controls }
 import ./lists { Lists }
 import ./pointer
 import ./preview { PreviewNotice }
@@ -17,6 +19,7 @@ view Page() {
           "A children’s app joins clips that were recorded months apart. Find the seams, and the retakes that hide the most."
         </p>
       </hgroup>
+      <Controls/>
     </header>
     <Summary/>
     <div class="board">
@@ -24,7 +27,9 @@ view Page() {
       <Affected/>
       <Lists/>
     </div>
+    <p class="muted">"The measurements and the play counts are invented. There’s no audio."</p>
     <PreviewNotice/>
+    <toasts.ToastList/>
     <tooltips.Tooltips/>
   </main>
 }

@@ -1,4 +1,5 @@
 // How a clip sounds, and when two sounds clash.
+import json { Json }
 
 // A distance from the house voice, which the first session set. No voice comes near these bounds.
 pub type Offset = Int where -10_000 <= it <= 10_000
@@ -10,6 +11,7 @@ pub const house_voice = Sound {}
 
 // The widest gaps that go unnoticed at a join, in the same units as a Sound.
 pub data Limits { loudness: Size = 30, pitch: Size = 15, speed: Size = 16 }
+pub Limits is Json
 
 pub type Measure = loudness | pitch | speed
 
@@ -29,6 +31,14 @@ pub fn Limits.get(self, measure: Measure) -> Size {
     :loudness => @loudness
     :pitch => @pitch
     :speed => @speed
+  }
+}
+
+pub fn Limits.set(edit self, measure: Measure, limit: Size) {
+  match measure {
+    :loudness => @loudness = limit
+    :pitch => @pitch = limit
+    :speed => @speed = limit
   }
 }
 

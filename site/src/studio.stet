@@ -1,19 +1,28 @@
 // The library that's open, and all that's worked out from it.
+import json { Json }
+import storage
 import ./library { invent }
 import ./plan { Plan }
 import ./prompts { ClipId, heard_joins }
-import ./sound { Limits }
+import ./sound { Limits, Measure }
 import ./steps { Remedy }
 import ./tally { Tally }
+
+data Settings { seed: u32 = 6, limits: Limits = Limits {} }
+Settings is Json
 
 // The page can show the library as it would be after the first few retakes, and after leveling.
 type Preview { retakes: Size = 0, is_leveled: Bool = false }
 
 var asked_for = Preview {}
 
-pub live library = invent(6)
+live settings = storage.slot("settings", Settings {})
+
+pub live seed = @settings.value.seed
+pub live limits = @settings.value.limits
+pub live library = invent(@seed)
 pub live heard = heard_joins(@library.prompts)
-pub live retakes = Plan(:retake, @heard, @library.mix(Limits {}))
+pub live retakes = Plan(:retake, @heard, @library.mix(@limits))
 pub live retakes_done: Size = min(@asked_for.retakes, @retakes.steps.size)
 
 // Levels are set last, since a retake changes which joins are left with only a jump in loudness.
@@ -25,6 +34,17 @@ pub live mix = @levels.stages[@levels_done]
 
 // The prompts that jar today, then after one retake, and so on.
 pub live still_jarring = @retakes.stages.map(stage => Tally(@library.prompts, stage).jarring)
+
+pub fn open_library(chosen: u32) {
+  @settings.change(it => it.seed = chosen)
+  end_preview()
+}
+
+pub fn set_limit(measure: Measure, limit: Size) {
+  @settings.change(it => it.limits.set(measure, limit))
+}
+
+pub fn reset_limits() { @settings.change(it => it.limits = Limits {}) }
 
 pub fn preview_retakes(count: Size) { @asked_for.retakes = count }
 

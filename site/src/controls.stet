@@ -1,0 +1,59 @@
+// The controls in the masthead, which change what's being judged and how strictly.
+import icons { Icon }
+import widgets/floating
+import widgets/menus
+import widgets/toasts
+import ./axis { axis_of }
+import ./sound { Limits, Measure }
+import ./studio
+
+pub view Controls() {
+  <div class="row">
+    <menus.Popover popup_label="Limits" placement={floating.Placement { align: :end }}>
+      view label() { <Icon name={icons.sliders_horizontal}/>"Clash limits" }
+      <div class="stack">
+        <p class="muted">
+          "Two clips that play one after the other clash if they differ by more than this."
+        </p>
+        for measure in Measure.all { <LimitSlider measure={measure}/> }
+        <button
+          class="small"
+          disabled={studio.limits == Limits {}}
+          on.click={studio.reset_limits()}
+        >
+          "Use the usual limits"
+        </button>
+      </div>
+    </menus.Popover>
+    <button on.click={invent_another()}><Icon name={icons.dices}/>"Invent new recordings"</button>
+  </div>
+}
+
+view LimitSlider(measure: Measure) {
+  axis = axis_of(measure)
+  limit = studio.limits.get(measure)
+  amount = "{axis.digits(limit)} {axis.unit}"
+
+  <label>
+    "{axis.title}: {amount}"
+    <input
+      type="range"
+      aria-label="{axis.title} limit"
+      aria-valuetext={amount}
+      min="1"
+      max={axis.reach}
+      value={limit}
+      on.input={studio.set_limit(measure, value)}
+    />
+  </label>
+}
+
+action invent_another() {
+  restart if running
+
+  before = copy studio.seed
+  studio.open_library(before +% 1)
+  if await toasts.show_with_button("Every clip has new measurements.", "Undo") {
+    studio.open_library(before)
+  }
+}

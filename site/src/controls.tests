@@ -1,0 +1,65 @@
+import test_tabs { BrowserTab, css, open_tab }
+
+with test_tabs
+
+fn jarring_joins(tab: BrowserTab) -> Text { tab.texts(css(".figures strong"))[0] }
+
+fn open_limits() -> BrowserTab {
+  tab = open_tab("/")
+  tab.click("Clash limits")
+  tab
+}
+
+test "a looser pitch limit shortens the list, and outlasts a reload" {
+  tab = open_limits()
+  tab.type("Pitch limit", "25")
+  expect jarring_joins(tab) == "95" and tab.is_visible("Retakes (14)")
+
+  tab.reload()
+  expect jarring_joins(tab) == "95"
+  tab.click("Clash limits")
+  tab.click("Use the usual limits")
+  expect jarring_joins(tab) == "134"
+}
+
+test "a strict loudness limit adds level adjustments, and leaves the retakes as they were" {
+  tab = open_limits()
+  retakes = tab.texts(css(".step"))
+  tab.type("Loudness limit", "10")
+  expect tab.is_visible("Level adjustments (40)") and tab.texts(css(".step")) == retakes
+}
+
+test "limits that empty the list also end its preview" {
+  tab = open_tab("/")
+  tab.type("Retakes to preview", "17")
+  tab.click("Clash limits")
+  tab.type("Pitch limit", "40")
+  tab.type("Speed limit", "50")
+  expect tab.is_visible("No join jumps in pitch or speed. The actor can stay home.")
+  expect not tab.is_visible("Back to today")
+}
+
+test "joins that the list can't fix are shown after it" {
+  tab = open_limits()
+  tab.type("Pitch limit", "2")
+  tab.type("Speed limit", "2")
+  expect tab.is_visible("48 joins left over") and tab.count(css(".leftovers li")) == 48
+}
+
+test "new recordings end the preview, and Undo brings the old ones back" {
+  tab = open_tab("/")
+  tab.type("Retakes to preview", "5")
+  tab.click("Invent new recordings")
+  expect jarring_joins(tab) == "219"
+  tab.click("Invent new recordings")
+  expect jarring_joins(tab) == "220"
+  tab.click("Undo")
+  expect jarring_joins(tab) == "219"
+}
+
+test "settings that can't be read give way to the usual ones" {
+  tab = open_tab("/")
+  tab.store(:local, "settings", `{"seed":7,"limits":{"pitch":-4}}`)
+  tab.reload()
+  expect jarring_joins(tab) == "134"
+}
