@@ -1,5 +1,8 @@
 // The voice director's two lists: retakes for the actor, and level adjustments for the engineer.
+import browser
+import icons { Icon }
 import widgets/tabs
+import ./call_sheet { call_sheet }
 import ./picker
 import ./plan { Plan }
 import ./preview { LevelPreview, RetakePreview }
@@ -30,7 +33,14 @@ pub view Lists() {
         :retake => <RetakePreview/>
         :level => <LevelPreview/>
       }
-      <p class="advice">{advice(@plan)}</p>
+      <div class="advice">
+        <p>{advice(@plan)}</p>
+        if not @plan.steps.is_empty() {
+          <button class="small" on.click={download(@plan)}>
+            <Icon name={icons.download}/>"Download"
+          </button>
+        }
+      </div>
       <div class="scroller" key={@remedy}>
         <ol class="steps">
           for turn, step in @plan.steps key step.clip {
@@ -49,11 +59,15 @@ pub view Lists() {
   </section>
 }
 
+fn download(plan: Plan) {
+  Files.download(File([call_sheet(plan, studio.library)], "{plan.remedy.name}-list.csv"))
+}
+
 fn advice(plan: Plan) -> Str {
   is_clear = plan.steps.is_empty() and plan.leftovers().is_empty()
   match plan.remedy {
     :retake if is_clear => "No join jumps in pitch or speed. The actor can stay home."
-    :retake => "Each retake fixes the most joins that the ones above it left."
+    :retake => "Chosen one at a time, by how many of the remaining jarring joins each one fixes."
     :level if is_clear => "No join jumps in loudness alone, so there’s nothing to adjust."
     :level => "These fix joins that jump in loudness alone. They need a fader, and never the actor."
   }

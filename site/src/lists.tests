@@ -1,3 +1,4 @@
+import csv
 import test_tabs { css, open_tab }
 
 with test_tabs
@@ -34,4 +35,21 @@ test "clicking a retake shows its prompts, whatever was selected, and a second c
     == ["1 clip in 11 prompts, heard 17,389 times a week (4% of all plays)."]
   tab.click(css(".step", showing: "polar bear"))
   expect tab.is_visible("All prompts")
+}
+
+test "each list downloads as a spreadsheet" {
+  tab = open_tab("/")
+  tab.click("Download")
+  tab.click("Level adjustments (15)")
+  tab.click("Download")
+  files = tab.downloads()
+  expect files.map(file => file.name) == ["retake-list.csv", "level-list.csv"]
+
+  retakes = csv.rows(files[0].text(), ',').map(row => row.join("|"))
+  expect retakes.size == 18
+  expect retakes[2]
+    == "2|polar bear|Snow|1.5 dB quieter|2.2 semitones lower|10 wpm slower|9|0|Where is the polar bear"
+
+  levels = csv.rows(files[1].text(), ',').map(row => row.join("|"))
+  expect levels[1].starts_with("1|Can you spot the|Ocean|4.6 dB louder|same pitch|same speed|16|4|")
 }
