@@ -27,6 +27,7 @@ html { background: light-dark(#f6f3ee, #131211); }
 
 .masthead { display: flex; flex-wrap: wrap; align-items: center; gap: 0.75rem; }
 .masthead hgroup { flex: 1 1 16rem; }
+.masthead .row > button { background: var(--card); box-shadow: 0 0 0 1px var(--border); }
 .masthead h1 { font: 700 1.6rem/1.15 var(--font-script); }
 
 .logo {
@@ -41,7 +42,6 @@ html { background: light-dark(#f6f3ee, #131211); }
 }
 
 .panel {
-  --background: var(--card);
   display: flex;
   flex-direction: column;
   gap: 0.75rem;
@@ -52,8 +52,9 @@ html { background: light-dark(#f6f3ee, #131211); }
   background: var(--card);
 }
 
+.panel tr { --row-background: var(--card); }
 .panel > header { display: flex; flex-wrap: wrap; justify-content: space-between; align-items: start; gap: 0.25rem 1rem; }
-.panel h2 { font: 700 1.15rem/1.3 var(--font-script); }
+.panel > header h2 { font: 700 1.15rem/1.3 var(--font-script); }
 hgroup { gap: 0; }
 hgroup > p { margin-top: 0.15rem; }
 
@@ -73,6 +74,10 @@ hgroup > p { margin-top: 0.15rem; }
 
 /* With room to spare, the lists stay in view beside the charts and the prompts. */
 .board { display: grid; grid-template-columns: minmax(0, 1fr); align-items: start; gap: 1rem; }
+
+@media (width < 72rem) {
+  .board > .lists { order: -1; max-height: 34rem; }
+}
 
 @media (width >= 72rem) {
   .board { grid-template: auto 1fr / minmax(0, 1fr) 27.5rem; }

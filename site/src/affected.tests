@@ -11,7 +11,7 @@ test "the table begins with the jarring prompts that are heard most" {
   expect tab.texts(css("td .sentence"))[..3]
     == ["Where is the polar bear", "Show me the sheep", "Where is the seal"]
   expect tab.texts(css(".plays"))[..3] == ["4,769", "3,129", "3,104"]
-  expect tab.count(css(`.seam.is-jarring[aria-label="2.2 semitones higher"]`)) == 1
+  expect tab.count(css(`td .seam.is-jarring[aria-label="2.2 semitones higher"]`)) == 1
 }
 
 test "clicking a session shows its prompts, and clicking it again shows them all" {

@@ -11,6 +11,7 @@ test "the summary counts the joins, the prompts and their plays" {
     "217 of 568, made from 87 clips",
     "135,257 35% of all that children hear",
     "130 jump in loudness alone",
+    "Where is the polar bear 4,769 times a week",
   ]
 }
 
@@ -28,4 +29,18 @@ test "each chart puts a clip at its own measurement, in its session's row" {
   // "snowflakes" is on both lists, and is drawn as a retake.
   expect tab.count(css(".chart-speed .dot.is-jarring")) == 17
   expect tab.count(css(".chart-speed .dot.is-uneven")) == 14
+}
+
+test "on a phone, nothing runs off the side, and one chart shows at a time" {
+  tab = open_tab("/")
+  tab.resize(360, 800)
+  expect not tab.overflows_horizontally(css("html"))
+  expect tab.is_visible(css(".chart-pitch")) and not tab.is_visible(css(".chart-speed"))
+  tab.click("Speed")
+  expect tab.is_visible(css(".chart-speed")) and not tab.is_visible(css(".chart-pitch"))
+}
+
+test "the page survives being used at random" {
+  set_time_limit(120s)
+  open_tab("/").run_random_steps(60)
 }

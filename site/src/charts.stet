@@ -14,7 +14,9 @@ pub view Charts() {
     <header>
       <hgroup>
         <h2 id="charts-title">"Every clip, by session"</h2>
-        <p>"Drag across a chart, or click a session or a dot. Zero is the house voice."</p>
+        <p>
+          "Drag across a chart, or click a session or a dot. Zero is the house voice, set at launch."
+        </p>
       </hgroup>
       <ul class="legend">
         for fate in studio.Fate.all { <li class={fate.tone}>{fate.label}</li> }

@@ -1,5 +1,5 @@
 .close-up { width: 46rem; max-width: calc(100vw - 1rem); }
-header { display: flex; justify-content: space-between; align-items: start; gap: 1rem; }
+header { display: flex; flex-wrap: nowrap; justify-content: space-between; align-items: start; gap: 1rem; }
 h2 { font: 700 1.4rem/1.25 var(--font-script); }
 
 .score { display: grid; grid-template-columns: 7.5rem minmax(0, 1fr); align-items: center; gap: 0.35rem; }

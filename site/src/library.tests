@@ -1,5 +1,7 @@
+import ./axis { axis_of }
 import ./plan { Plan }
 import ./prompts { heard_joins }
+import ./sound { Measure }
 
 test "a seed always gives the same library, and another seed a different one" {
   expect invent(1) == invent(1)
@@ -25,4 +27,12 @@ test "the bedtime clips are far from the house voice, but never play beside the 
   retakes = Plan(:retake, heard_joins(library.prompts), library.mix(Limits {})).steps
   expect not retakes.is_empty()
   expect retakes.all(step => library.session_of(step.clip).quirk != :hushed)
+}
+
+test "every clip fits on the charts" (seed: u32) {
+  var rng = random.new(seed)
+  sessions = invent_sessions(edit rng)
+  for clip in invent_clips(edit rng, sessions) {
+    expect Measure.all.all(measure => clip.sound.get(measure).abs() <= axis_of(measure).reach)
+  }
 }

@@ -1,5 +1,5 @@
 .lists :global([role="tablist"]) { flex: none; margin-top: -0.5rem; }
-.lists :global([role="tab"]) { font: 700 1.1rem var(--font-script); }
+.lists :global([role="tab"]) { font: 700 1.05rem var(--font-script); }
 .list-panel { display: flex; flex-direction: column; gap: 0.6rem; min-height: 0; margin: 0; padding: 0; }
 .advice { display: flex; justify-content: space-between; align-items: center; gap: 0.75rem; }
 .advice button { flex: none; }

@@ -77,7 +77,8 @@ fn effect(plan: Plan, turn: Size) -> Text {
   match plan.remedy {
     :retake =>
       wording.relief(studio.still_jarring[turn].prompts - studio.still_jarring[turn + 1].prompts)
-    :level => "heard {plan.steps[turn].times_heard(studio.heard).with_commas()} times a week"
+    :level =>
+      "the fix is heard {plan.steps[turn].times_heard(studio.heard).with_commas()} times a week"
   }
 }
 

@@ -23,7 +23,7 @@ test "clashes in loudness alone have a list of their own" {
   tab.click("Level adjustments (15)")
   expect tab.texts(css(".step .words"))[..2] == ["Can you spot the", "have a tail?"]
   expect tab.texts(css(".direction"))[..2] == ["Make it 4.6 dB louder", "Make it 5.2 dB quieter"]
-  expect tab.texts(css(".effect"))[0] == "Ocean session · heard 13,422 times a week"
+  expect tab.texts(css(".effect"))[0] == "Ocean session · the fix is heard 13,422 times a week"
   expect tab.texts(css(".credit b")).join(" ") == "16 15 15 14 14 14 9 8 8 8 4 3 3 2 1"
 }
 

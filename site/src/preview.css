@@ -5,6 +5,7 @@
 /* A bar is as wide as the slider's thumb, so the thumb stops under each one. */
 .bars { display: flex; justify-content: space-between; align-items: end; gap: 1px; height: 3.5rem; }
 .bar { flex: 0 1 16px; min-height: 1px; border-radius: 3px 3px 0 0; background: var(--mark); opacity: 0.3; }
+.bar:hover { opacity: 0.6; cursor: pointer; }
 .bar.current { opacity: 1; }
 input[type="range"] { width: 100%; margin: 0; }
 .ends { display: flex; justify-content: space-between; font-size: 11.5px; color: var(--muted-foreground); }

@@ -15,6 +15,7 @@ pub view RetakePreview() {
       for done, count in studio.still_jarring key done {
         <span
           class="bar is-jarring"
+          on.click={studio.preview_retakes(done)}
           class.current={done == studio.retakes_done}
           style.height="{count.plays * 100 / @tallest}%"
           data-tip="{count.plays.with_commas()} jarring plays a week after {done.with_noun("retake", "retakes")}"

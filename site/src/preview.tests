@@ -9,7 +9,7 @@ test "the bars show the jarring plays that are left after each retake" {
   expect tab.is_visible("After 5 retakes, jarring plays fall by 54%.")
   expect tab.count(css(".bar")) == 18
 
-  tab.type("Retakes to preview", "1")
+  tab.click(css(".bar:nth-child(2)"))
   expect tab.is_visible("After 1 retake, jarring plays fall by 25%.")
   expect tab.attribute(css(".bar.current"), "data-tip")
     == "101,744 jarring plays a week after 1 retake"
@@ -48,5 +48,5 @@ test "the level list follows the retakes, and the two together make every prompt
 
   tab.click("Preview these adjustments")
   expect tab.is_visible("Previewing 17 retakes and 15 level adjustments")
-  expect figures(tab) == "0 | 0 | 0 | 0"
+  expect figures(tab) == "0 | 0 | 0 | 0" and tab.texts(css(".example")) == ["None"]
 }

@@ -20,8 +20,8 @@ pub view PromptTable(prompts: [Size]) {
   live verdicts = Verdict.all.map(it => FilterOption { value: it.name, label: verdict_label(it) })
   live columns = [
     data_table.column("sentence", "Prompt", cell_class: "wrap"),
-    data_table.column("game", "Game", filter: true),
-    data_table.column("verdict", "Sounds", options: @verdicts),
+    data_table.column("game", "Game", filter: true, cell_class: "wide-only"),
+    data_table.column("verdict", "Sounds", options: @verdicts, cell_class: "wide-only"),
     data_table.column("plays", "Plays a week", searchable: false),
   ]
   live table = data_table.table(

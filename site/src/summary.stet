@@ -1,4 +1,5 @@
 // The figures along the top, which are always for the whole library.
+import ./sentence { Sentence }
 import ./sound { Verdict }
 import ./studio
 import ./tally { Tally }
@@ -21,11 +22,31 @@ pub view Summary() {
     <Figure label="Uneven joins" value={count_joins(:uneven)} verdict={:uneven}>
       "jump in loudness alone"
     </Figure>
+    <WorstPrompt/>
   </dl>
 }
 
 fn count_joins(verdict: Verdict) -> Int {
   studio.heard.count((join, _) => studio.mix.judge(join) == verdict)
+}
+
+// An example shows a newcomer what the figures are counting.
+view WorstPrompt() {
+  live jarring =
+    studio.library.prompts.filter(prompt => studio.mix.judge_prompt(prompt) == :jarring)
+  live worst = @jarring.max_by(prompt => prompt.plays)
+
+  <div class="worst is-jarring" class.is-smooth={@worst is none}>
+    <dt>"Most heard jarring prompt"</dt>
+    <dd>
+      if @worst is some(prompt) {
+        <div class="example"><Sentence clips={prompt.clips}/></div>
+        " {Int(prompt.plays).with_commas()} times a week"
+      } else {
+        <div class="example">"None"</div>" Every prompt holds its pitch and speed."
+      }
+    </dd>
+  </div>
 }
 
 view Figure(label: Str, value: Int, verdict: Verdict, children: view()) {
