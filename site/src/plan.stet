@@ -38,6 +38,12 @@ pub type Plan {
         and is_in_clash(join.second, @remedy, @joins, @stages[0])
     }
   }
+  // No clash is forgotten. Each is either credited to a step, or still there at the end.
+  claim every join in @joins {
+    if @remedy.is_needed(join, @stages[0]) {
+      @remedy.is_needed(join, @stages[@steps.size]) or any step in @steps { step.fixes.has(join) }
+    }
+  }
   // The rest say just which clips are waiting.
   claim every step in @steps { not @waiting.has(step.clip) }
   claim every clip in @waiting {
