@@ -34,6 +34,7 @@ pub fn clear() { @selection = Selection {} }
 pub view BrushSlider(measure: Measure) {
   axis = axis_of(measure)
 
+  // allow(old-index): Each measure always has the same place in the list.
   <range_slider.Slider
     aria-label="{axis.title} brush"
     low_label="{axis.title} from"

@@ -13,8 +13,10 @@ pub view RetakePreview() {
     <p class="payoff">{payoff(studio.still_jarring, studio.retakes_done)}</p>
     <div class="bars" role="img" aria-label="Jarring plays that are left after each retake">
       for done, count in studio.still_jarring key done {
+        // A click on a bar is only a shortcut to the slider, which also takes the keys.
         <span
           class="bar is-jarring"
+          role="presentation"
           on.click={studio.preview_retakes(done)}
           class.current={done == studio.retakes_done}
           style.height="{count.plays * 100 / @tallest}%"

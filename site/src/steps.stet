@@ -11,7 +11,9 @@ pub fn Remedy.is_needed(self, join: Join, mix: Mix) -> Bool {
   // Loudness has no say in whether the actor is needed.
   spec needs_actor = mix.jumps_in(:pitch, join) or mix.jumps_in(:speed, join)
   claim if self == :retake { result == needs_actor }
-  claim if self == :level { result == (mix.jumps_in(:loudness, join) and not needs_actor) }
+  claim if self == :level {
+    result == (mix.jumps_in(:loudness, join) and not needs_actor)
+  }
 
   mix.judge(join) == @cures
 }
