@@ -147,6 +147,8 @@ fn Plan.add(edit self, take step: Step) {
   claim @remedy == old @remedy and @joins == old @joins and @stages[0] == old @stages[0]
 
   after = @stages[@steps.size].with_sound(step.clip, step.aim)
+
+  // A join that was fixed has a clip that's no longer waiting, so this step can't open it again.
   prove every earlier in @steps {
     every join in earlier.fixes { not step.opens.has(join) }
   }
