@@ -56,3 +56,21 @@ test "a search finds a prompt by its words" {
   expect tab.texts(css("td .sentence")) == ["Sweet dreams, Mr. Moon"]
   expect tab.texts(css(".plays")) == ["5,426"] and tab.texts(css("td .verdict")) == ["Smooth"]
 }
+
+test "the bars are sized by plays" {
+  tab = open_tab("/")
+  click_session(tab, "Snow")
+  expect tab.attribute(css(".shares .is-jarring"), "style")?.contains("62767") == true
+  expect tab.attribute(css(".shares .is-smooth"), "style")?.contains("12919") == true
+
+  // This is heard 3,104 times, and the selection's most heard prompt 4,769 times.
+  bar = css(`tr:has([aria-label="Where is the seal"]) .track span`)
+  expect tab.attribute(bar, "style")?.contains("65%") == true
+}
+
+test "clicking a session lets go of a clip from another one" {
+  tab = open_tab("/")
+  tab.click(css(".step", showing: "polar bear"))
+  click_session(tab, "Bedtime")
+  expect tab.texts(css(".reach"))[0].starts_with("7 clips in 12 prompts")
+}

@@ -18,6 +18,8 @@ test "a close-up gives every gap, and names the step that fixes each clash" {
     "4 wpm slower",
     "10 wpm faster",
   ]
+  expect tab.texts(css(".score h3 small"))
+    == ["limit 3.0 dB", "limit 1.5 semitones", "limit 16 wpm"]
   expect tab.texts(css(".gap.over text")) == ["3.8 dB quieter", "1.6 semitones higher"]
   expect tab.texts(css(".stories p")) == [
     "Recorded 15 months apart. Level adjustment 15, of “That's right!”, fixes it.",

@@ -80,6 +80,8 @@ test "clicking a dot ties it to its neighbors, and colors the ties that are over
   expect tab.count(css(".chart-loudness .tie")) == 10
   expect tab.attribute(css(".chart-loudness .tie.over"), "x1") == "55%"
   expect tab.attribute(css(".chart-loudness .tie.over"), "x2") == "21.25%"
+  quiet = css(`.chart-loudness [data-tip^="“Can you spot the”"]`)
+  expect tab.attribute(css(".chart-loudness .tie.over"), "y2") == tab.attribute(quiet, "cy")
 }
 
 test "a slider brushes too, takes in the clips at its very edge, and lets a picked clip go" {
@@ -87,4 +89,6 @@ test "a slider brushes too, takes in the clips at its very edge, and lets a pick
   tab.click(css(`.chart-loudness [data-tip^="“white”"]`))
   tab.type("Pitch from", "23")
   expect reach(tab).starts_with("3 clips in 33 prompts, heard 23,983 times")
+  tab.type("Pitch to", "23")
+  expect reach(tab).starts_with("1 clip in 11 prompts")
 }
