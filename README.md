@@ -44,7 +44,7 @@ by more than its limit, and *uneven* if only the loudness does.
   allowed only if it fixes more than it opens, and the other clip jarred from the start and hasn't
   been retaken. So the credits can add up to more than today's count, and a later retake can fix
   more than an earlier one.
-- **Some joins may be left over** under very strict limits. They're shown at the end of the list.
+- **Some joins may be left over,** mostly under very strict limits. They follow the list.
 - **A join counts once,** however many prompts share it. A tie goes to the fixes that are heard most.
 - **The usual limits** are 3 dB, 1.5 semitones and 16 words a minute. They're made up too.
 

@@ -45,3 +45,4 @@
 
 .leftovers { display: grid; gap: 0.35rem; padding: 0.75rem 0.5rem; border-top: 1px solid var(--border); }
 .leftovers > * { margin: 0; }
+.leftovers li { margin-top: 0.3rem; }

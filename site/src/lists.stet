@@ -118,7 +118,7 @@ view Leftovers(plan: Plan) {
 
   <div class="leftovers">
     <h3>"{joins.size.with_noun("join", "joins")} left over"</h3>
-    <p>"Changing one more clip wouldn’t fix these, or would spoil other joins."</p>
+    <p>"The list found no safe fix for these, so judge them by ear."</p>
     <ul>
       for i, join in joins key i { <li><Sentence clips={[join.first, join.second]}/></li> }
     </ul>
