@@ -67,6 +67,22 @@ pub fn Mix.jumps_in(self, measure: Measure, join: Join) -> Bool {
   @limits.is_exceeded(measure, @sounds[join.first], @sounds[join.second])
 }
 
+// Some two clips that the prompt plays one after the other make a join with this verdict.
+spec fn Mix.has_join(self, verdict: Verdict, clips: [ClipId]) -> Bool {
+  any i in 1..clips.size {
+    clips[i - 1] < @sounds.size
+      and clips[i] < @sounds.size
+      and @limits.judge(@sounds[clips[i - 1]], @sounds[clips[i]]) == verdict
+  }
+}
+
+pub spec fn Mix.worst_join(self, prompt: Prompt) -> Verdict {
+  opaque
+
+  if @has_join(:jarring, prompt.clips) { return :jarring }
+  if @has_join(:uneven, prompt.clips) { :uneven } else { :smooth }
+}
+
 // A prompt is as bad as its worst join.
 pub fn Mix.judge_prompt(self, prompt: Prompt) -> Verdict {
   require every clip in prompt.clips { clip < @sounds.size }
@@ -78,6 +94,8 @@ pub fn Mix.judge_prompt(self, prompt: Prompt) -> Verdict {
   claim (result == :jarring) == any i in 1..clips.size {
     @limits.judge(@sounds[clips[i - 1]], @sounds[clips[i]]) == :jarring
   }
+
+  claim result == @worst_join(prompt)
 
   joins = prompt.joins()
   if joins.any(join => @judge(join) == :jarring) { return :jarring }

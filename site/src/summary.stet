@@ -2,15 +2,17 @@
 import ./sentence { Sentence }
 import ./sound { Verdict }
 import ./studio
-import ./tally { Tally }
+import ./tally { Tally, count_joins, most_heard_jarring }
 import ./wording { percent }
 
 pub view Summary() {
   live tally = Tally(studio.library.prompts, studio.mix)
   live total = @tally.total()
+  live jarring_joins = count_joins(:jarring, studio.heard, studio.mix)
+  live uneven_joins = count_joins(:uneven, studio.heard, studio.mix)
 
   <dl class="figures">
-    <Figure label="Jarring joins" value={count_joins(:jarring)} verdict={:jarring}>
+    <Figure label="Jarring joins" value={@jarring_joins} verdict={:jarring}>
       "of {studio.heard.size} jump in pitch or speed"
     </Figure>
     <Figure label="Prompts that jar" value={@tally.jarring.prompts} verdict={:jarring}>
@@ -19,22 +21,16 @@ pub view Summary() {
     <Figure label="Jarring plays a week" value={@tally.jarring.plays} verdict={:jarring}>
       "{percent(@tally.jarring.plays, @total.plays)} of all that children hear"
     </Figure>
-    <Figure label="Uneven joins" value={count_joins(:uneven)} verdict={:uneven}>
+    <Figure label="Uneven joins" value={@uneven_joins} verdict={:uneven}>
       "jump in loudness alone"
     </Figure>
     <WorstPrompt/>
   </dl>
 }
 
-fn count_joins(verdict: Verdict) -> Int {
-  studio.heard.count((join, _) => studio.mix.judge(join) == verdict)
-}
-
 // An example shows a newcomer what the figures are counting.
 view WorstPrompt() {
-  live jarring =
-    studio.library.prompts.filter(prompt => studio.mix.judge_prompt(prompt) == :jarring)
-  live worst = @jarring.max_by(prompt => prompt.plays)
+  live worst = most_heard_jarring(studio.library.prompts, studio.mix)
 
   <div class="worst is-jarring" class.is-smooth={@worst is none}>
     <dt>"Most heard jarring prompt"</dt>

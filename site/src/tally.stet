@@ -1,11 +1,23 @@
-// Counts prompts, and how often children hear them, by how they sound.
-import ./prompts { Mix, Prompt }
+// Counts joins, prompts and plays by how they sound.
+import ./prompts { Join, Mix, Prompt }
 import ./sound { Verdict }
 
 pub data Count { prompts: Int = 0, plays: Int = 0 }
 pub data Tally { jarring: Count = Count {}, uneven: Count = Count {}, smooth: Count = Count {} }
 
+spec fn Count.is_of(self, prompts: [Prompt]) -> Bool {
+  @prompts == prompts.size and @plays == prompts.sum(prompt => Int(prompt.plays))
+}
+
+spec fn judged(verdict: Verdict, prompts: [Prompt], mix: Mix) -> [Prompt] {
+  prompts.filter(prompt => mix.worst_join(prompt) == verdict)
+}
+
 pub fn Tally.new(prompts: [Prompt], mix: Mix) -> Tally {
+  claim result.jarring.is_of(judged(:jarring, prompts, mix))
+  claim result.uneven.is_of(judged(:uneven, prompts, mix))
+  claim result.smooth.is_of(judged(:smooth, prompts, mix))
+
   // A prompt counts once, however many of its joins clash.
   claim result.jarring.prompts + result.uneven.prompts + result.smooth.prompts == prompts.size
   claim result.jarring.plays + result.uneven.plays + result.smooth.plays
@@ -27,6 +39,10 @@ pub fn Tally.new(prompts: [Prompt], mix: Mix) -> Tally {
 }
 
 pub fn Tally.get(self, verdict: Verdict) -> Count {
+  claim if verdict == :jarring { result == @jarring }
+  claim if verdict == :uneven { result == @uneven }
+  claim if verdict == :smooth { result == @smooth }
+
   match verdict {
     :jarring => @jarring
     :uneven => @uneven
@@ -35,8 +51,29 @@ pub fn Tally.get(self, verdict: Verdict) -> Count {
 }
 
 pub fn Tally.total(self) -> Count {
+  claim result.prompts == @jarring.prompts + @uneven.prompts + @smooth.prompts
+  claim result.plays == @jarring.plays + @uneven.plays + @smooth.plays
+
   Count {
     prompts: @jarring.prompts + @uneven.prompts + @smooth.prompts,
     plays: @jarring.plays + @uneven.plays + @smooth.plays,
   }
+}
+
+// A join counts once, however often it's heard.
+pub fn count_joins(verdict: Verdict, heard: Map<Join, Int>, mix: Mix) -> Int {
+  claim if mix.covers(heard.keys()) {
+    result == heard.keys().count(join => mix.judge(join) == verdict)
+  }
+
+  heard.count((join, _) => mix.judge(join) == verdict)
+}
+
+pub fn most_heard_jarring(prompts: [Prompt], mix: Mix) -> Prompt? {
+  claim if result is some(worst) { prompts.has(worst) and mix.worst_join(worst) == :jarring }
+  claim every prompt in prompts {
+    if mix.worst_join(prompt) == :jarring { result is some(worst) and prompt.plays <= worst.plays }
+  }
+
+  prompts.filter(prompt => mix.judge_prompt(prompt) == :jarring).max_by(prompt => prompt.plays)
 }
