@@ -2,7 +2,7 @@
 import icons { Icon }
 import ./picker
 import ./prompt_table { PromptTable }
-import ./selection { prompts_with }
+import ./selection { prompts_with, tally_with }
 import ./sound { Verdict }
 import ./studio
 import ./tally { Tally }
@@ -10,7 +10,7 @@ import ./wording { percent, verdict_label }
 
 pub view Affected() {
   live prompts = prompts_with(picker.clips, studio.library.prompts)
-  live tally = Tally(@prompts.map(id => studio.library.prompts[id]), studio.mix)
+  live tally = tally_with(picker.clips, studio.library.prompts, studio.mix)
 
   <section class="panel" aria-labelledby="affected-title" tabindex="-1">
     <header>

@@ -13,10 +13,15 @@ spec fn judged(verdict: Verdict, prompts: [Prompt], mix: Mix) -> [Prompt] {
   prompts.filter(prompt => mix.worst_join(prompt) == verdict)
 }
 
+// Each count has just the prompts with its verdict, and their plays.
+pub spec fn Tally.is_of(self, prompts: [Prompt], mix: Mix) -> Bool {
+  @jarring.is_of(judged(:jarring, prompts, mix))
+    and @uneven.is_of(judged(:uneven, prompts, mix))
+    and @smooth.is_of(judged(:smooth, prompts, mix))
+}
+
 pub fn Tally.new(prompts: [Prompt], mix: Mix) -> Tally {
-  claim result.jarring.is_of(judged(:jarring, prompts, mix))
-  claim result.uneven.is_of(judged(:uneven, prompts, mix))
-  claim result.smooth.is_of(judged(:smooth, prompts, mix))
+  claim result.is_of(prompts, mix)
 
   // A prompt counts once, however many of its joins clash.
   claim result.jarring.prompts + result.uneven.prompts + result.smooth.prompts == prompts.size
