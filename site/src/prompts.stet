@@ -20,8 +20,14 @@ spec fn Prompt.plays_together(self, join: Join) -> Bool {
   any i in 1..@clips.size { @clips[i - 1] == join.first and @clips[i] == join.second }
 }
 
+// A prompt may play the same join more than once.
+spec fn Prompt.times_played(self, join: Join) -> Int {
+  range_list(1, @clips.size).count(i => @clips[i - 1] == join.first and @clips[i] == join.second)
+}
+
 pub fn Prompt.joins(self) -> List<Join> {
   claim every join: Join { result.has(join) == @plays_together(join) }
+  claim every join: Join { result.count(it => it == join) == @times_played(join) }
   claim result.size == max(@clips.size - 1, 0)
   claim every i in 1..@clips.size {
     result[i - 1] == Join { first: @clips[i - 1], second: @clips[i] }
@@ -32,6 +38,10 @@ pub fn Prompt.joins(self) -> List<Join> {
   joins
 }
 
+spec fn weekly_plays(join: Join, prompts: [Prompt]) -> Int {
+  prompts.sum(prompt => prompt.plays * prompt.times_played(join))
+}
+
 // Returns each join that children hear, with how many times they hear it in a week. Everything that
 // looks for clashes looks only at these.
 pub fn heard_joins(prompts: [Prompt]) -> Map<Join, Int> {
@@ -39,9 +49,24 @@ pub fn heard_joins(prompts: [Prompt]) -> Map<Join, Int> {
     result.has(join) == any prompt in prompts { prompt.plays_together(join) }
   }
 
+  claim every join: Join { (result.get(join) else 0) == weekly_plays(join, prompts) }
+
   var heard = Map<Join, Int>()
-  for prompt in prompts {
-    for join in prompt.joins() { heard.get_or_insert(join, 0) += prompt.plays }
+  for done, prompt in prompts {
+    invariant every join: Join {
+      (heard.get(join) else 0) == weekly_plays(join, prompts[..done])
+    }
+
+    joins = prompt.joins()
+    for at, join in joins {
+      invariant every other: Join {
+        (heard.get(other) else 0)
+          == weekly_plays(other, prompts[..done])
+            + prompt.plays * joins[..at].count(it => it == other)
+      }
+
+      heard.get_or_insert(join, 0) += prompt.plays
+    }
   }
 
   heard
