@@ -54,6 +54,25 @@ test "a clip that jars nowhere isn't dragged in, so the others match its neighbo
   expect steps.map(step => (step.clip, step.aim.pitch)) == [(1, 30), (2, 30)]
 }
 
+test "a clip matches the median of those before and after it, measure by measure" {
+  heard = heard_once([join(1, 0), join(0, 2), join(0, 3)])
+  sounds: List<Sound> = [
+    Sound {},
+    Sound { loudness: 9, pitch: 40, speed: -1 },
+    Sound { loudness: 1, pitch: 42, speed: -9 },
+    Sound { loudness: 2, pitch: 53, speed: -2 },
+  ]
+
+  expect Plan(:retake, heard, Mix { sounds, limits }).steps.map(step => (step.clip, step.aim))
+    == [(0, Sound { loudness: 2, pitch: 42, speed: -2 })]
+}
+
+test "a level adjustment goes halfway between two loud neighbors, and keeps its own pitch" {
+  sounds: List<Sound> = [Sound { loudness: 50 }, Sound { pitch: 7 }, Sound { loudness: 61 }]
+  plan = Plan(:level, heard_once([join(0, 1), join(1, 2)]), Mix { sounds, limits })
+  expect plan.steps.map(step => (step.clip, step.aim)) == [(1, Sound { loudness: 55, pitch: 7 })]
+}
+
 test "a join that no retake can fix without opening another is left over" {
   plan = Plan(:retake, heard_once([join(0, 1), join(1, 2), join(2, 3)]), pitched([0, 0, 40, 40]))
   expect plan.steps.is_empty() and plan.leftovers() == [join(1, 2)]

@@ -80,6 +80,8 @@ pub spec fn Mix.covers(self, joins: [Join]) -> Bool {
 }
 
 pub fn Mix.with_sound(take self, clip: ClipId, sound: Sound) -> Mix {
+  claim result.limits == old @limits and result.sounds == (old @sounds).with_item_at(clip, sound)
+
   @sounds[clip] = sound
   self
 }
@@ -89,6 +91,9 @@ pub fn Mix.judge(self, join: Join) -> Verdict {
 }
 
 pub fn Mix.jumps_in(self, measure: Measure, join: Join) -> Bool {
+  spec gap = @sounds[join.first].get(measure) - @sounds[join.second].get(measure)
+  claim result == not (-@limits.get(measure) <= gap <= @limits.get(measure))
+
   @limits.is_exceeded(measure, @sounds[join.first], @sounds[join.second])
 }
 

@@ -1,4 +1,5 @@
 // What retaking or leveling one clip would do to its joins.
+import ./median { median, middle }
 import ./prompts { ClipId, Join, Mix }
 import ./sound { Sound, Verdict, house_voice }
 
@@ -25,6 +26,7 @@ pub fn Remedy.is_cured(self, join: Join, before: Mix, after: Mix) -> Bool {
 // A retake can match anything about a sound, and a level adjustment only its loudness.
 fn Remedy.matching(self, sound: Sound, target: Sound) -> Sound {
   claim if self == :level { result.pitch == sound.pitch and result.speed == sound.speed }
+  claim if self == :retake { result == target } else { result.loudness == target.loudness }
 
   match self {
     :retake => target
@@ -45,6 +47,24 @@ pub spec fn Step.leads(self, remedy: Remedy, joins: [Join], before: Mix, after: 
     and @opens == joins.filter(join => remedy.is_cured(join, after, before))
 }
 
+// The sound across each of a clip's joins, whether it plays before the clip or after it.
+pub spec fn neighbors(clip: ClipId, joins: [Join], mix: Mix) -> [Sound] {
+  require mix.covers(joins)
+
+  joins
+    .filter(join => join.first == clip or join.second == clip)
+    .map(join => mix.sounds[if join.second == clip { join.first } else { join.second }])
+}
+
+// Each measure has its own median, so this may not be the sound of any one clip.
+pub spec fn median_sound(sounds: [Sound]) -> Sound {
+  Sound {
+    loudness: middle(sounds.map(sound => sound.loudness)),
+    pitch: middle(sounds.map(sound => sound.pitch)),
+    speed: middle(sounds.map(sound => sound.speed)),
+  }
+}
+
 // A clip can match the house voice, or else the clips that it plays beside. The second saves
 // redoing a whole game that drifted together, for the sake of one clip that didn't.
 pub fn options(remedy: Remedy, clip: ClipId, joins: [Join], mix: Mix) -> List<Step> {
@@ -54,24 +74,46 @@ pub fn options(remedy: Remedy, clip: ClipId, joins: [Join], mix: Mix) -> List<St
   }
 
   claim if joins.any(join => join.has(clip) and remedy.is_needed(join, mix)) {
-    result.size == 2 and result[0].aim == remedy.matching(mix.sounds[clip], house_voice)
+    result.size == 2
+      and result[0].aim == remedy.matching(mix.sounds[clip], house_voice)
+      and result[1].aim
+        == remedy.matching(mix.sounds[clip], median_sound(neighbors(clip, joins, mix)))
   }
 
   own = joins.filter(join => join.has(clip))
   if not own.any(join => remedy.is_needed(join, mix)) { return [] }
 
-  var steps = List<Step>()
-  for target in [house_voice, typical_neighbor(clip, own, mix)] {
-    aim = remedy.matching(mix.sounds[clip], target)
-    after = (copy mix).with_sound(clip, aim)
-    fixes = own.filter(join => remedy.is_cured(join, mix, after))
-    opens = own.filter(join => remedy.is_cured(join, after, mix))
-    proof only_own_joins_change(remedy, clip, joins, mix, after)
-    proof only_own_joins_change(remedy, clip, joins, after, mix)
-    steps.push(Step { clip, aim, fixes, opens })
-  }
+  to_house = step_toward(house_voice, remedy, clip, own, mix)
+  to_neighbors = step_toward(typical_neighbor(clip, own, mix), remedy, clip, own, mix)
+  proof own_joins_are_enough(to_house, remedy, joins, mix)
+  proof own_joins_are_enough(to_neighbors, remedy, joins, mix)
+  prove own.map(join => mix.sounds[join.other(clip)]) == neighbors(clip, joins, mix)
+  [to_house, to_neighbors]
+}
 
-  steps
+fn step_toward(target: Sound, remedy: Remedy, clip: ClipId, own: [Join], mix: Mix) -> Step {
+  proved require mix.covers(own) and clip < mix.sounds.size
+  claim result.clip == clip and result.aim == remedy.matching(mix.sounds[clip], target)
+  claim result.leads(remedy, own, mix, mix.with_sound(clip, result.aim))
+
+  aim = remedy.matching(mix.sounds[clip], target)
+  after = (copy mix).with_sound(clip, aim)
+  fixes = own.filter(join => remedy.is_cured(join, mix, after))
+  opens = own.filter(join => remedy.is_cured(join, after, mix))
+  Step { clip, aim, fixes, opens }
+}
+
+proof fn own_joins_are_enough(step: Step, remedy: Remedy, joins: [Join], mix: Mix) {
+  require mix.covers(joins) and step.clip < mix.sounds.size
+
+  spec after = mix.with_sound(step.clip, step.aim)
+
+  require step.leads(remedy, joins.filter(join => join.has(step.clip)), mix, after)
+
+  claim step.leads(remedy, joins, mix, after)
+
+  only_own_joins_change(remedy, step.clip, joins, mix, after)
+  only_own_joins_change(remedy, step.clip, joins, after, mix)
 }
 
 proof fn only_own_joins_change(remedy: Remedy, clip: ClipId, joins: [Join], a: Mix, b: Mix) {
@@ -86,6 +128,9 @@ proof fn only_own_joins_change(remedy: Remedy, clip: ClipId, joins: [Join], a: M
 }
 
 fn typical_neighbor(clip: ClipId, own: [Join], mix: Mix) -> Sound {
+  proved require mix.covers(own)
+  claim result == median_sound(own.map(join => mix.sounds[join.other(clip)]))
+
   sounds = own.map(join => mix.sounds[join.other(clip)])
   Sound {
     loudness: median(sounds.map(sound => sound.loudness)),
@@ -93,13 +138,6 @@ fn typical_neighbor(clip: ClipId, own: [Join], mix: Mix) -> Sound {
     speed: median(sounds.map(sound => sound.speed)),
   }
 }
-
-fn median(values: [Int]) -> Int {
-  sorted = values.sorted()
-  (sorted[(sorted.size - 1) / 2] + sorted[sorted.size / 2]) / 2
-}
-
-expect median([9, -4, 1]) == 1 and median([30, 2, 4, -1]) == 3
 
 // How many times a week children hear the joins that this step fixes.
 pub fn Step.times_heard(self, heard: Map<Join, Int>) -> Int { @fixes.sum(join => heard[join]) }
