@@ -2,6 +2,8 @@
 import ./prompts { ClipId, Join, Mix }
 import ./steps { Remedy, Step, options }
 
+part proofs/plan
+
 pub type Plan {
   pub readonly remedy: Remedy,
   pub readonly joins: List<Join>,
@@ -11,6 +13,7 @@ pub type Plan {
   // The clips that were in a clash at the start, and haven't had a step yet.
   waiting: List<ClipId>,
 }
+  claim has_no_repeats(@joins)
   claim @stages.size == @steps.size + 1
   claim every stage in @stages {
     stage.sounds.size == @stages[0].sounds.size and stage.covers(@joins)
@@ -72,7 +75,50 @@ pub fn Plan.new(remedy: Remedy, heard: Map<Join, Int>, start: Mix) -> Plan {
 
 // The clashes that are still there after the last step.
 pub fn Plan.leftovers(self) -> List<Join> {
+  claim every join: Join {
+    result.has(join) == (@joins.has(join) and @stages[@steps.size].judge(join) == @remedy.cures)
+  }
+
+  claim has_no_repeats(result)
+
+  // However far the list has got, each clash is either fixed further down or shown here. None
+  // that's shown here has been credited to a step.
+  claim every done in 0..=@steps.size {
+    every join in @joins {
+      if @remedy.is_needed(join, @stages[done]) {
+        result.has(join) or any turn in done..@steps.size { @steps[turn].fixes.has(join) }
+      }
+    }
+  }
+
+  claim every step in @steps {
+    every join in step.fixes { not result.has(join) }
+  }
+
+  // The credits and the leftovers add up to the clashes at the start and those that were opened.
+  claim @steps.sum(step => step.fixes.size) + result.size
+    == count_clashes(@remedy, @joins, @stages[0]) + @steps.sum(step => step.opens.size)
+
+  prove every done in 0..=@steps.size {
+    every join in @joins { is_accounted_for(self, join, done) }
+  } by {
+    clashes_last_until_fixed(self, done)
+  }
+
+  proof credits_add_up(self, @steps.size)
   @joins.filter(join => @remedy.is_needed(join, @stages[@steps.size]))
+}
+
+spec fn has_no_repeats(joins: [Join]) -> Bool {
+  every later in 0..joins.size {
+    every earlier in 0..later { joins[earlier] != joins[later] }
+  }
+}
+
+spec fn count_clashes(remedy: Remedy, joins: [Join], mix: Mix) -> Int {
+  require mix.covers(joins)
+
+  joins.count(join => remedy.is_needed(join, mix))
 }
 
 fn is_in_clash(clip: ClipId, remedy: Remedy, joins: [Join], mix: Mix) -> Bool {
