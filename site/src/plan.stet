@@ -1,5 +1,6 @@
 // Chooses which clips to retake, or to level, one clip at a time.
 import ./prompts { ClipId, Join, Mix }
+import ./ranking { Turn, has_clash }
 import ./steps { Remedy, Step, options }
 
 part proofs/plan
@@ -32,13 +33,13 @@ pub type Plan {
     }
   }
   // Only a clip that was in a clash at the start gets a step, and every step is worth taking.
-  claim every step in @steps { is_in_clash(step.clip, @remedy, @joins, @stages[0]) }
+  claim every step in @steps { has_clash(step.clip, @remedy, @joins, @stages[0]) }
   claim every step in @steps { step.fixes.size > step.opens.size }
   // A clip that was in no clash at the start is never put in one.
   claim every step in @steps {
     every join in step.opens {
-      is_in_clash(join.first, @remedy, @joins, @stages[0])
-        and is_in_clash(join.second, @remedy, @joins, @stages[0])
+      has_clash(join.first, @remedy, @joins, @stages[0])
+        and has_clash(join.second, @remedy, @joins, @stages[0])
     }
   }
   // No clash is forgotten. Each is either credited to a step, or still there at the end.
@@ -50,10 +51,10 @@ pub type Plan {
   // The rest say just which clips are waiting.
   claim every step in @steps { not @waiting.has(step.clip) }
   claim every clip in @waiting {
-    clip < @stages[0].sounds.size and is_in_clash(clip, @remedy, @joins, @stages[0])
+    clip < @stages[0].sounds.size and has_clash(clip, @remedy, @joins, @stages[0])
   }
   claim every clip in 0..@stages[0].sounds.size {
-    if is_in_clash(clip, @remedy, @joins, @stages[0]) {
+    if has_clash(clip, @remedy, @joins, @stages[0]) {
       @waiting.has(clip) or @steps.any(step => step.clip == clip)
     }
   }
@@ -64,13 +65,38 @@ pub fn Plan.new(remedy: Remedy, heard: Map<Join, Int>, start: Mix) -> Plan {
   }
 
   claim result.remedy == remedy and result.joins == heard.keys() and result.stages[0] == start
-  claim result.has_none_better(0)
+  claim result.is_ranked(heard) and result.turn(result.steps.size).ends_the_list()
 
   joins = heard.keys()
   waiting = clashing_clips(remedy, joins, start)
   var plan = Plan { remedy, joins, steps: [], stages: [start], waiting }
-  while plan.best_step(heard) is some(step) { plan.add(step) }
+  while plan.best_step(heard) is some(step) {
+    invariant plan.is_ranked(heard)
+
+    spec before = plan
+    proof allowed_step_fits(plan, step)
+    plan.add(step)
+    proof stays_ranked(before, plan, heard)
+  }
+
   plan
+}
+
+// Where the list stood after its first `done` steps.
+pub spec fn Plan.turn(self, done: Int) -> Turn {
+  require 0 <= done <= @steps.size
+
+  Turn {
+    remedy: @remedy,
+    joins: @joins,
+    start: @stages[0],
+    earlier: @steps[..done],
+    now: @stages[done],
+  }
+}
+
+pub spec fn Plan.is_ranked(self, heard: Map<Join, Int>) -> Bool {
+  every done in 0..@steps.size { @turn(done).goes_to(@steps[done], heard) }
 }
 
 // The clashes that are still there after the last step.
@@ -122,10 +148,17 @@ spec fn count_clashes(remedy: Remedy, joins: [Join], mix: Mix) -> Int {
 }
 
 fn is_in_clash(clip: ClipId, remedy: Remedy, joins: [Join], mix: Mix) -> Bool {
+  claim if mix.covers(joins) { result == has_clash(clip, remedy, joins, mix) }
+
   joins.any(join => join.has(clip) and remedy.is_needed(join, mix))
 }
 
 fn clashing_clips(remedy: Remedy, joins: [Join], mix: Mix) -> List<ClipId> {
+  proved require mix.covers(joins)
+  claim every clip: ClipId {
+    result.has(clip) == (clip < mix.sounds.size and has_clash(clip, remedy, joins, mix))
+  }
+
   var clips = List<ClipId>()
   for clip in 0..mix.sounds.size {
     if is_in_clash(clip, remedy, joins, mix) { clips.push(clip) }
@@ -134,28 +167,54 @@ fn clashing_clips(remedy: Remedy, joins: [Join], mix: Mix) -> List<ClipId> {
   clips
 }
 
-// A tie goes to the step whose fixes are heard most, and then to the one that opens the fewest.
+// A tie goes to the step whose fixes are heard most, then to the one that opens the fewest, then to
+// the clip that was recorded first, and last to the house voice.
 fn Plan.best_step(self, heard: Map<Join, Int>) -> Step? {
   claim if result is some(step) {
-    @can_take(step) and @has_none_better(step.fixes.size)
+    @turn(@steps.size).goes_to(step, heard)
   } else {
-    @has_none_better(0)
+    @turn(@steps.size).ends_the_list()
   }
 
-  @choices().max_by(step => (step.fixes.size, step.times_heard(heard), -step.opens.size))
+  @choices().max_by(
+    step => (
+      step.fixes.size,
+      step.times_heard(heard),
+      -step.opens.size,
+      -step.clip,
+      step.matches_house_voice(@remedy),
+    )
+  )
 }
 
 fn Plan.choices(self) -> List<Step> {
-  claim every step in result { @can_take(step) }
-  claim every clip in @waiting {
-    every step in options(@remedy, clip, @joins, @stages[@steps.size]) {
-      if @is_worthwhile(step) { result.has(step) }
-    }
+  spec turn = @turn(@steps.size)
+  claim every step in result { turn.allows(step) }
+  claim every step: Step {
+    if turn.allows(step) { result.has(step) }
   }
 
+  proof waiting_is_right(self)
   var choices = List<Step>()
-  for clip in @waiting {
-    for step in options(@remedy, clip, @joins, @stages[@steps.size]) {
+  for done, clip in @waiting {
+    invariant every step in choices { turn.allows(step) }
+    invariant every step: Step {
+      if turn.allows(step) and @waiting[..done].has(step.clip) { choices.has(step) }
+    }
+
+    tried = options(@remedy, clip, @joins, @stages[@steps.size])
+    prove every step: Step {
+      if turn.allows(step) and step.clip == clip { tried.has(step) }
+    }
+
+    for at, step in tried {
+      invariant every other in choices { turn.allows(other) }
+      invariant every other: Step {
+        if turn.allows(other) and (@waiting[..done].has(other.clip) or tried[..at].has(other)) {
+          choices.has(other)
+        }
+      }
+
       if @is_worthwhile(step) { choices.push(step) }
     }
   }
@@ -163,18 +222,13 @@ fn Plan.choices(self) -> List<Step> {
   choices
 }
 
-// No clip that's waiting has a worthwhile step that fixes more joins than this.
-spec fn Plan.has_none_better(self, fixed: Int) -> Bool {
-  every clip in @waiting {
-    every step in options(@remedy, clip, @joins, @stages[@steps.size]) {
-      if @is_worthwhile(step) { step.fixes.size <= fixed }
-    }
-  }
-}
-
 // A step has to leave fewer clashes than it found. It can open a join only with a clip that's still
 // waiting, so it never undoes an earlier step, or drags in a clip that was fine.
 fn Plan.is_worthwhile(self, step: Step) -> Bool {
+  proved require @waiting.has(step.clip) and step.is_option(@remedy, @joins, @stages[@steps.size])
+  claim result == @turn(@steps.size).allows(step)
+
+  proof waiting_is_right(self)
   step.fixes.size > step.opens.size
     and step.opens.all(join => @waiting.has(join.first) and @waiting.has(join.second))
 }
@@ -182,15 +236,16 @@ fn Plan.is_worthwhile(self, step: Step) -> Bool {
 spec fn Plan.can_take(self, step: Step) -> Bool {
   mix = @stages[@steps.size]
   @waiting.has(step.clip)
-    and @is_worthwhile(step)
+    and step.fixes.size > step.opens.size
+    and (every join in step.opens { @waiting.has(join.first) and @waiting.has(join.second) })
     and step.clip < mix.sounds.size
     and step.leads(@remedy, @joins, mix, mix.with_sound(step.clip, step.aim))
 }
 
-// Every step comes through here, so each one was the best that could be taken at its turn.
 fn Plan.add(edit self, take step: Step) {
-  proved require @can_take(step) and @has_none_better(step.fixes.size)
+  proved require @can_take(step)
   claim @remedy == old @remedy and @joins == old @joins and @stages[0] == old @stages[0]
+  claim @steps == old @steps + [step] and @stages[..@steps.size] == old @stages
 
   after = @stages[@steps.size].with_sound(step.clip, step.aim)
 

@@ -41,6 +41,12 @@ test "more joins beat more plays, and plays settle a tie" {
   expect plan.steps.map(step => step.clip) == [2, 1, 0]
 }
 
+test "a tie in plays goes to the step that opens fewer joins, and then to the earlier clip" {
+  joins = [join(0, 1), join(0, 2), join(0, 3), join(3, 4), join(5, 6), join(5, 7)]
+  expect retakes(joins, [30, 0, 0, 32, 0, 30, 0, 0]).map(step => step.clip) == [5, 0, 3]
+  expect retakes([join(2, 3), join(0, 1)], [30, 0, 30, 0]).map(step => step.clip) == [0, 2]
+}
+
 test "a clip that strayed with its neighbor opens a join, which a later retake fixes" {
   joins = [join(0, 1), join(0, 2), join(0, 3), join(3, 4)]
   expect retakes(joins, [30, 0, 0, 32, 0]) == [

@@ -65,6 +65,17 @@ pub spec fn median_sound(sounds: [Sound]) -> Sound {
   }
 }
 
+// The step takes its clip to one of the two aims that are tried, and says truly what that does.
+pub spec fn Step.is_option(self, remedy: Remedy, joins: [Join], mix: Mix) -> Bool {
+  opaque
+
+  mix.covers(joins)
+    and @clip < mix.sounds.size
+    and @leads(remedy, joins, mix, mix.with_sound(@clip, @aim))
+    and (@aim == remedy.matching(mix.sounds[@clip], house_voice)
+      or @aim == remedy.matching(mix.sounds[@clip], median_sound(neighbors(@clip, joins, mix))))
+}
+
 // A clip can match the house voice, or else the clips that it plays beside. The second saves
 // redoing a whole game that drifted together, for the sake of one clip that didn't.
 pub fn options(remedy: Remedy, clip: ClipId, joins: [Join], mix: Mix) -> List<Step> {
@@ -78,6 +89,13 @@ pub fn options(remedy: Remedy, clip: ClipId, joins: [Join], mix: Mix) -> List<St
       and result[0].aim == remedy.matching(mix.sounds[clip], house_voice)
       and result[1].aim
         == remedy.matching(mix.sounds[clip], median_sound(neighbors(clip, joins, mix)))
+  }
+
+  claim every step in result { step.is_option(remedy, joins, mix) }
+  claim every step: Step {
+    if step.clip == clip and step.is_option(remedy, joins, mix) and step.fixes.size > 0 {
+      result.has(step)
+    }
   }
 
   own = joins.filter(join => join.has(clip))
@@ -139,5 +157,17 @@ fn typical_neighbor(clip: ClipId, own: [Join], mix: Mix) -> Sound {
   }
 }
 
+pub spec fn plays_of(joins: [Join], heard: Map<Join, Int>) -> Int {
+  joins.sum(join => heard.get(join) else 0)
+}
+
 // How many times a week children hear the joins that this step fixes.
-pub fn Step.times_heard(self, heard: Map<Join, Int>) -> Int { @fixes.sum(join => heard[join]) }
+pub fn Step.times_heard(self, heard: Map<Join, Int>) -> Int {
+  claim result == plays_of(@fixes, heard)
+
+  @fixes.sum(join => heard[join])
+}
+
+pub fn Step.matches_house_voice(self, remedy: Remedy) -> Bool {
+  @aim == remedy.matching(@aim, house_voice)
+}

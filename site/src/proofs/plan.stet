@@ -56,3 +56,30 @@ proof fn fixed_or_still_there(step: Step, remedy: Remedy, joins: [Join], before:
     if remedy.is_needed(join, before) { step.fixes.has(join) or remedy.is_needed(join, after) }
   }
 }
+
+proof fn stays_ranked(before: Plan, after: Plan, heard: Map<Join, Int>) {
+  spec done = before.steps.size
+
+  require after.remedy == before.remedy
+    and after.joins == before.joins
+    and after.steps.size == done + 1
+  require after.steps[..done] == before.steps and after.stages[..done + 1] == before.stages
+  require before.is_ranked(heard) and before.turn(done).goes_to(after.steps[done], heard)
+
+  claim after.is_ranked(heard)
+
+  prove every turn in 0..=done { identical(after.turn(turn), before.turn(turn)) }
+}
+
+proof fn waiting_is_right(plan: Plan) {
+  claim every clip: ClipId {
+    plan.waiting.has(clip) == plan.turn(plan.steps.size).is_waiting(clip)
+  }
+}
+
+proof fn allowed_step_fits(plan: Plan, step: Step) {
+  require plan.turn(plan.steps.size).allows(step)
+  claim plan.can_take(step)
+
+  waiting_is_right(plan)
+}
