@@ -5,6 +5,8 @@ import ./sound { Offset }
 pub spec fn middle(values: [Offset]) -> Offset {
   opaque
 
+  // No list that code can hold is as long as this.
+  if values.size > Size.max_items() { return 0 }
   if values.size == 0 { return 0 }
   sorted = values.sorted()
   half = values.size / 2

@@ -1,8 +1,10 @@
 // Chooses which clips to retake, or to level, one clip at a time.
 import ./prompts { ClipId, Join, Mix }
-import ./ranking { Turn, has_clash }
-import ./steps { Remedy, Step, options }
+import ./ranking { Turn, beats, has_clash }
+import ./sound { Sound, house_voice }
+import ./steps { Remedy, Step, median_sound, neighbors, options }
 
+part proofs/loudness
 part proofs/plan
 
 pub type Plan {
@@ -80,6 +82,37 @@ pub fn Plan.new(remedy: Remedy, heard: Map<Join, Int>, start: Mix) -> Plan {
   }
 
   plan
+}
+
+// Change any clips' loudness, or its limit, and the retake list has the same clips in the same
+// order. Each has the same credit, opens the same joins, and aims for the same pitch and speed.
+pub proof fn loudness_has_no_say(heard: Map<Join, Int>, a: Mix, b: Mix) {
+  require differ_only_in_loudness(a, b)
+  require every join, _ in heard { join.first < a.sounds.size and join.second < a.sounds.size }
+  claim if Plan.new(:retake, heard, a) returns one and Plan.new(:retake, heard, b) returns other {
+    are_same_retakes(one.steps, other.steps)
+  }
+
+  if Plan.new(:retake, heard, a) returns one and Plan.new(:retake, heard, b) returns other {
+    lists_agree(one, other, heard)
+  }
+}
+
+spec fn is_same_delivery(a: Sound, b: Sound) -> Bool { a.pitch == b.pitch and a.speed == b.speed }
+
+spec fn differ_only_in_loudness(a: Mix, b: Mix) -> Bool {
+  a.limits.pitch == b.limits.pitch
+    and a.limits.speed == b.limits.speed
+    and a.sounds.size == b.sounds.size
+    and every clip in 0..a.sounds.size { is_same_delivery(a.sounds[clip], b.sounds[clip]) }
+}
+
+spec fn is_same_retake(a: Step, b: Step) -> Bool {
+  a.clip == b.clip and a.fixes == b.fixes and a.opens == b.opens and is_same_delivery(a.aim, b.aim)
+}
+
+spec fn are_same_retakes(a: [Step], b: [Step]) -> Bool {
+  a.size == b.size and every turn in 0..a.size { is_same_retake(a[turn], b[turn]) }
 }
 
 // Where the list stood after its first `done` steps.
