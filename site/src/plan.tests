@@ -1,4 +1,5 @@
 import random
+import ./model
 import ./prompts { Prompt, heard_joins }
 import ./sound { Limits, Sound, house_voice }
 
@@ -98,7 +99,7 @@ test "a clip that plays beside no other is left alone, however far it strays" {
 }
 
 // A few clips, so that ties, repeats and clips that follow themselves are all common.
-fn small_library(seed: u32) -> (Map<Join, Int>, Mix) {
+fn small_script(seed: u32) -> (List<Prompt>, Mix) {
   var rng = random.new(seed)
   sounds = List.filled_by(7, _ => Sound {
     loudness: rng.between(-4, 4),
@@ -113,7 +114,19 @@ fn small_library(seed: u32) -> (Map<Join, Int>, Mix) {
   })
 
   tight = Limits { loudness: rng.below(4), pitch: rng.below(4), speed: rng.below(4) }
-  (heard_joins(prompts), Mix { sounds, limits: tight })
+  (prompts, Mix { sounds, limits: tight })
+}
+
+fn small_library(seed: u32) -> (Map<Join, Int>, Mix) {
+  (prompts, mix) = small_script(seed)
+  (heard_joins(prompts), mix)
+}
+
+test "a list is the one that the plain model makes" (seed: u32, remedy: Remedy) {
+  (prompts, start) = small_script(seed)
+  plan = Plan(remedy, heard_joins(prompts), start)
+  expect model.Listing { steps: plan.steps, stages: plan.stages, leftovers: plan.leftovers() }
+    == model.listing(remedy, prompts, start)
 }
 
 fn clashes(remedy: Remedy, heard: Map<Join, Int>, mix: Mix) -> List<Join> {
