@@ -1,5 +1,5 @@
-// The figures in the page tests are for the library that the page opens with. They were worked out
-// from its measurements by a separate program.
+// The figures in most page tests are for the library that the page opens with. They were worked out
+// from its measurements by a separate program. See other_libraries.tests for the rest.
 import test_tabs { css, open_tab }
 
 with test_tabs

@@ -1,0 +1,218 @@
+// Reads the page for libraries, limits and previews other than those that it opens with, and
+// compares it with the plain model.
+import csv
+import json
+import test_tabs { BrowserTab, css, open_tab }
+import ./library { Library, invent }
+import ./model { Listing }
+import ./prompts { ClipId, Mix, Prompt }
+import ./sound { Limits, Sound, Verdict }
+import ./steps { Remedy }
+
+with test_tabs
+
+// `retakes` is how many are previewed.
+data Scene { seed: Int, limits: Limits = Limits {}, retakes: Int = 0 }
+
+// These have leftovers on the level list, on the retake list, and on both.
+const scenes: List<Scene> = [
+  Scene { seed: 32 },
+  Scene { seed: 64, retakes: 5 },
+  Scene { seed: 15, limits: Limits { loudness: 3, pitch: 3, speed: 4 }, retakes: 10 },
+]
+
+fn open_scene(scene: Scene) -> BrowserTab {
+  tab = open_tab("/")
+  tab.store(:local, "settings", "\{\"seed\":{scene.seed},\"limits\":{json.encode(scene.limits)}}")
+  tab.reload()
+  tab.type("Retakes to preview", "{scene.retakes}")
+  tab
+}
+
+fn expected_lists(scene: Scene, library: Library) -> (Listing, Listing) {
+  today = Mix { sounds: library.clips.map(clip => clip.sound), limits: scene.limits }
+  retakes = model.listing(:retake, library.prompts, today)
+  (retakes, model.listing(:level, library.prompts, retakes.stages[scene.retakes]))
+}
+
+fn words(clips: [ClipId], library: Library) -> Text {
+  clips.map(clip => library.clips[clip].text).join(" ")
+}
+
+fn judged(verdict: Verdict, prompts: [Prompt], mix: Mix) -> List<Prompt> {
+  prompts.filter(prompt => model.verdict(prompt.clips, mix) == verdict)
+}
+
+fn plays(prompts: [Prompt]) -> Text { prompts.sum(prompt => Int(prompt.plays)).with_commas() }
+
+fn in_tenths(gap: Int) -> Text { (F64(gap.abs()) / 10.0).to_fixed(1) }
+
+// How a step changes its clip's loudness, pitch and speed.
+fn changes(list: Listing, turn: Size) -> (Text, Text, Text) {
+  (from, to) = (list.stages[turn].sounds[list.steps[turn].clip], list.steps[turn].aim)
+  (louder, higher, faster) =
+    (to.loudness - from.loudness, to.pitch - from.pitch, to.speed - from.speed)
+  (
+    if louder == 0 {
+      "same loudness"
+    } else {
+      "{in_tenths(louder)} dB {if louder > 0 { "louder" } else { "quieter" }}"
+    },
+    if higher == 0 {
+      "same pitch"
+    } else {
+      "{in_tenths(higher)} semitones {if higher > 0 { "higher" } else { "lower" }}"
+    },
+    if faster == 0 {
+      "same speed"
+    } else {
+      "{faster.abs()} wpm {if faster > 0 { "faster" } else { "slower" }}"
+    },
+  )
+}
+
+fn check_rows(tab: BrowserTab, remedy: Remedy, list: Listing, library: Library) {
+  expect tab.texts(css(".rank")) == List.filled_by(list.steps.size, turn => "{turn + 1}")
+  expect tab.texts(css(".step .words")) == list.steps.map(step => words([step.clip], library))
+  expect tab.texts(css(".credit")) == list.steps.map(step => {
+    fixed = "{step.fixes.size.with_noun("join", "joins")} fixed"
+    if step.opens.is_empty() { fixed } else { "{fixed} opens {step.opens.size}" }
+  })
+
+  (directions, effects) = (tab.texts(css(".direction")), tab.texts(css(".effect")))
+  heard = model.joins_of(library.prompts)
+  jarring = list.stages.map(stage => judged(:jarring, library.prompts, stage).size)
+  for turn, step in list.steps {
+    (loudness, pitch, speed) = changes(list, turn)
+    session = "{library.sessions[library.clips[step.clip].session].name} session"
+    if remedy == :level {
+      times = model.plays_of(step.fixes, heard).with_commas()
+      expect directions[turn] == "Make it {loudness}"
+      expect effects[turn] == "{session} · the fix is heard {times} times a week"
+    } else {
+      aim = if step.aim == Sound {} { "house voice" } else { "neighbors" }
+      expect directions[turn] == "Match {aim}: {pitch}, {speed}"
+      expect effects[turn] == "{session} · {relief(jarring[turn] - jarring[turn + 1])}"
+    }
+  }
+}
+
+fn relief(fewer: Int) -> Text {
+  if fewer == 0 { return "as many prompts jar" }
+  way = if fewer > 0 { "fewer" } else { "more" }
+  fewer.abs().with_noun("{way} prompt jars", "{way} prompts jar")
+}
+
+fn check_download(tab: BrowserTab, list: Listing, library: Library) {
+  tab.click("Download")
+  file = tab.downloads().last() else panic("nothing was downloaded")
+  rows = csv.rows(file.text(), ',').map(row => row.join("|"))
+  expect rows.size == list.steps.size + 1
+  expect rows[0] == "Rank|Clip|Session|Loudness|Pitch|Speed|Joins fixed|Joins opened|Check it in"
+  for turn, step in list.steps {
+    clip = library.clips[step.clip]
+    (loudness, pitch, speed) = changes(list, turn)
+    helped =
+      library.prompts.filter(prompt => model.joins_of([prompt]).any(it => step.fixes.has(it.join)))
+    example = helped.sorted_by(prompt => -Int(prompt.plays))[0]
+    expect rows[turn + 1]
+      == "{turn + 1}|{clip.text}|{library.sessions[clip.session].name}|{loudness}|{pitch}|{speed}|"
+        + "{step.fixes.size}|{step.opens.size}|{words(example.clips, library)}"
+  }
+}
+
+test "every row, leftover and downloaded line of both lists is the model's" {
+  set_time_limit(120s)
+  scene = scenes[each(0..3)]
+  library = invent(scene.seed)
+  (retakes, levels) = expected_lists(scene, library)
+  expect retakes.leftovers.is_empty() == (scene.seed == 32)
+  expect levels.leftovers.is_empty() == (scene.seed == 64)
+
+  tab = open_scene(scene)
+  for (title, remedy, list) in [
+    ("Retakes", Remedy.retake, retakes),
+    ("Level adjustments", Remedy.level, levels),
+  ] {
+    tab.click("{title} ({list.steps.size})")
+    check_rows(tab, remedy, list, library)
+    check_download(tab, list, library)
+    expect tab.texts(css(".leftovers .sentence"))
+      == list.leftovers.map(join => words([join.first, join.second], library))
+  }
+}
+
+test "library 32 leaves 16 uneven joins over, and leveling leaves just those" {
+  tab = open_scene(Scene { seed: 32 })
+  expect tab.count(css(".leftovers")) == 0
+
+  tab.click("Level adjustments (14)")
+  animals = "lion zebra monkey giraffe hippo sheep whale octopus crab dolphin turtle seahorse "
+    + "penguin walrus seal reindeer"
+  expect tab.is_visible("16 joins left over")
+  expect tab.texts(css(".leftovers li"))
+    == animals.split(' ').list().map(animal => "{animal} have a tail?")
+
+  tab.click("Preview these adjustments")
+  expect tab.texts(css(".figures strong")) == ["122", "237", "149,603", "16"]
+  expect tab.count(css(".leftovers .seam.is-uneven")) == 16
+
+  tab.type("Search prompts", "Does the lion have a tail?")
+  tab.click("Does the lion have a tail?")
+  expect tab.texts(css(".stories p"))[1]
+    == "Recorded 15 months apart. It’s left over at the end of the list."
+}
+
+fn check_selection(tab: BrowserTab, clips: [ClipId], library: Library, mix: Mix) {
+  affected = library.prompts.filter(prompt => prompt.clips.any(clip => clips.has(clip)))
+  expect tab.texts(css(".reach"))[0]
+    .starts_with("{clips.size} clips in {affected.size} prompts, heard {plays(affected)} times")
+  expect tab.count(css(".chart-pitch .dot:not(.faded)")) == clips.size
+  for (label, verdict) in [
+    ("Jarring", Verdict.jarring),
+    ("Uneven", Verdict.uneven),
+    ("Smooth", Verdict.smooth),
+  ] {
+    prompts = judged(verdict, affected, mix)
+    expect tab.texts(css(".share-legend .is-{verdict.name}"))
+      == ["{label} {prompts.size.with_noun("prompt", "prompts")}, {plays(prompts)} plays"]
+  }
+}
+
+test "in a preview, the headline, each session and each brush show the model's figures" {
+  set_time_limit(120s)
+  scene = Scene { seed: 64, retakes: 5 }
+  library = invent(scene.seed)
+  mix = expected_lists(scene, library).1.stages[0]
+  tab = open_scene(scene)
+
+  verdicts =
+    model.joins_of(library.prompts).map(it => model.verdict([it.join.first, it.join.second], mix))
+  jarring = judged(:jarring, library.prompts, mix)
+  expect tab.texts(css(".figures strong")) == [
+    "{verdicts.count(it => it == :jarring)}",
+    "{jarring.size}",
+    plays(jarring),
+    "{verdicts.count(it => it == :uneven)}",
+  ]
+  expect tab.texts(css(".example"))
+    == [words(jarring.sorted_by(it => -Int(it.plays))[0].clips, library)]
+
+  ids = List.filled_by(library.clips.size, id => ClipId(id))
+  for row, session in library.sessions {
+    tab.click(css(".session", showing: session.name))
+    check_selection(tab, ids.filter(id => library.clips[id].session == row), library, mix)
+  }
+
+  // Zero is in each brush, so it takes in the clips that were retaken in the house voice.
+  for (chart, readings) in [
+    ("Loudness", mix.sounds.map(it => it.loudness)),
+    ("Pitch", mix.sounds.map(it => it.pitch)),
+    ("Speed", mix.sounds.map(it => it.speed)),
+  ] {
+    tab.click("Clear selection")
+    tab.type("{chart} from", "0")
+    tab.type("{chart} to", "4")
+    check_selection(tab, ids.filter(id => 0 <= readings[id] <= 4), library, mix)
+  }
+}
