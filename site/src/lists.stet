@@ -120,7 +120,15 @@ view Leftovers(plan: Plan) {
     <h3>"{joins.size.with_noun("join", "joins")} left over"</h3>
     <p>"The list found no safe fix for these, so judge them by ear."</p>
     <ul>
-      for i, join in joins key i { <li><Sentence clips={[join.first, join.second]}/></li> }
+      for i, join in joins key i {
+        <li>
+          <Sentence clips={[join.first, join.second]}/>
+          // Such a join doesn't have this clash yet, so it would seem to be here by mistake.
+          if plan.steps.find_where(step => step.opens.has(join)) is some(turn) {
+            <small class="muted">" opened by step {turn + 1}"</small>
+          }
+        </li>
+      }
     </ul>
   </div>
 }

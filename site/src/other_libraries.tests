@@ -163,6 +163,22 @@ test "library 32 leaves 16 uneven joins over, and leveling leaves just those" {
     == "Recorded 15 months apart. It’s left over at the end of the list."
 }
 
+test "a leftover that's smooth today names the step that opens it" {
+  scene = Scene { seed: 76 }
+  library = invent(scene.seed)
+  (_, levels) = expected_lists(scene, library)
+  tab = open_scene(scene)
+  tab.click("Level adjustments ({levels.steps.size})")
+  expect tab.count(css(".leftovers .seam.is-smooth")) == 2
+    and tab.count(css(".leftovers .seam.is-uneven")) == 3
+  expect tab.texts(css(".leftovers li")) == levels.leftovers.map(join => {
+    clips = [join.first, join.second]
+    since = levels.stages.find_where(stage => model.verdict(clips, stage) == :uneven)
+      else panic("a leftover clashes at the end")
+    words(clips, library) + if since == 0 { "" } else { " opened by step {since}" }
+  })
+}
+
 fn check_selection(tab: BrowserTab, clips: [ClipId], library: Library, mix: Mix) {
   affected = library.prompts.filter(prompt => prompt.clips.any(clip => clips.has(clip)))
   expect tab.texts(css(".reach"))[0]
