@@ -73,6 +73,7 @@ pub fn Plan.new(remedy: Remedy, heard: Map<Join, Int>, start: Mix) -> Plan {
   waiting = clashing_clips(remedy, joins, start)
   var plan = Plan { remedy, joins, steps: [], stages: [start], waiting }
   while plan.best_step(heard) is some(step) {
+    // Each step so far won its turn, and adding another doesn't change those turns.
     invariant plan.is_ranked(heard)
 
     spec before = plan
@@ -230,16 +231,7 @@ fn Plan.choices(self) -> List<Step> {
   proof waiting_is_right(self)
   var choices = List<Step>()
   for done, clip in @waiting {
-    invariant every step in choices { turn.allows(step) }
-    invariant every step: Step {
-      if turn.allows(step) and @waiting[..done].has(step.clip) { choices.has(step) }
-    }
-
     tried = options(@remedy, clip, @joins, @stages[@steps.size])
-    prove every step: Step {
-      if turn.allows(step) and step.clip == clip { tried.has(step) }
-    }
-
     for at, step in tried {
       invariant every other in choices { turn.allows(other) }
       invariant every other: Step {
@@ -261,7 +253,6 @@ fn Plan.is_worthwhile(self, step: Step) -> Bool {
   proved require @waiting.has(step.clip) and step.is_option(@remedy, @joins, @stages[@steps.size])
   claim result == @turn(@steps.size).allows(step)
 
-  proof waiting_is_right(self)
   step.fixes.size > step.opens.size
     and step.opens.all(join => @waiting.has(join.first) and @waiting.has(join.second))
 }

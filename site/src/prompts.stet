@@ -53,10 +53,6 @@ pub fn heard_joins(prompts: [Prompt]) -> Map<Join, Int> {
 
   var heard = Map<Join, Int>()
   for done, prompt in prompts {
-    invariant every join: Join {
-      (heard.get(join) else 0) == weekly_plays(join, prompts[..done])
-    }
-
     joins = prompt.joins()
     for at, join in joins {
       invariant every other: Join {

@@ -28,17 +28,8 @@ proof fn medians_agree(clip: ClipId, joins: [Join], a: Mix, b: Mix) {
   spec (ours, theirs) = (neighbors(clip, joins, a), neighbors(clip, joins, b))
   claim is_same_delivery(median_sound(ours), median_sound(theirs))
 
-  prove ours.size == theirs.size
-    and every i in 0..ours.size { is_same_delivery(ours[i], theirs[i]) }
   prove ours.map(sound => sound.pitch) == theirs.map(sound => sound.pitch)
   prove ours.map(sound => sound.speed) == theirs.map(sound => sound.speed)
-}
-
-proof fn jarring_agrees(joins: [Join], a: Mix, b: Mix) {
-  require a.covers(joins) and differ_only_in_loudness(a, b)
-  claim every join in joins {
-    Remedy.retake.is_needed(join, a) == Remedy.retake.is_needed(join, b)
-  }
 }
 
 proof fn cures_agree(joins: [Join], a: Mix, after_a: Mix, b: Mix, after_b: Mix) {
@@ -47,8 +38,6 @@ proof fn cures_agree(joins: [Join], a: Mix, after_a: Mix, b: Mix, after_b: Mix) 
   claim joins.filter(join => Remedy.retake.is_cured(join, a, after_a))
     == joins.filter(join => Remedy.retake.is_cured(join, b, after_b))
 
-  jarring_agrees(joins, a, b)
-  jarring_agrees(joins, after_a, after_b)
   filter_same(
     joins,
     join => Remedy.retake.is_cured(join, a, after_a),
@@ -63,10 +52,8 @@ proof fn twin_is_an_option(step: Step, joins: [Join], a: Mix, b: Mix) {
   claim is_same_retake(step, twin) and twin.is_option(:retake, joins, b)
 
   medians_agree(step.clip, joins, a, b)
-  prove is_same_retake(step, twin)
   after_a = a.with_sound(step.clip, step.aim)
   after_b = b.with_sound(twin.clip, twin.aim)
-  prove differ_only_in_loudness(after_a, after_b)
   cures_agree(joins, a, after_a, b, after_b)
   cures_agree(joins, after_a, a, after_b, b)
 }
@@ -74,8 +61,6 @@ proof fn twin_is_an_option(step: Step, joins: [Join], a: Mix, b: Mix) {
 proof fn waiting_agrees(a: Turn, b: Turn) {
   require are_twin_turns(a, b)
   claim every clip: ClipId { a.is_waiting(clip) == b.is_waiting(clip) }
-
-  jarring_agrees(a.joins, a.start, b.start)
 }
 
 proof fn twin_is_allowed(step: Step, a: Turn, b: Turn) {
@@ -97,13 +82,6 @@ proof fn winners_agree(ours: Step, theirs: Step, a: Turn, b: Turn, heard: Map<Jo
   prove not beats(twin_of(ours, b.joins, b.now), theirs, :retake, heard)
   prove not beats(twin_of(theirs, a.joins, a.now), ours, :retake, heard)
   prove ours.clip == theirs.clip and (ours.aim == house_voice) == (theirs.aim == house_voice)
-  one_option_for_each_aim(twin_of(ours, b.joins, b.now), theirs, b.joins, b.now)
-}
-
-proof fn one_option_for_each_aim(a: Step, b: Step, joins: [Join], mix: Mix) {
-  require a.is_option(:retake, joins, mix) and b.is_option(:retake, joins, mix)
-  require a.clip == b.clip and (a.aim == house_voice) == (b.aim == house_voice)
-  claim a == b
 }
 
 spec fn are_twin_lists(a: Plan, b: Plan, heard: Map<Join, Int>) -> Bool {
@@ -123,18 +101,7 @@ proof fn turns_agree(a: Plan, b: Plan, heard: Map<Join, Int>, done: Int) {
     last = done - 1
     turns_agree(a, b, heard, last)
     winners_agree(a.steps[last], b.steps[last], a.turn(last), b.turn(last), heard)
-    stage_follows(a, last)
-    stage_follows(b, last)
   }
-}
-
-proof fn stage_follows(plan: Plan, done: Int) {
-  require 0 <= done < plan.steps.size
-
-  spec (step, before, after) = (plan.steps[done], plan.stages[done], plan.stages[done + 1])
-  claim step.clip < before.sounds.size
-    and after.limits == before.limits
-    and after.sounds == before.sounds.with_item_at(step.clip, step.aim)
 }
 
 proof fn lists_agree(a: Plan, b: Plan, heard: Map<Join, Int>) {

@@ -80,6 +80,4 @@ proof fn waiting_is_right(plan: Plan) {
 proof fn allowed_step_fits(plan: Plan, step: Step) {
   require plan.turn(plan.steps.size).allows(step)
   claim plan.can_take(step)
-
-  waiting_is_right(plan)
 }
