@@ -266,8 +266,13 @@ spec fn Plan.can_take(self, step: Step) -> Bool {
     and step.leads(@remedy, @joins, mix, mix.with_sound(step.clip, step.aim))
 }
 
+// Every step comes through here, so even a caller that's added later has to bring the best one.
 fn Plan.add(edit self, take step: Step) {
   proved require @can_take(step)
+  proved require every other: Step {
+    if @turn(@steps.size).allows(other) { other.fixes.size <= step.fixes.size }
+  }
+
   claim @remedy == old @remedy and @joins == old @joins and @stages[0] == old @stages[0]
   claim @steps == old @steps + [step] and @stages[..@steps.size] == old @stages
 
