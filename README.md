@@ -44,38 +44,78 @@ by more than its limit, and *uneven* if only the loudness does.
   allowed only if it fixes more than it opens, and the other clip jarred from the start and hasn't
   been retaken. So the credits can add up to more than today's count, and a later retake can fix
   more than an earlier one.
-- **Some joins may be left over,** mostly under very strict limits. They follow the list.
-- **A join counts once,** however many prompts share it. A tie goes to the fixes that are heard most.
+- **Level adjustments follow the same rules,** for uneven joins, and change only loudness.
+- **Some joins may be left over.** They follow the list, and one that a step opens names that step.
+  At the usual limits, 7 of the first 100 libraries have some on the level list, and 2 on the
+  retake list.
+- **A join counts once,** however many prompts share it. A tie goes to the fixes that are heard
+  most, then to the step that opens fewest, then to the clip that was recorded first, and last to
+  the house voice.
 - **The usual limits** are 3 dB, 1.5 semitones and 16 words a minute. They're made up too.
 
 ## What's proved
 
-These hold for any clips, prompts and limits, in every call that returns.
+These hold for any clips, prompts and limits.
 
-- The joins that are checked are exactly the pairs that some prompt plays one after the other, and a
-  prompt is as bad as its worst join (prompts.stet).
-- A join needs a retake just when its pitch or speed is over the limit, and a level adjustment just
-  when its loudness alone is (sound.stet, steps.stet).
-- On either list, a step changes one clip, and is credited with exactly the joins that clashed before
-  it and don't after it. None of those is credited to another step of that list, and all are still
-  fixed at its end (plan.stet).
-- Each step fixes at least as many joins as any other that was allowed at its turn, of the two aims
-  that are tried for each clip. The list ends only when no step is allowed. It needn't be the
-  shortest possible list.
-- A clip that's in no jarring join at the start is never retaken, and no retake puts it in one. A
-  level adjustment changes nothing but loudness.
-- Every clash at the start is either credited to a step or still there at the end.
-- A set of clips affects exactly the prompts that play one of them, each once (selection.stet). The
-  jarring, uneven and smooth counts add up to all of those prompts and their plays (tally.stet).
+**Joins and prompts** (sound.stet, prompts.stet)
+
+- The joins that are checked are exactly the pairs that some prompt plays one after the other. A
+  join is heard once for each time that it comes in a prompt, at each of that prompt's plays.
+- A join is jarring just when its pitch or speed is over the limit, and uneven just when its
+  loudness alone is. A prompt is as bad as its worst join.
+
+**The figures** (tally.stet, selection.stet)
+
+- The jarring, uneven and smooth counts each have exactly the prompts that sound that way, and their
+  plays. Together they have every prompt once.
+- The counts of jarring and uneven joins are exact. No jarring prompt is heard more than the one
+  that's named as most heard, and none is named only when none jars.
+- A clip is selected just when it's the picked clip, if there is one, is from the chosen session, if
+  there is one, and is inside every brush, ends included.
+- The selected clips affect exactly the prompts that play one of them, each once, and the
+  selection's counts and plays are of just those prompts.
+
+**Both lists** (steps.stet, median.stet, ranking.stet, plan.stet)
+
+- A step changes one clip, to match the house voice or the median of its neighbors as they sound at
+  that turn. Each measure has its own median, which for an even number is halfway between the middle
+  two, rounded toward the house voice. A level adjustment changes nothing but loudness.
+- A step is credited with exactly the joins that clashed before it and don't after it: jarring ones
+  for a retake, and uneven ones for a level adjustment. None of those is credited to another step of
+  that list, and all are still fixed at its end.
+- Each step is allowed, and beats or equals every other that was allowed at its turn, by joins fixed
+  and then by the rule for ties. The list ends only when no step is allowed. A step is allowed just
+  when it has one of the two aims, it fixes more than it opens, and its clip and those in the joins
+  that it opens were in a clash at the start and haven't had a step.
+- So a clip that's in no jarring join at the start is never retaken, and no retake puts it in one.
+- The leftovers are exactly the clashes that are still there at the end, each once. Every clash,
+  even one that a step opens, is either credited to a step or a leftover, and never both. The
+  credits and the leftovers add up to the clashes at the start and those that were opened.
+- Changing any clips' loudness, or the loudness limit, leaves the retakes' clips, order and credit
+  as they were, and the pitch and speed that each aims for.
+
+### Where the proofs stop
+
+- They cover calls that return. Nothing proves that a call never panics, or that it ends.
+- A list needn't be the shortest possible, and some aim other than the two might fix a leftover.
+- They end at the functions in those files. No claim says that the page passes them the right
+  library, limits, preview or selection, or draws what they return.
+
+## What's checked as it runs
+
+That each clip in a prompt or a join is in the library, that each clip has a sound, that a median is
+of at least one value, and that saved limits aren't negative. Bad settings give way to the usual
+ones, and the others would panic.
 
 ## What's only tested
 
-- Ties, the median aim, how often a join is heard, which count a prompt goes in, and listing the
-  leftovers.
-- That changing any clip's loudness leaves the retakes' order and credit as they were.
-- Inventing the library, and which clips a brush or a session selects.
-- All that the page draws, its gestures, the preview, the saved settings and the downloads. The page
-  tests read back figures that a separate program worked out from the same measurements.
+- Inventing the library, and turning a drag, a slider or a click into a selection.
+- All that the page draws, its wording, the preview, the saved settings and the downloads.
+
+Most page tests use the library that the page opens with, and figures that a separate program worked
+out. model.tests is a slow, plain version of the rules. The planner is compared with it on small
+random libraries, and so is the page for three other libraries: every row, leftover and downloaded
+line of both lists, and for one of them the headline, each session and a brush on each chart.
 
 ## The code
 
@@ -83,7 +123,8 @@ It's all in site/src.
 
 | | Files |
 |-|-|
-| Rules | sound, prompts, steps, plan, tally, selection |
+| Rules | sound, prompts, median, steps, plan, tally, selection |
+| Only for proofs | ranking, proofs/plan, proofs/loudness |
 | Invented data | script, library |
 | Words and scales | axis, wording, call_sheet |
 | State | studio, picker, pointer |
