@@ -142,6 +142,15 @@ test "every row, leftover and downloaded line of both lists is the model's" {
   }
 }
 
+test "a loud clip gets its level adjustment, even if that opens a join with one that was fine" {
+  tab = open_scene(Scene { seed: 32 })
+  tab.click(css("[role=tab]", showing: "Level adjustments"))
+  expect tab.texts(css(".step .words")).has("have a tail?")
+
+  tab.click("Preview these adjustments")
+  expect tab.texts(css(".figures strong")) == ["122", "237", "149,603", "0"]
+}
+
 test "library 32 leaves 16 uneven joins over, and leveling leaves just those" {
   tab = open_scene(Scene { seed: 32 })
   expect tab.count(css(".leftovers")) == 0
