@@ -69,6 +69,11 @@ pub fn Plan.new(remedy: Remedy, heard: Map<Join, Int>, start: Mix) -> Plan {
   claim result.remedy == remedy and result.joins == heard.keys() and result.stages[0] == start
   claim result.is_ranked(heard) and result.turn(result.steps.size).ends_the_list()
 
+  // A fader can fix any clash in loudness alone, so the level adjustments leave none.
+  claim if remedy == :level {
+    every join in result.joins { result.stages[result.steps.size].judge(join) != :uneven }
+  }
+
   joins = heard.keys()
   waiting = clashing_clips(remedy, joins, start)
   var plan = Plan { remedy, joins, steps: [], stages: [start], waiting }
