@@ -44,10 +44,12 @@ by more than its limit, and *uneven* if only the loudness does.
   allowed only if it fixes more than it opens, and the other clip jarred from the start and hasn't
   been retaken. So the credits can add up to more than today's count, and a later retake can fix
   more than an earlier one.
-- **Level adjustments follow the same rules,** for uneven joins, and change only loudness.
-- **Some joins may be left over.** They follow the list, and one that a step opens names that step.
-  At the usual limits, 7 of the first 100 libraries have some on the level list, and 2 on the
-  retake list.
+- **A level adjustment brings a clip to its group's level,** and changes only loudness. Clips are in
+  one group if a chain of joins links them, and its level is their median, so bedtime stays quiet.
+  Adjustments are ranked as retakes are, and go on until no join is uneven. So one may open a join
+  with a clip that was fine, or fix nothing until a later one is made.
+- **Some jarring joins may be left over.** They follow the retakes, and one that a retake opens names
+  it. At the usual limits, 2 of the first 100 libraries have some.
 - **A join counts once,** however many prompts share it. A tie goes to the fixes that are heard
   most, then to the step that opens fewest, then to the clip that was recorded first, and last to
   the house voice.
@@ -75,18 +77,21 @@ These hold for any clips, prompts and limits.
 - The selected clips affect exactly the prompts that play one of them, each once, and the
   selection's counts and plays are of just those prompts.
 
-**Both lists** (steps.stet, median.stet, ranking.stet, plan.stet)
+**Both lists** (steps.stet, median.stet, group_levels.stet, ranking.stet, plan.stet)
 
-- A step changes one clip, to match the house voice or the median of its neighbors as they sound at
+- A retake changes one clip, to match the house voice or the median of its neighbors as they sound at
   that turn. Each measure has its own median, which for an even number is halfway between the middle
-  two, rounded toward the house voice. A level adjustment changes nothing but loudness.
+  two, rounded toward the house voice.
+- A level adjustment changes nothing but one clip's loudness, and after the last one no join is
+  uneven. That the level it aims for is its group's median is only tested.
 - A step is credited with exactly the joins that clashed before it and don't after it: jarring ones
   for a retake, and uneven ones for a level adjustment. None of those is credited to another step of
   that list, and all are still fixed at its end.
 - Each step is allowed, and beats or equals every other that was allowed at its turn, by joins fixed
-  and then by the rule for ties. The list ends only when no step is allowed. A step is allowed just
-  when it has one of the two aims, it fixes more than it opens, and its clip and those in the joins
-  that it opens were in a clash at the start and haven't had a step.
+  and then by the rule for ties. The list ends only when no step is allowed.
+- A retake is allowed just when it has one of the two aims, it fixes more than it opens, and its clip
+  and those in the joins that it opens jarred at the start and haven't been retaken. An adjustment is
+  only ever of a clip that's in an uneven join at its turn, and that hasn't had one.
 - So a clip that's in no jarring join at the start is never retaken, and no retake puts it in one.
 - The leftovers are exactly the clashes that are still there at the end, each once. Every clash,
   even one that a step opens, is either credited to a step or a leftover, and never both. The
@@ -123,7 +128,7 @@ It's all in site/src.
 
 | | Files |
 |-|-|
-| Rules | sound, prompts, median, steps, plan, tally, selection |
+| Rules | sound, prompts, median, group_levels, steps, plan, tally, selection |
 | Only for proofs | ranking, proofs/plan, proofs/loudness |
 | Invented data | script, library |
 | Words and scales | axis, wording, call_sheet |

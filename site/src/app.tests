@@ -28,7 +28,7 @@ test "each chart puts a clip at its own measurement, in its session's row" {
 
   // "snowflakes" is on both lists, and is drawn as a retake.
   expect tab.count(css(".chart-speed .dot.is-jarring")) == 17
-  expect tab.count(css(".chart-speed .dot.is-uneven")) == 14
+  expect tab.count(css(".chart-speed .dot.is-uneven")) == 15
 }
 
 test "on a phone, nothing runs off the side, and one chart shows at a time" {

@@ -2,6 +2,8 @@
 import csv
 import ./library { Library }
 import ./plan { Plan }
+import ./prompts { Prompt }
+import ./steps { Step }
 import ./wording { change }
 
 const headings: List<Text> = [
@@ -19,9 +21,6 @@ pub fn call_sheet(plan: Plan, library: Library) -> Text {
 fn row_for(turn: Size, plan: Plan, library: Library) -> List<Text> {
   step = plan.steps[turn]
   now = plan.stages[turn].sounds[step.clip]
-  helped = library.prompts.filter(prompt => prompt.joins().any(join => step.fixes.has(join)))
-  most_heard =
-    helped.max_by(prompt => prompt.plays) else panic("every step fixes a join that's heard")
 
   [
     "{turn + 1}",
@@ -32,6 +31,15 @@ fn row_for(turn: Size, plan: Plan, library: Library) -> List<Text> {
     change(:speed, now, step.aim),
     "{step.fixes.size}",
     "{step.opens.size}",
-    library.sentence(most_heard.clips),
+    library.sentence(prompt_to_check(step, library.prompts).clips),
   ]
+}
+
+// The most heard prompt that the step helps. A level adjustment may fix nothing until a later one
+// is made too, and then any prompt with its clip will do.
+fn prompt_to_check(step: Step, prompts: [Prompt]) -> Prompt {
+  prompts
+      .filter(prompt => prompt.clips.has(step.clip))
+      .max_by(prompt => (prompt.joins().any(join => step.fixes.has(join)), prompt.plays))
+    else panic("a step's clip is in some prompt")
 }

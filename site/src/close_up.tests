@@ -22,7 +22,7 @@ test "a close-up gives every gap, and names the step that fixes each clash" {
     == ["limit 3.0 dB", "limit 1.5 semitones", "limit 16 wpm"]
   expect tab.texts(css(".gap.over text")) == ["3.8 dB quieter", "1.6 semitones higher"]
   expect tab.texts(css(".stories p")) == [
-    "Recorded 15 months apart. Level adjustment 15, of “That's right!”, fixes it.",
+    "Recorded 15 months apart. Level adjustment 16, of “That's right!”, fixes it.",
     "Recorded 19 months apart. Retake 3, of “seal”, fixes it.",
   ]
 

@@ -26,7 +26,7 @@ test "a strict loudness limit adds level adjustments, and leaves the retakes as 
   tab = open_limits()
   retakes = tab.texts(css(".step"))
   tab.type("Loudness limit", "10")
-  expect tab.is_visible("Level adjustments (40)") and tab.texts(css(".step")) == retakes
+  expect tab.is_visible("Level adjustments (38)") and tab.texts(css(".step")) == retakes
 }
 
 test "limits that empty the list also end its preview" {

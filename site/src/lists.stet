@@ -77,6 +77,7 @@ fn effect(plan: Plan, turn: Size) -> Text {
   match plan.remedy {
     :retake =>
       wording.relief(studio.still_jarring[turn].prompts - studio.still_jarring[turn + 1].prompts)
+    :level if plan.steps[turn].fixes.is_empty() => "it needs a later adjustment too"
     :level =>
       "the fix is heard {plan.steps[turn].times_heard(studio.heard).with_commas()} times a week"
   }

@@ -20,11 +20,11 @@ test "the retake list gives each clip its rank, its credit and its direction" {
 
 test "clashes in loudness alone have a list of their own" {
   tab = open_tab("/")
-  tab.click("Level adjustments (15)")
+  tab.click("Level adjustments (16)")
   expect tab.texts(css(".step .words"))[..2] == ["Can you spot the", "have a tail?"]
-  expect tab.texts(css(".direction"))[..2] == ["Make it 4.6 dB louder", "Make it 5.2 dB quieter"]
+  expect tab.texts(css(".direction"))[..2] == ["Make it 4.8 dB louder", "Make it 5.0 dB quieter"]
   expect tab.texts(css(".effect"))[0] == "Ocean session · the fix is heard 13,422 times a week"
-  expect tab.texts(css(".credit b")).join(" ") == "16 15 15 14 14 14 9 8 8 8 4 3 3 2 1"
+  expect tab.texts(css(".credit b")).join(" ") == "16 14 14 13 13 13 9 8 8 8 8 4 2 2 2 1"
 }
 
 test "clicking a retake shows its prompts, whatever was selected, and a second click lets it go" {
@@ -40,7 +40,7 @@ test "clicking a retake shows its prompts, whatever was selected, and a second c
 test "each list downloads as a spreadsheet" {
   tab = open_tab("/")
   tab.click("Download")
-  tab.click("Level adjustments (15)")
+  tab.click("Level adjustments (16)")
   tab.click("Download")
   files = tab.downloads()
   expect files.map(file => file.name) == ["retake-list.csv", "level-list.csv"]
@@ -51,5 +51,5 @@ test "each list downloads as a spreadsheet" {
     == "2|polar bear|Snow|1.5 dB quieter|2.2 semitones lower|10 wpm slower|9|0|Where is the polar bear"
 
   levels = csv.rows(files[1].text(), ',').map(row => row.join("|"))
-  expect levels[1].starts_with("1|Can you spot the|Ocean|4.6 dB louder|same pitch|same speed|16|4|")
+  expect levels[1].starts_with("1|Can you spot the|Ocean|4.8 dB louder|same pitch|same speed|16|5|")
 }

@@ -42,14 +42,15 @@ pub fn verdict(clips: [ClipId], mix: Mix) -> Verdict {
 pub fn listing(remedy: Remedy, prompts: [Prompt], start: Mix) -> Listing {
   heard = joins_of(prompts)
   joins = heard.map(it => it.join)
-  var is_waiting = List.filled(start.sounds.size, false)
+  var is_waiting = List.filled(start.sounds.size, remedy == :level)
   for join in joins.filter(it => clashes(it, remedy, start)) {
     is_waiting[join.first] = true
     is_waiting[join.second] = true
   }
 
+  levels = levels_by_group(joins, start)
   var steps = List<Step>(), stages: List<Mix> = [start], mix = start
-  while best(remedy, heard, is_waiting, mix) is some(step) {
+  while best(remedy, heard, is_waiting, levels, mix) is some(step) {
     is_waiting[step.clip] = false
     mix.sounds[step.clip] = step.aim
     stages.push(mix)
@@ -64,14 +65,29 @@ fn clashes(join: Join, remedy: Remedy, mix: Mix) -> Bool {
     == if remedy == :retake { Verdict.jarring } else { :uneven }
 }
 
-fn best(remedy: Remedy, heard: [Heard], is_waiting: [Bool], mix: Mix) -> Step? {
+fn best(
+  remedy: Remedy,
+  heard: [Heard],
+  is_waiting: [Bool],
+  levels: Map<Int, Int>,
+  mix: Mix,
+) -> Step? {
   joins = heard.map(it => it.join)
-  var winner: Step? = none, to_beat = (0, 0, 0)
+  var winner: Step? = none, to_beat = (-1, 0, 0)
   for clip in 0..mix.sounds.size {
     if not is_waiting[clip] { continue }
-    for target in [Sound {}, median_beside(clip, joins, mix)] {
+    if not joins.any(it => (it.first == clip or it.second == clip) and clashes(it, remedy, mix)) {
+      continue
+    }
+
+    targets: List<Sound> = match remedy {
+      :retake => [Sound {}, median_beside(clip, joins, mix)]
+      :level => [Sound { loudness: levels[clip] }]
+    }
+
+    for target in targets {
       step = trial(remedy, clip, target, joins, mix)
-      if step.fixes.size <= step.opens.size { continue }
+      if remedy == :retake and step.fixes.size <= step.opens.size { continue }
       if step.opens.any(it => not is_waiting[it.first] or not is_waiting[it.second]) { continue }
       score = (Int(step.fixes.size), plays_of(step.fixes, heard), -step.opens.size)
       if score > to_beat {
@@ -116,6 +132,23 @@ fn median_beside(clip: ClipId, joins: [Join], mix: Mix) -> Sound {
     pitch: median(beside.map(it => Int(it.pitch))),
     speed: median(beside.map(it => Int(it.speed))),
   }
+}
+
+// Grows a group from each clip that isn't in one yet, until no join leads out of it.
+fn levels_by_group(joins: [Join], mix: Mix) -> Map<Int, Int> {
+  var levels = Map<Int, Int>()
+  for clip in 0..mix.sounds.size {
+    if levels.has(clip) { continue }
+    var group: List<Int> = [clip]
+    while joins.first_where(it => group.has(it.first) != group.has(it.second)) is some(way_out) {
+      group.push(if group.has(way_out.first) { way_out.second } else { way_out.first })
+    }
+
+    level = median(group.map(member => Int(mix.sounds[member].loudness)))
+    for member in group { levels[member] = level }
+  }
+
+  levels
 }
 
 // Drops the lowest and the highest until one or two are left.

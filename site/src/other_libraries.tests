@@ -14,7 +14,7 @@ with test_tabs
 // `retakes` is how many are previewed.
 data Scene { seed: Int, limits: Limits = Limits {}, retakes: Int = 0 }
 
-// These have leftovers on the level list, on the retake list, and on both.
+// The first levels a clip that opens a join with one that was fine, and the others have leftovers.
 const scenes: List<Scene> = [
   Scene { seed: 32 },
   Scene { seed: 64, retakes: 5 },
@@ -88,7 +88,12 @@ fn check_rows(tab: BrowserTab, remedy: Remedy, list: Listing, library: Library) 
     if remedy == :level {
       times = model.plays_of(step.fixes, heard).with_commas()
       expect directions[turn] == "Make it {loudness}"
-      expect effects[turn] == "{session} · the fix is heard {times} times a week"
+      expect effects[turn]
+        == if step.fixes.is_empty() {
+          "{session} · it needs a later adjustment too"
+        } else {
+          "{session} · the fix is heard {times} times a week"
+        }
     } else {
       aim = if step.aim == Sound {} { "house voice" } else { "neighbors" }
       expect directions[turn] == "Match {aim}: {pitch}, {speed}"
@@ -112,8 +117,11 @@ fn check_download(tab: BrowserTab, list: Listing, library: Library) {
   for turn, step in list.steps {
     clip = library.clips[step.clip]
     (loudness, pitch, speed) = changes(list, turn)
-    helped =
-      library.prompts.filter(prompt => model.joins_of([prompt]).any(it => step.fixes.has(it.join)))
+    helped = library.prompts.filter(prompt => {
+      if step.fixes.is_empty() { return prompt.clips.has(step.clip) }
+      model.joins_of([prompt]).any(it => step.fixes.has(it.join))
+    })
+
     example = helped.sorted_by(prompt => -Int(prompt.plays))[0]
     expect rows[turn + 1]
       == "{turn + 1}|{clip.text}|{library.sessions[clip.session].name}|{loudness}|{pitch}|{speed}|"
@@ -127,7 +135,7 @@ test "every row, leftover and downloaded line of both lists is the model's" {
   library = invent(scene.seed)
   (retakes, levels) = expected_lists(scene, library)
   expect retakes.leftovers.is_empty() == (scene.seed == 32)
-  expect levels.leftovers.is_empty() == (scene.seed == 64)
+  expect levels.leftovers.is_empty()
 
   tab = open_scene(scene)
   for (title, remedy, list) in [
@@ -151,38 +159,30 @@ test "a loud clip gets its level adjustment, even if that opens a join with one 
   expect tab.texts(css(".figures strong")) == ["122", "237", "149,603", "0"]
 }
 
-test "library 32 leaves 16 uneven joins over, and leveling leaves just those" {
-  tab = open_scene(Scene { seed: 32 })
-  expect tab.count(css(".leftovers")) == 0
+test "library 84 leaves 2 jarring joins over, and the retakes leave just those" {
+  tab = open_scene(Scene { seed: 84 })
+  expect tab.is_visible("2 joins left over")
+  expect tab.texts(css(".leftovers .sentence")) == ["seven shells", "eight shells"]
 
-  tab.click("Level adjustments (14)")
-  animals = "lion zebra monkey giraffe hippo sheep whale octopus crab dolphin turtle seahorse "
-    + "penguin walrus seal reindeer"
-  expect tab.is_visible("16 joins left over")
-  expect tab.texts(css(".leftovers li"))
-    == animals.split(' ').list().map(animal => "{animal} have a tail?")
+  tab.type("Retakes to preview", "20")
+  expect tab.texts(css(".figures strong"))[..2] == ["2", "4"]
+  expect tab.count(css(".leftovers .seam.is-jarring")) == 2
 
-  tab.click("Preview these adjustments")
-  expect tab.texts(css(".figures strong")) == ["122", "237", "149,603", "16"]
-  expect tab.count(css(".leftovers .seam.is-uneven")) == 16
-
-  tab.type("Search prompts", "Does the lion have a tail?")
-  tab.click("Does the lion have a tail?")
+  tab.click("I can see seven shells")
   expect tab.texts(css(".stories p"))[1]
-    == "Recorded 15 months apart. It’s left over at the end of the list."
+    == "Recorded 8 months apart. It’s left over at the end of the list."
 }
 
-test "a leftover that's smooth today names the step that opens it" {
-  scene = Scene { seed: 76 }
+test "a leftover that doesn't jar today names the step that opens it" {
+  scene = Scene { seed: 99, limits: Limits { pitch: 10 } }
   library = invent(scene.seed)
-  (_, levels) = expected_lists(scene, library)
+  (retakes, _) = expected_lists(scene, library)
   tab = open_scene(scene)
-  tab.click("Level adjustments ({levels.steps.size})")
-  expect tab.count(css(".leftovers .seam.is-smooth")) == 2
-    and tab.count(css(".leftovers .seam.is-uneven")) == 3
-  expect tab.texts(css(".leftovers li")) == levels.leftovers.map(join => {
+  expect tab.count(css(".leftovers .seam:not(.is-jarring)")) == 0
+    and tab.count(css(".leftovers .seam.is-jarring")) == 0
+  expect tab.texts(css(".leftovers li")) == retakes.leftovers.map(join => {
     clips = [join.first, join.second]
-    since = levels.stages.find_where(stage => model.verdict(clips, stage) == :uneven)
+    since = retakes.stages.find_where(stage => model.verdict(clips, stage) == :jarring)
       else panic("a leftover clashes at the end")
     words(clips, library) + if since == 0 { "" } else { " opened by step {since}" }
   })

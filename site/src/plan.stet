@@ -1,7 +1,8 @@
 // Chooses which clips to retake, or to level, one clip at a time.
+import ./group_levels { group_levels }
 import ./prompts { ClipId, Join, Mix }
 import ./ranking { Turn, beats, has_clash }
-import ./sound { Sound, house_voice }
+import ./sound { Offset, Sound, house_voice }
 import ./steps { Remedy, Step, median_sound, neighbors, options }
 
 part proofs/loudness
@@ -13,7 +14,9 @@ pub type Plan {
   pub readonly steps: List<Step>,
   // `stages[n]` is how the clips sound after the first n steps.
   pub readonly stages: List<Mix>,
-  // The clips that were in a clash at the start, and haven't had a step yet.
+  // The loudness that a level adjustment would give each clip.
+  levels: List<Offset>,
+  // The clips that may have a step, and haven't had one yet.
   waiting: List<ClipId>,
 }
   claim has_no_repeats(@joins)
@@ -34,14 +37,28 @@ pub type Plan {
       @joins.has(join) and join.has(step.clip) and not @remedy.is_needed(join, @stages[@steps.size])
     }
   }
-  // Only a clip that was in a clash at the start gets a step, and every step is worth taking.
-  claim every step in @steps { has_clash(step.clip, @remedy, @joins, @stages[0]) }
-  claim every step in @steps { step.fixes.size > step.opens.size }
-  // A clip that was in no clash at the start is never put in one.
-  claim every step in @steps {
-    every join in step.opens {
-      has_clash(join.first, @remedy, @joins, @stages[0])
-        and has_clash(join.second, @remedy, @joins, @stages[0])
+  // Only a clip that jarred at the start is retaken, and every retake is worth taking.
+  claim if @remedy == :retake {
+    every step in @steps { has_clash(step.clip, @remedy, @joins, @stages[0]) }
+  }
+  claim if @remedy == :retake {
+    every step in @steps { step.fixes.size > step.opens.size }
+  }
+  // A clip that was in no jarring join at the start is never put in one.
+  claim if @remedy == :retake {
+    every step in @steps {
+      every join in step.opens {
+        has_clash(join.first, @remedy, @joins, @stages[0])
+          and has_clash(join.second, @remedy, @joins, @stages[0])
+      }
+    }
+  }
+  // Once both clips of a join have been adjusted, they're equally loud.
+  claim @levels.size == @stages[0].sounds.size
+  claim every join in @joins { @levels[join.first] == @levels[join.second] }
+  claim if @remedy == :level {
+    every step in @steps {
+      @stages[@steps.size].sounds[step.clip].loudness == @levels[step.clip]
     }
   }
   // No clash is forgotten. Each is either credited to a step, or still there at the end.
@@ -53,10 +70,11 @@ pub type Plan {
   // The rest say just which clips are waiting.
   claim every step in @steps { not @waiting.has(step.clip) }
   claim every clip in @waiting {
-    clip < @stages[0].sounds.size and has_clash(clip, @remedy, @joins, @stages[0])
+    clip < @stages[0].sounds.size
+      and (@remedy == :level or has_clash(clip, @remedy, @joins, @stages[0]))
   }
   claim every clip in 0..@stages[0].sounds.size {
-    if has_clash(clip, @remedy, @joins, @stages[0]) {
+    if @remedy == :level or has_clash(clip, @remedy, @joins, @stages[0]) {
       @waiting.has(clip) or @steps.any(step => step.clip == clip)
     }
   }
@@ -75,8 +93,9 @@ pub fn Plan.new(remedy: Remedy, heard: Map<Join, Int>, start: Mix) -> Plan {
   }
 
   joins = heard.keys()
-  waiting = clashing_clips(remedy, joins, start)
-  var plan = Plan { remedy, joins, steps: [], stages: [start], waiting }
+  levels = group_levels(joins, start)
+  waiting = eligible_clips(remedy, joins, start)
+  var plan = Plan { remedy, joins, steps: [], stages: [start], levels, waiting }
   while plan.best_step(heard) is some(step) {
     // Each step so far won its turn, and adding another doesn't change those turns.
     invariant plan.is_ranked(heard)
@@ -87,6 +106,7 @@ pub fn Plan.new(remedy: Remedy, heard: Map<Join, Int>, start: Mix) -> Plan {
     proof stays_ranked(before, plan, heard)
   }
 
+  proof leveling_finishes(plan)
   plan
 }
 
@@ -128,6 +148,7 @@ pub spec fn Plan.turn(self, done: Int) -> Turn {
   Turn {
     remedy: @remedy,
     joins: @joins,
+    levels: @levels,
     start: @stages[0],
     earlier: @steps[..done],
     now: @stages[done],
@@ -192,15 +213,17 @@ fn is_in_clash(clip: ClipId, remedy: Remedy, joins: [Join], mix: Mix) -> Bool {
   joins.any(join => join.has(clip) and remedy.is_needed(join, mix))
 }
 
-fn clashing_clips(remedy: Remedy, joins: [Join], mix: Mix) -> List<ClipId> {
+// Any clip may be leveled, but the actor is only called back for one that jars.
+fn eligible_clips(remedy: Remedy, joins: [Join], mix: Mix) -> List<ClipId> {
   proved require mix.covers(joins)
   claim every clip: ClipId {
-    result.has(clip) == (clip < mix.sounds.size and has_clash(clip, remedy, joins, mix))
+    result.has(clip)
+      == (clip < mix.sounds.size and (remedy == :level or has_clash(clip, remedy, joins, mix)))
   }
 
   var clips = List<ClipId>()
   for clip in 0..mix.sounds.size {
-    if is_in_clash(clip, remedy, joins, mix) { clips.push(clip) }
+    if remedy == :level or is_in_clash(clip, remedy, joins, mix) { clips.push(clip) }
   }
 
   clips
@@ -221,7 +244,7 @@ fn Plan.best_step(self, heard: Map<Join, Int>) -> Step? {
       step.times_heard(heard),
       -step.opens.size,
       -step.clip,
-      step.matches_house_voice(@remedy),
+      step.aim == house_voice,
     )
   )
 }
@@ -236,7 +259,7 @@ fn Plan.choices(self) -> List<Step> {
   proof waiting_is_right(self)
   var choices = List<Step>()
   for done, clip in @waiting {
-    tried = options(@remedy, clip, @joins, @stages[@steps.size])
+    tried = options(@remedy, clip, @joins, @levels, @stages[@steps.size])
     for at, step in tried {
       invariant every other in choices { turn.allows(other) }
       invariant every other: Step {
@@ -252,20 +275,26 @@ fn Plan.choices(self) -> List<Step> {
   choices
 }
 
-// A step has to leave fewer clashes than it found. It can open a join only with a clip that's still
-// waiting, so it never undoes an earlier step, or drags in a clip that was fine.
+// A retake has to leave fewer clashes than it found. A level adjustment needn't, since that list
+// goes on until none is left. Either can open a join only with a clip that's still waiting, so it
+// never undoes an earlier step.
 fn Plan.is_worthwhile(self, step: Step) -> Bool {
-  proved require @waiting.has(step.clip) and step.is_option(@remedy, @joins, @stages[@steps.size])
+  proved require @waiting.has(step.clip)
+    and step.is_option(@remedy, @joins, @levels, @stages[@steps.size])
   claim result == @turn(@steps.size).allows(step)
 
-  step.fixes.size > step.opens.size
+  (@remedy == :level or step.fixes.size > step.opens.size)
     and step.opens.all(join => @waiting.has(join.first) and @waiting.has(join.second))
 }
 
 spec fn Plan.can_take(self, step: Step) -> Bool {
   mix = @stages[@steps.size]
   @waiting.has(step.clip)
-    and step.fixes.size > step.opens.size
+    and (if @remedy == :level {
+      step.aim.loudness == @levels[step.clip]
+    } else {
+      step.fixes.size > step.opens.size
+    })
     and (every join in step.opens { @waiting.has(join.first) and @waiting.has(join.second) })
     and step.clip < mix.sounds.size
     and step.leads(@remedy, @joins, mix, mix.with_sound(step.clip, step.aim))
@@ -279,6 +308,7 @@ fn Plan.add(edit self, take step: Step) {
   }
 
   claim @remedy == old @remedy and @joins == old @joins and @stages[0] == old @stages[0]
+  claim @levels == old @levels
   claim @steps == old @steps + [step] and @stages[..@steps.size] == old @stages
 
   after = @stages[@steps.size].with_sound(step.clip, step.aim)

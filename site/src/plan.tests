@@ -74,10 +74,27 @@ test "a clip matches the median of those before and after it, measure by measure
     == [(0, Sound { loudness: 2, pitch: 42, speed: -2 })]
 }
 
-test "a level adjustment goes halfway between two loud neighbors, and keeps its own pitch" {
+test "a level adjustment goes to the median of its group, and keeps its own pitch" {
   sounds: List<Sound> = [Sound { loudness: 50 }, Sound { pitch: 7 }, Sound { loudness: 61 }]
   plan = Plan(:level, heard_once([join(0, 1), join(1, 2)]), Mix { sounds, limits })
-  expect plan.steps.map(step => (step.clip, step.aim)) == [(1, Sound { loudness: 55, pitch: 7 })]
+  expect plan.steps.map(step => (step.clip, step.aim)) == [(1, Sound { loudness: 50, pitch: 7 })]
+}
+
+fn adjustments(joins: [Join], levels: [Int]) -> List<Step> {
+  Plan(:level, heard_once(joins), Mix {
+    sounds: levels.map(loudness => Sound { loudness }),
+    limits,
+  }).steps
+}
+
+test "clips that no chain of joins links are leveled apart" {
+  steps = adjustments([join(0, 1), join(1, 2), join(3, 4), join(4, 5)], [-50, -10, -52, 1, 45, 3])
+  expect steps.map(step => (step.clip, step.aim.loudness)) == [(1, -50), (4, 3)]
+}
+
+test "leveling goes on when it takes two adjustments to fix a join" {
+  expect adjustments([join(0, 1)], [-40, 40]).map(step => (step.aim.loudness, step.fixes.size))
+    == [(0, 0), (0, 1)]
 }
 
 test "a join that no retake can fix without opening another is left over" {
@@ -86,8 +103,8 @@ test "a join that no retake can fix without opening another is left over" {
 }
 
 test "a clash in loudness alone is leveled, and calls nobody back" {
-  mix = Mix { sounds: [Sound { loudness: -70, pitch: 9 }, Sound { pitch: 5 }], limits }
-  heard = heard_once([join(0, 1)])
+  mix = Mix { sounds: [Sound { loudness: -70, pitch: 9 }, Sound { pitch: 5 }, Sound {}], limits }
+  heard = heard_once([join(0, 1), join(1, 2)])
   expect Plan(:retake, heard, mix).steps.is_empty()
   expect Plan(:level, heard, mix).steps
     == [Step { clip: 0, aim: Sound { pitch: 9 }, fixes: [join(0, 1)], opens: [] }]
@@ -146,11 +163,12 @@ test "a list does what it says, when it's carried out and every join is judged a
   var mix = copy start, credited = Set<Join>()
   for step in plan.steps {
     before = clashes(remedy, heard, mix)
+    expect mix.sounds[step.clip] != step.aim
     mix.sounds[step.clip] = step.aim
     after = clashes(remedy, heard, mix)
     expect step.fixes == missing_from(after, before)
     expect step.opens == missing_from(before, after)
-    expect after.size < before.size
+    if remedy == :retake { expect after.size < before.size }
     for fixed in step.fixes { expect credited.add(fixed) }
   }
 

@@ -32,7 +32,7 @@ test "previewing retakes changes the figures, the dots and the prompts, but not 
 
 test "leveling alone clears the uneven joins, and none of the jarring ones" {
   tab = open_tab("/")
-  tab.click("Level adjustments (15)")
+  tab.click("Level adjustments (16)")
   tab.click("Preview these adjustments")
   expect figures(tab) == "134 | 217 | 135,257 | 0"
 

@@ -1,11 +1,18 @@
 // Which step a list has to take next. This is only for claims, and shares none of the planner's
 // bookkeeping, so that a slip there can't change the rule too.
 import ./prompts { ClipId, Join, Mix }
-import ./sound { house_voice }
+import ./sound { Offset, house_voice }
 import ./steps { Remedy, Step, plays_of }
 
 // A list that began at `start`, and whose `earlier` steps have brought the clips to `now`.
-pub spec data Turn { remedy: Remedy, joins: [Join], start: Mix, earlier: [Step], now: Mix }
+pub spec data Turn {
+  remedy: Remedy,
+  joins: [Join],
+  levels: [Offset],
+  start: Mix,
+  earlier: [Step],
+  now: Mix,
+}
 
 pub spec fn has_clash(clip: ClipId, remedy: Remedy, joins: [Join], mix: Mix) -> Bool {
   opaque
@@ -16,35 +23,34 @@ pub spec fn has_clash(clip: ClipId, remedy: Remedy, joins: [Join], mix: Mix) -> 
 }
 
 pub spec fn Turn.is_waiting(self, clip: ClipId) -> Bool {
-  has_clash(clip, @remedy, @joins, @start) and every step in @earlier { step.clip != clip }
+  clip < @start.sounds.size
+    and (@remedy == :level or has_clash(clip, @remedy, @joins, @start))
+    and every step in @earlier { step.clip != clip }
 }
 
 pub spec fn Turn.allows(self, step: Step) -> Bool {
   opaque
 
-  step.is_option(@remedy, @joins, @now)
+  step.is_option(@remedy, @joins, @levels, @now)
     and @is_waiting(step.clip)
-    and step.fixes.size > step.opens.size
+    and (@remedy == :level or step.fixes.size > step.opens.size)
     and every join in step.opens { @is_waiting(join.first) and @is_waiting(join.second) }
 }
 
-pub spec fn beats(a: Step, b: Step, remedy: Remedy, heard: Map<Join, Int>) -> Bool {
+pub spec fn beats(a: Step, b: Step, heard: Map<Join, Int>) -> Bool {
   if a.fixes.size != b.fixes.size { return a.fixes.size > b.fixes.size }
   (plays_a, plays_b) = (plays_of(a.fixes, heard), plays_of(b.fixes, heard))
   if plays_a != plays_b { return plays_a > plays_b }
   if a.opens.size != b.opens.size { return a.opens.size < b.opens.size }
   if a.clip != b.clip { return a.clip < b.clip }
-  match remedy {
-    :retake => a.aim == house_voice and b.aim != house_voice
-    :level => a.aim.loudness == house_voice.loudness and b.aim.loudness != house_voice.loudness
-  }
+  a.aim == house_voice and b.aim != house_voice
 }
 
 pub spec fn Turn.goes_to(self, step: Step, heard: Map<Join, Int>) -> Bool {
   opaque
 
   @allows(step) and every other: Step {
-    if @allows(other) { not beats(other, step, @remedy, heard) }
+    if @allows(other) { not beats(other, step, heard) }
   }
 }
 

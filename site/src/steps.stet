@@ -1,7 +1,7 @@
 // What retaking or leveling one clip would do to its joins.
 import ./median { median, middle }
 import ./prompts { ClipId, Join, Mix }
-import ./sound { Sound, Verdict, house_voice }
+import ./sound { Offset, Sound, Verdict, house_voice }
 
 pub table Remedy | cures: Verdict {
   retake         | :jarring
@@ -65,41 +65,62 @@ pub spec fn median_sound(sounds: [Sound]) -> Sound {
   }
 }
 
-// The step takes its clip to one of the two aims that are tried, and says truly what that does.
-pub spec fn Step.is_option(self, remedy: Remedy, joins: [Join], mix: Mix) -> Bool {
+// The step takes a clip that's in a clash to one of the aims that are tried, and says truly what
+// that does. `levels` has the level of each clip's group.
+pub spec fn Step.is_option(
+  self,
+  remedy: Remedy,
+  joins: [Join],
+  levels: [Offset],
+  mix: Mix,
+) -> Bool {
   opaque
 
   mix.covers(joins)
     and @clip < mix.sounds.size
+    and @clip < levels.size
+    and joins.any(join => join.has(@clip) and remedy.is_needed(join, mix))
     and @leads(remedy, joins, mix, mix.with_sound(@clip, @aim))
-    and (@aim == remedy.matching(mix.sounds[@clip], house_voice)
-      or @aim == remedy.matching(mix.sounds[@clip], median_sound(neighbors(@clip, joins, mix))))
+    and match remedy {
+      :retake => @aim == house_voice or @aim == median_sound(neighbors(@clip, joins, mix))
+      :level => @aim.loudness == levels[@clip]
+    }
 }
 
-// A clip can match the house voice, or else the clips that it plays beside. The second saves
+// A retake can match the house voice, or else the clips that it plays beside. The second saves
 // redoing a whole game that drifted together, for the sake of one clip that didn't.
-pub fn options(remedy: Remedy, clip: ClipId, joins: [Join], mix: Mix) -> List<Step> {
-  proved require mix.covers(joins) and clip < mix.sounds.size
+pub fn options(
+  remedy: Remedy,
+  clip: ClipId,
+  joins: [Join],
+  levels: [Offset],
+  mix: Mix,
+) -> List<Step> {
+  proved require mix.covers(joins) and clip < mix.sounds.size and clip < levels.size
   claim every step in result {
     step.clip == clip and step.leads(remedy, joins, mix, mix.with_sound(clip, step.aim))
   }
 
-  claim if joins.any(join => join.has(clip) and remedy.is_needed(join, mix)) {
+  claim result.is_empty() == not joins.any(join => join.has(clip) and remedy.is_needed(join, mix))
+  claim if remedy == :retake and not result.is_empty() {
     result.size == 2
-      and result[0].aim == remedy.matching(mix.sounds[clip], house_voice)
-      and result[1].aim
-        == remedy.matching(mix.sounds[clip], median_sound(neighbors(clip, joins, mix)))
+      and result[0].aim == house_voice
+      and result[1].aim == median_sound(neighbors(clip, joins, mix))
   }
 
-  claim every step in result { step.is_option(remedy, joins, mix) }
+  claim every step in result { step.is_option(remedy, joins, levels, mix) }
   claim every step: Step {
-    if step.clip == clip and step.is_option(remedy, joins, mix) and step.fixes.size > 0 {
-      result.has(step)
-    }
+    if step.clip == clip and step.is_option(remedy, joins, levels, mix) { result.has(step) }
   }
 
   own = joins.filter(join => join.has(clip))
   if not own.any(join => remedy.is_needed(join, mix)) { return [] }
+
+  if remedy == :level {
+    to_group = step_toward(Sound { loudness: levels[clip] }, remedy, clip, own, mix)
+    proof own_joins_are_enough(to_group, remedy, joins, mix)
+    return [to_group]
+  }
 
   to_house = step_toward(house_voice, remedy, clip, own, mix)
   to_neighbors = step_toward(typical_neighbor(clip, own, mix), remedy, clip, own, mix)
@@ -166,8 +187,4 @@ pub fn Step.times_heard(self, heard: Map<Join, Int>) -> Int {
   claim result == plays_of(@fixes, heard)
 
   @fixes.sum(join => heard[join])
-}
-
-pub fn Step.matches_house_voice(self, remedy: Remedy) -> Bool {
-  @aim == remedy.matching(@aim, house_voice)
 }

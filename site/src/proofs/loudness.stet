@@ -7,6 +7,7 @@ spec fn are_twin_turns(a: Turn, b: Turn) -> Bool {
   a.remedy == :retake
     and b.remedy == :retake
     and a.joins == b.joins
+    and a.levels.size == b.levels.size
     and a.joins.size <= Size.max_items()
     and a.start.covers(a.joins)
     and a.now.covers(a.joins)
@@ -45,11 +46,13 @@ proof fn cures_agree(joins: [Join], a: Mix, after_a: Mix, b: Mix, after_b: Mix) 
   )
 }
 
-proof fn twin_is_an_option(step: Step, joins: [Join], a: Mix, b: Mix) {
-  require a.covers(joins) and differ_only_in_loudness(a, b) and step.is_option(:retake, joins, a)
+proof fn twin_is_an_option(step: Step, joins: [Join], levels: [Offset], a: Mix, b: Mix) {
+  require a.covers(joins)
+    and differ_only_in_loudness(a, b)
+    and step.is_option(:retake, joins, levels, a)
 
   spec twin = twin_of(step, joins, b)
-  claim is_same_retake(step, twin) and twin.is_option(:retake, joins, b)
+  claim is_same_retake(step, twin) and twin.is_option(:retake, joins, levels, b)
 
   medians_agree(step.clip, joins, a, b)
   after_a = a.with_sound(step.clip, step.aim)
@@ -69,7 +72,7 @@ proof fn twin_is_allowed(step: Step, a: Turn, b: Turn) {
   spec twin = twin_of(step, b.joins, b.now)
   claim is_same_retake(step, twin) and b.allows(twin)
 
-  twin_is_an_option(step, a.joins, a.now, b.now)
+  twin_is_an_option(step, a.joins, a.levels, a.now, b.now)
   waiting_agrees(a, b)
 }
 
@@ -79,8 +82,8 @@ proof fn winners_agree(ours: Step, theirs: Step, a: Turn, b: Turn, heard: Map<Jo
 
   twin_is_allowed(ours, a, b)
   twin_is_allowed(theirs, b, a)
-  prove not beats(twin_of(ours, b.joins, b.now), theirs, :retake, heard)
-  prove not beats(twin_of(theirs, a.joins, a.now), ours, :retake, heard)
+  prove not beats(twin_of(ours, b.joins, b.now), theirs, heard)
+  prove not beats(twin_of(theirs, a.joins, a.now), ours, heard)
   prove ours.clip == theirs.clip and (ours.aim == house_voice) == (theirs.aim == house_voice)
 }
 

@@ -62,6 +62,7 @@ proof fn stays_ranked(before: Plan, after: Plan, heard: Map<Join, Int>) {
 
   require after.remedy == before.remedy
     and after.joins == before.joins
+    and after.levels == before.levels
     and after.steps.size == done + 1
   require after.steps[..done] == before.steps and after.stages[..done + 1] == before.stages
   require before.is_ranked(heard) and before.turn(done).goes_to(after.steps[done], heard)
@@ -80,4 +81,53 @@ proof fn waiting_is_right(plan: Plan) {
 proof fn allowed_step_fits(plan: Plan, step: Step) {
   require plan.turn(plan.steps.size).allows(step)
   claim plan.can_take(step)
+}
+
+// An uneven join has a clip that's off its group's level. That clip is still waiting, and moving it
+// to the level is allowed, so the list can't have ended.
+proof fn leveling_finishes(plan: Plan) {
+  require plan.turn(plan.steps.size).ends_the_list()
+
+  spec mix = plan.stages[plan.steps.size]
+  claim if plan.remedy == :level {
+    every join in plan.joins { mix.judge(join) != :uneven }
+  }
+
+  if plan.remedy == :level {
+    prove every join in plan.joins { mix.judge(join) != :uneven } by {
+      if mix.judge(join) == :uneven {
+        leveling_is_allowed(
+          plan,
+          join,
+          if plan.waiting.has(join.first) { join.first } else { join.second },
+        )
+      }
+    }
+  }
+}
+
+proof fn leveling_is_allowed(plan: Plan, uneven: Join, clip: ClipId) {
+  spec mix = plan.stages[plan.steps.size]
+
+  require plan.remedy == :level and plan.joins.has(uneven) and mix.judge(uneven) == :uneven
+  require uneven.has(clip) and plan.waiting.has(clip)
+
+  claim not plan.turn(plan.steps.size).ends_the_list()
+
+  aim = Sound { ..mix.sounds[clip], loudness: plan.levels[clip] }
+  after = mix.with_sound(clip, aim)
+  step = Step {
+    clip,
+    aim,
+    fixes: plan.joins.filter(join => plan.remedy.is_cured(join, mix, after)),
+    opens: plan.joins.filter(join => plan.remedy.is_cured(join, after, mix)),
+  }
+
+  waiting_is_right(plan)
+  prove step.is_option(plan.remedy, plan.joins, plan.levels, mix)
+  prove every join in step.opens {
+    plan.waiting.has(join.first) and plan.waiting.has(join.second)
+  }
+
+  prove plan.turn(plan.steps.size).allows(step)
 }
