@@ -14,8 +14,10 @@ test "the retake list gives each clip its rank, its credit and its direction" {
   expect tab.texts(css(".opens")) == ["opens 1", "opens 1", "opens 1"]
 
   expect tab.texts(css(".effect"))[0] == "Extras session · 43 fewer prompts jar"
-  expect tab.texts(css(".direction"))[1] == "Match house voice: 2.2 semitones lower, 10 wpm slower"
-  expect tab.texts(css(".direction"))[14] == "Match neighbors: 3.0 semitones lower, 36 wpm slower"
+  expect tab.texts(css(".direction"))[1]
+    == "Match house voice: 1.5 dB quieter, 2.2 semitones lower, 10 wpm slower"
+  expect tab.texts(css(".direction"))[14]
+    == "Match neighbors: 1.3 dB louder, 3.0 semitones lower, 36 wpm slower"
 }
 
 test "clashes in loudness alone have a list of their own" {
