@@ -96,7 +96,7 @@ fn check_rows(tab: BrowserTab, remedy: Remedy, list: Listing, library: Library) 
         }
     } else {
       aim = if step.aim == Sound {} { "house voice" } else { "neighbors" }
-      expect directions[turn] == "Match {aim}: {pitch}, {speed}"
+      expect directions[turn] == "Match {aim}: {loudness}, {pitch}, {speed}"
       expect effects[turn] == "{session} · {relief(jarring[turn] - jarring[turn + 1])}"
     }
   }

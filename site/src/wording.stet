@@ -51,7 +51,7 @@ pub fn direction(plan: Plan, turn: Size) -> Text {
   if plan.remedy == :level { return "Make it {change(:loudness, now, step.aim)}" }
 
   model = if step.aim == house_voice { "house voice" } else { "neighbors" }
-  "Match {model}: {change(:pitch, now, step.aim)}, {change(:speed, now, step.aim)}"
+  "Match {model}: {Measure.all.map(measure => change(measure, now, step.aim)).join(", ")}"
 }
 
 // A retake always leaves fewer jarring joins, but one that it opens may be in many prompts.
