@@ -55,3 +55,14 @@ test "each list downloads as a spreadsheet" {
   levels = csv.rows(files[1].text(), ',').map(row => row.join("|"))
   expect levels[1].starts_with("1|Can you spot the|Ocean|4.8 dB louder|same pitch|same speed|16|5|")
 }
+
+test "the level list says which retakes it's for, and so does its sheet" {
+  tab = open_tab("/")
+  tab.click("Level adjustments (16)")
+  tab.click("Download")
+  rows = csv.rows(tab.downloads()[0].text(), ',')
+  expect rows[0].last() == "Retakes made first" and rows[1].last() == "0"
+  expect tab.texts(css(".preview small")) == [
+    "They’re for the clips as they sound today. Retakes change them, so first preview those that you’ll record.",
+  ]
+}
