@@ -6,7 +6,7 @@ import ./steps { Remedy }
 import ./wording
 
 // Makes each change that the words ask for, such as "1.5 dB quieter", and no other.
-fn carry_out(edit sound: Sound, direction: Str) {
+pub fn carry_out(edit sound: Sound, direction: Str) {
   words = direction.replace(",", " ").split(' ').list()
   for at, word in words {
     amount = word.replace(".", "").to_int() else continue

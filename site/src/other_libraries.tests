@@ -3,6 +3,7 @@
 import csv
 import json
 import test_tabs { BrowserTab, css, open_tab }
+import ./directions { carry_out }
 import ./library { Library, invent }
 import ./model { Listing }
 import ./prompts { ClipId, Mix, Prompt }
@@ -147,6 +148,42 @@ test "every row, leftover and downloaded line of both lists is the model's" {
     check_download(tab, list, library)
     expect tab.texts(css(".leftovers .sentence"))
       == list.leftovers.map(join => words([join.first, join.second], library))
+  }
+}
+
+// Downloads the list that's showing, and gives each row's cells by their headings.
+fn download(tab: BrowserTab) -> List<Map<Text, Text>> {
+  tab.click("Download")
+  file = tab.downloads().last() else panic("nothing was downloaded")
+  rows = csv.rows(file.text(), ',')
+  rows[1..].map(row => {
+    var cells = Map<Text, Text>()
+    for column, heading in rows[0] { cells[heading] = row[column] }
+    cells
+  })
+}
+
+fn carry_out_row(edit mix: Mix, row: Map<Text, Text>, library: Library) {
+  clip = library.clips.find_where(it => it.text == row["Clip"]) else panic("there's no such clip")
+  carry_out(edit mix.sounds[clip], "{row["Loudness"]}, {row["Pitch"]}, {row["Speed"]}")
+}
+
+test "a studio that has only the two sheets ends up with no uneven join" {
+  set_time_limit(120s)
+  scene = scenes[each(0..3)]
+  tab = open_scene(scene)
+  retakes = download(tab)
+  tab.click(css("[role=tab]", showing: "Level adjustments"))
+  levels = download(tab)
+
+  library = invent(scene.seed)
+  var mix = library.mix(scene.limits)
+  made_first = levels[0].get("Retakes made first")?.to_int()
+    else panic("the sheet doesn't say which retakes come before it")
+  for row in retakes[..made_first] { carry_out_row(edit mix, row, library) }
+  for row in levels { carry_out_row(edit mix, row, library) }
+  for heard in model.joins_of(library.prompts) {
+    expect model.verdict([heard.join.first, heard.join.second], mix) != :uneven
   }
 }
 
