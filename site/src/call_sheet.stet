@@ -11,10 +11,18 @@ const headings: List<Text> = [
   "Check it in",
 ]
 
-pub fn call_sheet(plan: Plan, library: Library) -> Text {
+// Level adjustments are only right after the retakes that they were worked out for, so their sheet
+// says how many that is.
+pub fn call_sheet(plan: Plan, library: Library, retakes_done: Size) -> Text {
+  var rows: List<List<Text>> = [headings]
+  for turn in 0..plan.steps.size { rows.push(row_for(turn, plan, library)) }
+  if plan.remedy == :level {
+    rows[0].push("Retakes made first")
+    for at in 1..rows.size { rows[at].push("{retakes_done}") }
+  }
+
   var sheet = csv.Writer.for_people(',')
-  sheet.write_row(headings)
-  for turn in 0..plan.steps.size { sheet.write_row(row_for(turn, plan, library)) }
+  for row in rows { sheet.write_row(row) }
   sheet.take_text()
 }
 

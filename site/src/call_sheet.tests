@@ -13,8 +13,8 @@ test "an adjustment that fixes nothing by itself still has a prompt to check it 
   }
 
   plan = Plan(:level, heard_joins(library.prompts), library.mix(Limits {}))
-  expect csv.rows(call_sheet(plan, library), ',').map(row => row.join("|"))[1..] == [
-    "1|Tap the|Launch|4.0 dB louder|same pitch|same speed|0|0|Tap the cow",
-    "2|cow|Farm|4.0 dB quieter|same pitch|same speed|1|0|Tap the cow",
+  expect csv.rows(call_sheet(plan, library, 0), ',').map(row => row.join("|"))[1..] == [
+    "1|Tap the|Launch|4.0 dB louder|same pitch|same speed|0|0|Tap the cow|0",
+    "2|cow|Farm|4.0 dB quieter|same pitch|same speed|1|0|Tap the cow|0",
   ]
 }

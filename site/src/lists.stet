@@ -60,7 +60,8 @@ pub view Lists() {
 }
 
 fn download(plan: Plan) {
-  Files.download(File([call_sheet(plan, studio.library)], "{plan.remedy.name}-list.csv"))
+  sheet = call_sheet(plan, studio.library, studio.retakes_done)
+  Files.download(File([sheet], "{plan.remedy.name}-list.csv"))
 }
 
 fn advice(plan: Plan) -> Str {

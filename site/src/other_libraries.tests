@@ -109,12 +109,16 @@ fn relief(fewer: Int) -> Text {
   fewer.abs().with_noun("{way} prompt jars", "{way} prompts jar")
 }
 
-fn check_download(tab: BrowserTab, list: Listing, library: Library) {
+// `retakes_first` is the last column, which only the level sheet has.
+fn check_download(tab: BrowserTab, list: Listing, library: Library, retakes_first: Int?) {
   tab.click("Download")
   file = tab.downloads().last() else panic("nothing was downloaded")
   rows = csv.rows(file.text(), ',').map(row => row.join("|"))
   expect rows.size == list.steps.size + 1
-  expect rows[0] == "Rank|Clip|Session|Loudness|Pitch|Speed|Joins fixed|Joins opened|Check it in"
+  expect rows[0]
+    == "Rank|Clip|Session|Loudness|Pitch|Speed|Joins fixed|Joins opened|Check it in"
+      + if retakes_first is none { "" } else { "|Retakes made first" }
+  ending = retakes_first.map(count => "|{count}") else ""
   for turn, step in list.steps {
     clip = library.clips[step.clip]
     (loudness, pitch, speed) = changes(list, turn)
@@ -126,7 +130,7 @@ fn check_download(tab: BrowserTab, list: Listing, library: Library) {
     example = helped.sorted_by(prompt => -Int(prompt.plays))[0]
     expect rows[turn + 1]
       == "{turn + 1}|{clip.text}|{library.sessions[clip.session].name}|{loudness}|{pitch}|{speed}|"
-        + "{step.fixes.size}|{step.opens.size}|{words(example.clips, library)}"
+        + "{step.fixes.size}|{step.opens.size}|{words(example.clips, library)}{ending}"
   }
 }
 
@@ -145,7 +149,7 @@ test "every row, leftover and downloaded line of both lists is the model's" {
   ] {
     tab.click("{title} ({list.steps.size})")
     check_rows(tab, remedy, list, library)
-    check_download(tab, list, library)
+    check_download(tab, list, library, if remedy == :level { scene.retakes } else { none })
     expect tab.texts(css(".leftovers .sentence"))
       == list.leftovers.map(join => words([join.first, join.second], library))
   }

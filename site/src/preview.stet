@@ -72,6 +72,9 @@ pub view LevelPreview() {
       } else {
         "They’re for the clips as they’d sound after {studio.retakes_done.with_noun("retake", "retakes")}."
       }
+      if studio.retakes_done < studio.retakes.steps.size {
+        " Retakes change them, so first preview those that you’ll record."
+      }
     </small>
   </div>
 }
