@@ -214,6 +214,15 @@ test "library 84 leaves 2 jarring joins over, and the retakes leave just those" 
     == "Recorded 8 months apart. It’s left over at the end of the list."
 }
 
+test "library 64's leftovers are on its sheet, and their clips aren't marked to keep" {
+  tab = open_scene(Scene { seed: 64 })
+  left = download(tab).filter(row => row["Rank"] == "Left over")
+  expect left.size == 22 and left[0]["Clip"] == "Where is the / red"
+  expect left[0]["Session"] == "Launch / Shapes" and left[0]["Pitch"] == ""
+  expect left[0]["Check it in"].starts_with("Where is the red ")
+  expect tab.count(css(`.chart-pitch .is-left-over[data-tip^="“red”"]`)) == 1
+}
+
 test "a leftover that doesn't jar today names the step that opens it" {
   scene = Scene { seed: 99, limits: Limits { pitch: 10 } }
   library = invent(scene.seed)
