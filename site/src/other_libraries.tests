@@ -191,6 +191,35 @@ test "a studio that has only the two sheets ends up with no uneven join" {
   }
 }
 
+test "the sheet names just the joins that its retakes leave, and no dot calls their clips fine" {
+  set_time_limit(120s)
+  scene = scenes[each(0..3)]
+  tab = open_scene(scene)
+  library = invent(scene.seed)
+  var mix = library.mix(scene.limits), named = List<Text>()
+  for row in download(tab) {
+    if row["Rank"] == "Left over" {
+      named.push(row["Clip"])
+    } else {
+      carry_out_row(edit mix, row, library)
+    }
+  }
+
+  left = model.joins_of(library.prompts)
+    .filter(it => model.verdict([it.join.first, it.join.second], mix) == :jarring)
+    .map(it => [library.clips[it.join.first].text, library.clips[it.join.second].text])
+  expect named == left.map(pair => pair.join(" / "))
+
+  for clip in library.clips {
+    dot = ".chart-pitch [data-tip^=\"“{clip.text}”\"]"
+    if left.any(pair => pair.has(clip.text)) {
+      expect tab.count(css("{dot}:not(.is-fine):not(.is-smooth)")) == 1
+    } else {
+      expect tab.count(css("{dot}:not(.is-left-over)")) == 1
+    }
+  }
+}
+
 test "a loud clip gets its level adjustment, even if that opens a join with one that was fine" {
   tab = open_scene(Scene { seed: 32 })
   tab.click(css("[role=tab]", showing: "Level adjustments"))
