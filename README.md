@@ -48,8 +48,9 @@ by more than its limit, and *uneven* if only the loudness does.
   one group if a chain of joins links them, and its level is their median, so bedtime stays quiet.
   Adjustments are ranked as retakes are, and go on until no join is uneven. So one may open a join
   with a clip that was fine, or fix nothing until a later one is made.
-- **Some jarring joins may be left over.** They follow the retakes, and one that a retake opens names
-  it. At the usual limits, 2 of the first 100 libraries have some.
+- **Some jarring joins may be left over.** They follow the retakes, on the page and in the download,
+  and their clips are never drawn as ones to keep. On the page, one that a retake opens names that
+  retake. At the usual limits, 2 of the first 100 libraries have some.
 - **A join counts once,** however many prompts share it. A tie goes to the fixes that are heard
   most, then to the step that opens fewest, then to the clip that was recorded first, and last to
   the house voice.

@@ -12,6 +12,7 @@ html { background: light-dark(#f6f3ee, #131211); }
 
 /* Each verdict has one color for marks, one for text and one for backgrounds, all over the page. */
 .is-fine { --mark: light-dark(#a5a3ad, #77757f); --ink: var(--muted-foreground); --wash: var(--muted); }
+.is-left-over { --mark: light-dark(#6b2a7a, #d9a0e8); }
 .is-jarring { --mark: light-dark(#d6344c, #f4667a); --ink: var(--destructive); --wash: var(--destructive-soft); }
 .is-uneven { --mark: light-dark(#e8a317, #f0b93f); --ink: var(--warning); --wash: var(--warning-soft); }
 .is-smooth { --mark: light-dark(#1f9d8b, #3cc4ae); --ink: light-dark(#0d6e61, #63d6c3); --wash: var(--success-soft); }

@@ -2,8 +2,7 @@
 import csv
 import ./library { Library }
 import ./plan { Plan }
-import ./prompts { Prompt }
-import ./steps { Step }
+import ./prompts { ClipId, Join, Prompt }
 import ./wording { change }
 
 const headings: List<Text> = [
@@ -16,6 +15,7 @@ const headings: List<Text> = [
 pub fn call_sheet(plan: Plan, library: Library, retakes_done: Size) -> Text {
   var rows: List<List<Text>> = [headings]
   for turn in 0..plan.steps.size { rows.push(row_for(turn, plan, library)) }
+  for join in plan.leftovers() { rows.push(leftover_row(join, library)) }
   if plan.remedy == :level {
     rows[0].push("Retakes made first")
     for at in 1..rows.size { rows[at].push("{retakes_done}") }
@@ -39,15 +39,25 @@ fn row_for(turn: Size, plan: Plan, library: Library) -> List<Text> {
     change(:speed, now, step.aim),
     "{step.fixes.size}",
     "{step.opens.size}",
-    library.sentence(prompt_to_check(step, library.prompts).clips),
+    library.sentence(prompt_to_check(step.clip, step.fixes, library.prompts).clips),
   ]
 }
 
-// The most heard prompt that the step helps. A level adjustment may fix nothing until a later one
-// is made too, and then any prompt with its clip will do.
-fn prompt_to_check(step: Step, prompts: [Prompt]) -> Prompt {
-  prompts
-      .filter(prompt => prompt.clips.has(step.clip))
-      .max_by(prompt => (prompt.joins().any(join => step.fixes.has(join)), prompt.plays))
-    else panic("a step's clip is in some prompt")
+// Its measures are left blank, since in the other rows those are directions.
+fn leftover_row(join: Join, library: Library) -> List<Text> {
+  [
+    "Left over",
+    "{library.clips[join.first].text} / {library.clips[join.second].text}",
+    "{library.session_of(join.first).name} / {library.session_of(join.second).name}",
+    "", "", "", "", "",
+    library.sentence(prompt_to_check(join.first, [join], library.prompts).clips),
+  ]
+}
+
+// The clip's most heard prompt that has one of these joins. A level adjustment may fix none until a
+// later one is made too, and then any of its prompts will do.
+fn prompt_to_check(clip: ClipId, joins: [Join], prompts: [Prompt]) -> Prompt {
+  own = prompts.filter(prompt => prompt.clips.has(clip))
+  own.max_by(prompt => (prompt.joins().any(join => joins.has(join)), prompt.plays))
+    else panic("a clip that clashes is in some prompt")
 }

@@ -35,7 +35,7 @@ pub view Lists() {
       }
       <div class="advice">
         <p>{advice(@plan)}</p>
-        if not @plan.steps.is_empty() {
+        if not is_clear(@plan) {
           <button class="small" on.click={download(@plan)}>
             <Icon name={icons.download}/>"Download"
           </button>
@@ -64,12 +64,13 @@ fn download(plan: Plan) {
   Files.download(File([sheet], "{plan.remedy.name}-list.csv"))
 }
 
+fn is_clear(plan: Plan) -> Bool { plan.steps.is_empty() and plan.leftovers().is_empty() }
+
 fn advice(plan: Plan) -> Str {
-  is_clear = plan.steps.is_empty() and plan.leftovers().is_empty()
   match plan.remedy {
-    :retake if is_clear => "No join jumps in pitch or speed. The actor can stay home."
+    :retake if is_clear(plan) => "No join jumps in pitch or speed. The actor can stay home."
     :retake => "Chosen one at a time, by how many of the remaining jarring joins each one fixes."
-    :level if is_clear => "No join jumps in loudness alone, so there’s nothing to adjust."
+    :level if is_clear(plan) => "No join jumps in loudness alone, so there’s nothing to adjust."
     :level => "These fix joins that jump in loudness alone. They need a fader, and never the actor."
   }
 }

@@ -114,7 +114,7 @@ fn check_download(tab: BrowserTab, list: Listing, library: Library, retakes_firs
   tab.click("Download")
   file = tab.downloads().last() else panic("nothing was downloaded")
   rows = csv.rows(file.text(), ',').map(row => row.join("|"))
-  expect rows.size == list.steps.size + 1
+  expect rows.size == 1 + list.steps.size + list.leftovers.size
   expect rows[0]
     == "Rank|Clip|Session|Loudness|Pitch|Speed|Joins fixed|Joins opened|Check it in"
       + if retakes_first is none { "" } else { "|Retakes made first" }

@@ -23,6 +23,7 @@ pub live limits = @settings.value.limits
 pub live library = invent(@seed)
 pub live heard = heard_joins(@library.prompts)
 pub live retakes = Plan(:retake, @heard, @library.mix(@limits))
+live leftovers = @retakes.leftovers()
 pub live retakes_done: Size = min(@asked_for.retakes, @retakes.steps.size)
 
 // Levels are set last, since a retake changes which joins are left with only a jump in loudness.
@@ -69,6 +70,7 @@ pub fn steps_done(remedy: Remedy) -> Size {
 pub table Fate | label: Str        | tone: Literal {
   retake       | "Retake"          | "is-jarring"
   level        | "Adjust level"    | "is-uneven"
+  left_over    | "Left over"       | "is-left-over"
   keep         | "Keep"            | "is-fine"
   changed      | "Done in preview" | "is-smooth"
 }
@@ -79,5 +81,6 @@ pub fn fate_of(clip: ClipId) -> Fate {
   level = @levels.steps.find_where(step => step.clip == clip)
   if retake is some(turn) and turn >= @retakes_done { return :retake }
   if level is some(turn) and turn >= @levels_done { return :level }
+  if @leftovers.any(join => join.has(clip)) { return :left_over }
   if retake is none and level is none { :keep } else { :changed }
 }
