@@ -1,5 +1,6 @@
 // What a mouse can do or find out, the keyboard can too.
 import test_tabs { BrowserTab, css, open_tab }
+import ./library { invent }
 
 with test_tabs
 
@@ -27,4 +28,28 @@ test "a retake that opens a join explains that when it has the focus" {
   tab.press("tab")
   test_tabs.wait(1s)
   expect tab.is_visible("It stops matching a clip that drifted with it.")
+}
+
+test "every clip can be picked by its words, and then reads as its three dots do" {
+  set_time_limit(240s)
+  tab = open_tab("/")
+  tab.type("Retakes to preview", "2")
+  for clip in invent(6).clips {
+    name = "“{clip.text}” "
+    tips = ["loudness", "pitch", "speed"].map(chart => {
+      tip = tab.attribute(css(".chart-{chart} [data-tip^=\"{name}\"]"), "data-tip")
+        else panic("every dot has a tooltip")
+      tip.replace(name, "")
+    })
+
+    pick(tab, clip.text)
+    expect tab.texts(css(".readings")) == [name + tips.join(", ")]
+  }
+}
+
+// The keyboard reads a dot by picking its clip, a seam in the close-up, and a bar by previewing it.
+test "every other tooltip is on a button" {
+  tab = open_tab("/")
+  tab.click(css("[role=tab]", showing: each("Retakes", "Level adjustments")))
+  expect tab.count(css("[data-tip]:not(button):not(.dot):not(.seam):not(.bar)")) == 0
 }
