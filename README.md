@@ -17,7 +17,8 @@ been tried only in Chromium. It needs Node 22.15 or later.
 - **Drag across a chart, or click a session,** to see the prompts that those clips are in and how
   often children hear them. Brushes and a session narrow each other. The sliders under the charts
   brush too, and Escape cancels a drag.
-- **Click a dot or a retake** to tie that clip to the clips that it plays beside.
+- **Click a dot or a retake, or type in Find a clip,** to read that clip's measurements and tie it to
+  the clips that it plays beside.
 - **Click a prompt** to see each join close up, and which retake or adjustment fixes it.
 - **Slide along the retake list** to see the whole page as it would be after that many retakes. The
   level adjustments follow, so slide to the retakes that you'll record before you download them.
@@ -134,9 +135,9 @@ It's all in site/src.
 | Invented data | script, library |
 | Words and scales | axis, wording, call_sheet |
 | State | studio, picker, pointer |
-| Views | app, controls, summary, charts, plot, affected, prompt_table, sentence, close_up, lists, preview |
+| Views | app, controls, summary, charts, plot, finder, affected, prompt_table, sentence, close_up, lists, preview |
 
-The page uses Stet's look, data table, range slider, tabs, dialog, popover, tooltips, toasts and
-icons. The two lists aren't data tables or sortable lists, since each step's credit depends on those
+The page uses Stet's look, data table, range slider, combobox, tabs, dialog, popover, tooltips,
+toasts and icons. The two lists aren't data tables or sortable lists, since each step's credit depends on those
 above it, and any other order would make it wrong. The charts don't use extra/zoomable, because a
 drag there is a brush. Escape is the page's only key of its own, so it has no shortcuts widget.

@@ -1,6 +1,7 @@
 // Three charts side by side, with a row for each session and a dot for each clip.
 import locale
 import ./axis { axis_of }
+import ./finder { Finder }
 import ./picker
 import ./plot { Plot, row_height }
 import ./sound { Measure }
@@ -33,6 +34,7 @@ pub view Charts() {
       <Sessions/>
       for measure in Measure.all { <Chart measure={measure} is_shown={@shown == measure}/> }
     </div>
+    <Finder/>
   </section>
 }
 

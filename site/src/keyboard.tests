@@ -1,5 +1,5 @@
 // What a mouse can do or find out, the keyboard can too.
-import test_tabs { BrowserTab, css, open_tab }
+import test_tabs { BrowserTab, css, open_tab, wait }
 import ./library { invent }
 
 with test_tabs
@@ -26,7 +26,7 @@ test "a retake that opens a join explains that when it has the focus" {
   tab = open_tab("/")
   tab.focus(css(".steps li:nth-child(8) .step"))
   tab.press("tab")
-  test_tabs.wait(1s)
+  wait(1s)
   expect tab.is_visible("It stops matching a clip that drifted with it.")
 }
 

@@ -93,6 +93,7 @@ view StepRow(rank: Int, step: Step, direction: Str, effect: Str, remedy: Remedy)
       class="step plain is-{remedy.cures.name}"
       class.is-smooth={rank <= studio.steps_done(remedy)}
       aria-pressed={picker.selection.clip == step.clip}
+      data-tip={if step.opens.is_empty() { none } else { "It stops matching a clip that drifted with it." }}
       on.click={picker.toggle_clip(step.clip)}
     >
       <span class="rank">"{rank}"</span>
@@ -105,9 +106,7 @@ view StepRow(rank: Int, step: Step, direction: Str, effect: Str, remedy: Remedy)
         <b>"{step.fixes.size}"</b>
         if step.fixes.size == 1 { " join fixed" } else { " joins fixed" }
         if not step.opens.is_empty() {
-          <span class="opens" data-tip="It stops matching a clip that drifted with it.">
-            " opens {step.opens.size}"
-          </span>
+          <span class="opens">" opens {step.opens.size}"</span>
         }
       </span>
     </button>

@@ -12,8 +12,10 @@ pub live clips = @selection.clips(studio.library, studio.mix)
 pub live is_narrowed = @selection != Selection {}
 
 // Picking a clip replaces the selection, and selecting anything else lets the clip go.
+pub fn pick_clip(clip: ClipId) { @selection = Selection { clip } }
+
 pub fn toggle_clip(clip: ClipId) {
-  @selection = if @selection.clip == clip { Selection {} } else { Selection { clip } }
+  if @selection.clip == clip { clear() } else { pick_clip(clip) }
 }
 
 pub fn toggle_session(session: Size) {

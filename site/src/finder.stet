@@ -1,0 +1,52 @@
+// Picks a clip by its words and gives its measurements, as clicking and pointing at its dots do.
+import widgets/combobox
+import ./axis { axis_of }
+import ./picker
+import ./prompts { ClipId }
+import ./sound { Measure }
+import ./studio
+
+pub view Finder() {
+  var typed = ""
+
+  live matches = clips_saying(@typed)
+
+  <div class="row">
+    <combobox.Combobox
+      aria-label="Find a clip"
+      placeholder="Find a clip"
+      text={@typed}
+      options={@matches}
+      mode={:auto_highlight}
+      no_options="No clip has those words."
+      on.input={@typed = value}
+      on.pick={
+        picker.pick_clip(value)
+        @typed = ""
+      }
+    >
+      view row(clip) { {studio.library.clips[clip].text} }
+    </combobox.Combobox>
+    <span class="readings" role="status">
+      if picker.selection.clip is some(clip) { {readings(clip)} }
+    </span>
+  </div>
+}
+
+// The shortest come first, so that "A" isn't lost among the words that have an a.
+fn clips_saying(typed: Str) -> List<ClipId> {
+  clips = studio.library.clips
+  wanted = typed.trim().lower_ascii().replace("’", "'")
+  List.filled_by(clips.size, id => ClipId(id))
+    .filter(id => clips[id].text.lower_ascii().contains(wanted))
+    .sorted_by(id => clips[id].text.size)
+}
+
+fn readings(clip: ClipId) -> Text {
+  amounts = Measure.all.map(measure => {
+    axis = axis_of(measure)
+    "{axis.signed(studio.mix.sounds[clip].get(measure))} {axis.unit}"
+  })
+
+  "“{studio.library.clips[clip].text}” {amounts.join(", ")}"
+}
