@@ -37,6 +37,16 @@ test "limits that empty the list also end its preview" {
   tab.type("Speed limit", "50")
   expect tab.is_visible("No join jumps in pitch or speed. The actor can stay home.")
   expect not tab.is_visible("Back to today")
+
+  tab.click("Use the usual limits")
+  expect jarring_joins(tab) == "134"
+}
+
+test "new recordings in another tab end this one's preview" {
+  tab = open_tab("/")
+  tab.type("Retakes to preview", "5")
+  open_tab("/").click("Invent new recordings")
+  expect jarring_joins(tab) == "219"
 }
 
 test "joins that the list can't fix are shown after it" {
