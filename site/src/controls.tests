@@ -49,6 +49,25 @@ test "new recordings in another tab end this one's preview" {
   expect jarring_joins(tab) == "219"
 }
 
+test "whatever change of settings cuts a preview short, undoing it doesn't bring the rest back" {
+  set_time_limit(120s)
+  (settings, left) = each(
+    (`{"seed":7}`, ""),
+    (`{"limits":{"loudness":999}}`, "Previewing 17 retakes"),
+    (`{"limits":{"loudness":999,"pitch":25}}`, "Previewing 14 retakes"),
+    (`{"limits":{"loudness":999,"pitch":40,"speed":50}}`, ""),
+  )
+
+  tab = open_tab("/")
+  tab.type("Retakes to preview", "17")
+  tab.click("Level adjustments (15)")
+  tab.click("Preview these adjustments")
+  for saved in [settings, `{}`] {
+    tab.store(:local, "settings", saved)
+    expect tab.texts(css(".preview-notice [role=status]")).join("") == left
+  }
+}
+
 test "joins that the list can't fix are shown after it" {
   tab = open_limits()
   tab.type("Pitch limit", "2")
