@@ -36,10 +36,20 @@ pub live mix = @levels.stages[@levels_done]
 // The prompts that jar today, then after one retake, and so on.
 pub live still_jarring = @retakes.stages.map(stage => Tally(@library.prompts, stage).jarring)
 
-pub fn open_library(chosen: u32) {
-  @settings.change(it => it.seed = chosen)
+// These two are tasks because another tab can change the settings too.
+task end_preview_with_its_library {
+  restart on @seed
+
   end_preview()
 }
+
+task forget_steps_that_left_the_lists {
+  restart on @retakes_done, @levels_done
+
+  @asked_for = Preview { retakes: @retakes_done, is_leveled: @levels_done > 0 }
+}
+
+pub fn open_library(chosen: u32) { @settings.change(it => it.seed = chosen) }
 
 pub fn set_limit(measure: Measure, limit: Size) {
   @settings.change(it => it.limits.set(measure, limit))
