@@ -49,7 +49,11 @@ fn leftover_row(join: Join, library: Library) -> List<Text> {
     "Left over",
     "{library.clips[join.first].text} / {library.clips[join.second].text}",
     "{library.session_of(join.first).name} / {library.session_of(join.second).name}",
-    "", "", "", "", "",
+    "",
+    "",
+    "",
+    "",
+    "",
     library.sentence(prompt_to_check(join.first, [join], library.prompts).clips),
   ]
 }

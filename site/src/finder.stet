@@ -37,7 +37,8 @@ pub view Finder() {
 fn clips_saying(typed: Str) -> List<ClipId> {
   clips = studio.library.clips
   wanted = typed.trim().lower_ascii().replace("’", "'")
-  List.filled_by(clips.size, id => ClipId(id))
+  List
+    .filled_by(clips.size, id => ClipId(id))
     .filter(id => clips[id].text.lower_ascii().contains(wanted))
     .sorted_by(id => clips[id].text.size)
 }

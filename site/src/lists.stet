@@ -93,7 +93,9 @@ view StepRow(rank: Int, step: Step, direction: Str, effect: Str, remedy: Remedy)
       class="step plain is-{remedy.cures.name}"
       class.is-smooth={rank <= studio.steps_done(remedy)}
       aria-pressed={picker.selection.clip == step.clip}
-      data-tip={if step.opens.is_empty() { none } else { "It stops matching a clip that drifted with it." }}
+      data-tip={
+        if step.opens.is_empty() { none } else { "It stops matching a clip that drifted with it." }
+      }
       on.click={picker.toggle_clip(step.clip)}
     >
       <span class="rank">"{rank}"</span>

@@ -20,6 +20,13 @@ pub fn Remedy.is_needed(self, join: Join, mix: Mix) -> Bool {
 }
 
 pub fn Remedy.is_cured(self, join: Join, before: Mix, after: Mix) -> Bool {
+  // The claims about credit and ranking call this too, and would hold if it said that nothing
+  // helps.
+  spec was = before.judge(join)
+  spec now = after.judge(join)
+  claim if self == :retake { result == (was == :jarring and now != :jarring) }
+  claim if self == :level { result == (was == :uneven and now != :uneven) }
+
   @is_needed(join, before) and not @is_needed(join, after)
 }
 
