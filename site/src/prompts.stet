@@ -55,6 +55,7 @@ pub fn heard_joins(prompts: [Prompt]) -> Map<Join, Int> {
   for done, prompt in prompts {
     joins = prompt.joins()
     for at, join in joins {
+      // Each count has the earlier prompts, and as much of this one as has been read.
       invariant every other: Join {
         (heard.get(other) else 0)
           == weekly_plays(other, prompts[..done])

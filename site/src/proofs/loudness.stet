@@ -38,12 +38,6 @@ proof fn cures_agree(joins: [Join], a: Mix, after_a: Mix, b: Mix, after_b: Mix) 
   require differ_only_in_loudness(a, b) and differ_only_in_loudness(after_a, after_b)
   claim joins.filter(join => Remedy.retake.is_cured(join, a, after_a))
     == joins.filter(join => Remedy.retake.is_cured(join, b, after_b))
-
-  filter_same(
-    joins,
-    join => Remedy.retake.is_cured(join, a, after_a),
-    join => Remedy.retake.is_cured(join, b, after_b),
-  )
 }
 
 proof fn twin_is_an_option(step: Step, joins: [Join], levels: [Offset], a: Mix, b: Mix) {

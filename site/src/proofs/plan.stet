@@ -68,8 +68,6 @@ proof fn stays_ranked(before: Plan, after: Plan, heard: Map<Join, Int>) {
   require before.is_ranked(heard) and before.turn(done).goes_to(after.steps[done], heard)
 
   claim after.is_ranked(heard)
-
-  prove every turn in 0..=done { identical(after.turn(turn), before.turn(turn)) }
 }
 
 proof fn waiting_is_right(plan: Plan) {
@@ -123,8 +121,9 @@ proof fn leveling_is_allowed(plan: Plan, uneven: Join, clip: ClipId) {
     opens: plan.joins.filter(join => plan.remedy.is_cured(join, after, mix)),
   }
 
-  waiting_is_right(plan)
   prove step.is_option(plan.remedy, plan.joins, plan.levels, mix)
+
+  // A neighbor that has had its step is at this same level, so that join can't open.
   prove every join in step.opens {
     plan.waiting.has(join.first) and plan.waiting.has(join.second)
   }
