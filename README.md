@@ -12,6 +12,23 @@ been tried only in Chromium. It needs Node 22.15 or later.
     stet prove          # proves the claims
     stet release        # writes the site to site/dist
 
+## Questions for the owner
+
+The spec leaves these open. The figures are for libraries 0 to 99, at the usual limits. The page
+opens with library 6, and each Invent new recordings adds one.
+
+1. **May a good clip be retaken to match a stray one?** Today it may, if that fixes the most joins or
+   wins a tie. In 36 libraries a retake takes a clip out of the house voice's range, and library 25
+   has 11 such retakes, eight of them to match a rushed session. Aiming only at the house voice would
+   stop that, but could redo a whole game for the sake of three clips.
+2. **May the list retake a clip twice, or open a join with one that was fine?** Today it stops instead.
+   So library 84 leaves 2 joins that a second retake of "shells" would fix, and library 64 leaves 22.
+3. **Should a retake keep its clip's loudness?** Today it takes its aim's. In 26 libraries that makes
+   some smooth joins uneven, which go on the level list once those retakes are previewed.
+4. **Should the level list start from all the retakes?** Today it follows the preview, which starts
+   at none. The list and its sheet say so, but it's wrong for any other number of retakes.
+5. **Should earlier libraries be within reach?** Today Undo goes back one, while its notice shows.
+
 ## Using it
 
 - **Drag across a chart, or click a session,** to see the prompts that those clips are in and how
@@ -41,10 +58,10 @@ by more than its limit, and *uneven* if only the loudness does.
 - **What a retake sounds like.** It matches either the *house voice*, which the first session set,
   or the median of the clips that it plays beside. A join counts as fixed only if it's then within
   the pitch and speed limits. The page supposes that the actor hits the aim exactly, loudness too.
-- **A retake can open a join** with a clip that drifted along with it, and the list says when. That's
-  allowed only if it fixes more than it opens, and the other clip jarred from the start and hasn't
-  been retaken. So the credits can add up to more than today's count, and a later retake can fix
-  more than an earlier one.
+- **A retake can open a jarring join** with a clip that drifted along with it, and the list says
+  when. That's allowed only if it fixes more than it opens, and the other clip jarred from the start
+  and hasn't been retaken. So the credits can add up to more than today's count, and a later retake
+  can fix more than an earlier one.
 - **A level adjustment brings a clip to its group's level,** and changes only loudness. Clips are in
   one group if a chain of joins links them, and its level is their median, so bedtime stays quiet.
   Adjustments are ranked as retakes are, and go on until no join is uneven. So one may open a join
@@ -117,12 +134,14 @@ ones, and the others would panic.
 ## What's only tested
 
 - Inventing the library, and turning a drag, a slider or a click into a selection.
+- Finding each clip's group, and that group's median level.
 - All that the page draws, its wording, the preview, the saved settings and the downloads.
 
 Most page tests use the library that the page opens with, and figures that a separate program worked
 out. model.tests is a slow, plain version of the rules. The planner is compared with it on small
 random libraries, and so is the page for three other libraries: every row, leftover and downloaded
 line of both lists, and for one of them the headline, each session and a brush on each chart.
+Other tests carry out just what the directions and the sheets say, and check the sounds that result.
 
 ## The code
 
@@ -138,6 +157,7 @@ It's all in site/src.
 | Views | app, controls, summary, charts, plot, finder, affected, prompt_table, sentence, close_up, lists, preview |
 
 The page uses Stet's look, data table, range slider, combobox, tabs, dialog, popover, tooltips,
-toasts and icons. The two lists aren't data tables or sortable lists, since each step's credit depends on those
-above it, and any other order would make it wrong. The charts don't use extra/zoomable, because a
-drag there is a brush. Escape is the page's only key of its own, so it has no shortcuts widget.
+toasts and icons. The two lists aren't data tables or sortable lists, since each step's credit
+depends on those above it, and any other order would make it wrong. The charts don't use
+extra/zoomable, because a drag there is a brush. Escape is the page's only key of its own, so it has
+no shortcuts widget.
