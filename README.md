@@ -12,23 +12,6 @@ been tried only in Chromium. It needs Node 22.15 or later.
     stet prove          # proves the claims
     stet release        # writes the site to site/dist
 
-## Questions for the owner
-
-The spec leaves these open. The figures are for libraries 0 to 99, at the usual limits. The page
-opens with library 6, and each Invent new recordings adds one.
-
-1. **May a good clip be retaken to match a stray one?** Today it may, if that fixes the most joins or
-   wins a tie. In 36 libraries a retake takes a clip out of the house voice's range, and library 25
-   has 11 such retakes, eight of them to match a rushed session. Aiming only at the house voice would
-   stop that, but could redo a whole game for the sake of three clips.
-2. **May the list retake a clip twice, or open a join with one that was fine?** Today it stops instead.
-   So library 84 leaves 2 joins that a second retake of "shells" would fix, and library 64 leaves 22.
-3. **Should a retake keep its clip's loudness?** Today it takes its aim's. In 26 libraries that makes
-   some smooth joins uneven, which go on the level list once those retakes are previewed.
-4. **Should the level list start from all the retakes?** Today it follows the preview, which starts
-   at none. The list and its sheet say so, but it's wrong for any other number of retakes.
-5. **Should earlier libraries be within reach?** Today Undo goes back one, while its notice shows.
-
 ## Using it
 
 - **Drag across a chart, or click a session,** to see the prompts that those clips are in and how
@@ -57,15 +40,21 @@ by more than its limit, and *uneven* if only the loudness does.
 
 - **What a retake sounds like.** It matches either the *house voice*, which the first session set,
   or the median of the clips that it plays beside. A join counts as fixed only if it's then within
-  the pitch and speed limits. The page supposes that the actor hits the aim exactly, loudness too.
+  the pitch and speed limits. The page supposes that the actor hits the aim exactly.
+- **A retake takes its aim's loudness.** That can make a smooth join uneven, which the level
+  adjustments then fix.
+- **A good clip may be retaken to match its neighbors,** if that fixes the most joins or wins a tie.
 - **A retake can open a jarring join** with a clip that drifted along with it, and the list says
   when. That's allowed only if it fixes more than it opens, and the other clip jarred from the start
   and hasn't been retaken. So the credits can add up to more than today's count, and a later retake
   can fix more than an earlier one.
+- **A list never retakes a clip twice,** or opens a jarring join with one that was fine. It stops
+  instead, and shows the leftovers.
 - **A level adjustment brings a clip to its group's level,** and changes only loudness. Clips are in
   one group if a chain of joins links them, and its level is their median, so bedtime stays quiet.
   Adjustments are ranked as retakes are, and go on until no join is uneven. So one may open a join
   with a clip that was fine, or fix nothing until a later one is made.
+- **The level list on the page follows the preview,** which starts at no retakes.
 - **Some jarring joins may be left over.** They follow the retakes, on the page and in the download,
   and their clips are never drawn as ones to keep. On the page, one that a retake opens names that
   retake. At the usual limits, 2 of the first 100 libraries have some.
@@ -73,6 +62,8 @@ by more than its limit, and *uneven* if only the loudness does.
   most, then to the step that opens fewest, then to the clip that was recorded first, and last to
   the house voice.
 - **The usual limits** are 3 dB, 1.5 semitones and 16 words a minute. They're made up too.
+- **Undo goes back one library,** while its notice shows. The page opens with library 6, and each
+  Invent new recordings adds one.
 
 ## What's proved
 
