@@ -4,6 +4,7 @@ import csv
 import json
 import test_tabs { BrowserTab, css, open_tab }
 import ./directions { carry_out }
+import ./downloads { download }
 import ./library { Library, invent }
 import ./model { Listing }
 import ./prompts { ClipId, Mix, Prompt }
@@ -13,7 +14,7 @@ import ./steps { Remedy }
 with test_tabs
 
 // `retakes` is how many are previewed.
-data Scene { seed: Int, limits: Limits = Limits {}, retakes: Int = 0 }
+pub data Scene { seed: Int, limits: Limits = Limits {}, retakes: Int = 0 }
 
 // The first levels a clip that opens a join with one that was fine, and the others have leftovers.
 const scenes: List<Scene> = [
@@ -22,7 +23,7 @@ const scenes: List<Scene> = [
   Scene { seed: 15, limits: Limits { loudness: 3, pitch: 3, speed: 4 }, retakes: 10 },
 ]
 
-fn open_scene(scene: Scene) -> BrowserTab {
+pub fn open_scene(scene: Scene) -> BrowserTab {
   tab = open_tab("/")
   tab.store(:local, "settings", "\{\"seed\":{scene.seed},\"limits\":{json.encode(scene.limits)}}")
   tab.reload()
@@ -153,18 +154,6 @@ test "every row, leftover and downloaded line of both lists is the model's" {
     expect tab.texts(css(".leftovers .sentence"))
       == list.leftovers.map(join => words([join.first, join.second], library))
   }
-}
-
-// Downloads the list that's showing, and gives each row's cells by their headings.
-fn download(tab: BrowserTab) -> List<Map<Text, Text>> {
-  tab.click("Download")
-  file = tab.downloads().last() else panic("nothing was downloaded")
-  rows = csv.rows(file.text(), ',')
-  rows[1..].map(row => {
-    var cells = Map<Text, Text>()
-    for column, heading in rows[0] { cells[heading] = row[column] }
-    cells
-  })
 }
 
 fn carry_out_row(edit mix: Mix, row: Map<Text, Text>, library: Library) {

@@ -1,0 +1,90 @@
+// Reads the sheets as they leave the page.
+import csv
+import test_tabs { BrowserTab, css, open_tab }
+import ./other_libraries { Scene, open_scene }
+
+with test_tabs
+
+// The labels of the download buttons that are showing.
+pub fn offers(tab: BrowserTab) -> List<Text> { tab.texts(css("button", showing: "Download")) }
+
+// Takes one of the offers, and gives each row's cells by their headings.
+pub fn download(tab: BrowserTab, offer: Size = 0) -> List<Map<Text, Text>> {
+  tab.click(offers(tab)[offer])
+  file = tab.downloads().last() else panic("nothing was downloaded")
+  rows = csv.rows(file.text(), ',')
+  rows[1..].map(row => {
+    var cells = Map<Text, Text>()
+    for column, heading in rows[0] { cells[heading] = row[column] }
+    cells
+  })
+}
+
+fn show_levels(tab: BrowserTab) { tab.click(css("[role=tab]", showing: "Level adjustments")) }
+
+fn cells_under(heading: Str, sheet: [Map<Text, Text>]) -> List<Text> {
+  sheet.map(row => row[heading])
+}
+
+fn ranks(count: Size) -> List<Text> { List.filled_by(count, turn => "{turn + 1}") }
+
+test "with no preview, the sheets are for all the retakes, and a second level sheet is for none" {
+  tab = open_tab("/")
+  retake_offers = offers(tab)
+  expect cells_under("Rank", download(tab)) == ranks(17)
+
+  show_levels(tab)
+  after_all = download(tab)
+  expect not cells_under("Clip", after_all).has("snowflakes")
+  expect cells_under("Retakes made first", after_all) == List<Text>.filled(15, "17")
+  expect after_all[0]["Clip"] == "Can you spot the" and after_all[0]["Loudness"] == "4.6 dB louder"
+
+  after_none = download(tab, offer: 1)
+  expect cells_under("Clip", after_none).has("snowflakes")
+  expect cells_under("Retakes made first", after_none) == List<Text>.filled(16, "0")
+  expect after_none[0]["Clip"] == "Can you spot the"
+  expect after_none[0]["Loudness"] == "4.8 dB louder"
+
+  expect retake_offers == ["Download 17 retakes"]
+  expect offers(tab) == ["Download for after all 17 retakes", "Download for no retakes"]
+  expect tab.texts(css(".figures strong"))[0] == "134" and not tab.is_visible("Back to today")
+}
+
+test "with 5 retakes previewed, both sheets are for just those" {
+  tab = open_scene(Scene { seed: 6, retakes: 5 })
+  expect cells_under("Clip", download(tab)) == [
+    "Show me the",
+    "polar bear",
+    "seal",
+    "puffin",
+    "penguin",
+    "12 retakes are left out, and 75 joins still jar",
+  ]
+  expect offers(tab) == ["Download 5 retakes"]
+
+  show_levels(tab)
+  expect offers(tab) == ["Download for after 5 retakes"]
+  expect cells_under("Retakes made first", download(tab)) == List<Text>.filled(16, "5")
+  expect tab.is_visible("Previewing 5 retakes")
+}
+
+test "a sheet with the whole retake list ends with its leftovers" {
+  tab = open_scene(Scene { seed: 64, retakes: each(0, 20) })
+  expect cells_under("Rank", download(tab)) == ranks(20) + List<Text>.filled(22, "Left over")
+}
+
+test "a sheet that stops short has no leftovers, and says what it leaves out" {
+  sheet = download(open_scene(Scene { seed: 64, retakes: 8 }))
+  expect cells_under("Rank", sheet) == ranks(8) + ["Left out"]
+  expect sheet[8]["Clip"] == "12 retakes are left out, and 66 joins still jar"
+}
+
+test "with no retakes to make, there's one level sheet" {
+  tab = open_tab("/")
+  tab.store(:local, "settings", `{"limits":{"pitch":40,"speed":50}}`)
+  expect tab.is_visible("Retakes (0)") and offers(tab).is_empty()
+
+  show_levels(tab)
+  expect cells_under("Retakes made first", download(tab)) == List<Text>.filled(17, "0")
+  expect offers(tab) == ["Download for no retakes"]
+}
