@@ -2,6 +2,7 @@
 // compares it with the plain model.
 import csv
 import json
+import random
 import test_tabs { BrowserTab, css, open_tab }
 import ./directions { carry_out }
 import ./downloads { download }
@@ -161,23 +162,55 @@ fn carry_out_row(edit mix: Mix, row: Map<Text, Text>, library: Library) {
   carry_out(edit mix.sounds[clip], "{row["Loudness"]}, {row["Pitch"]}, {row["Speed"]}")
 }
 
-test "a studio that has only the two sheets ends up with no uneven join" {
-  set_time_limit(120s)
-  scene = scenes[each(0..3)]
-  tab = open_scene(scene)
-  retakes = download(tab)
+// In the first, a join is uneven today and none is after the retakes, so one level sheet is empty.
+// The last two preview all but one retake, and all of them.
+const edge_scenes: List<Scene> = [
+  Scene { seed: 0, limits: Limits { loudness: 60 } },
+  Scene { seed: 25, retakes: 1 },
+  Scene { seed: 84, retakes: 19 },
+  Scene { seed: 84, retakes: 20 },
+]
+
+// Carries out every retake on the sheet, and then the first level sheet on offer.
+fn check_both_sheets(tab: BrowserTab, scene: Scene) {
+  library = invent(scene.seed)
+  notice = tab.texts(css(".preview-notice"))
+  retakes = download(tab).filter(row => row["Rank"].to_int() is not none)
   tab.click(css("[role=tab]", showing: "Level adjustments"))
   levels = download(tab)
+  expect tab.texts(css(".preview-notice")) == notice
 
-  library = invent(scene.seed)
   var mix = library.mix(scene.limits)
-  made_first = levels[0].get("Retakes made first")?.to_int()
-    else panic("the sheet doesn't say which retakes come before it")
-  for row in retakes[..made_first] { carry_out_row(edit mix, row, library) }
-  for row in levels { carry_out_row(edit mix, row, library) }
+  for row in retakes + levels { carry_out_row(edit mix, row, library) }
   for heard in model.joins_of(library.prompts) {
     expect model.verdict([heard.join.first, heard.join.second], mix) != :uneven
   }
+
+  for row in levels { expect row["Retakes made first"] == "{retakes.size}" }
+}
+
+test "a studio that has only the two sheets ends up with no uneven join" {
+  set_time_limit(120s)
+  scene = (scenes + edge_scenes)[each(0..7)]
+  check_both_sheets(open_scene(scene), scene)
+}
+
+test "the two sheets leave no uneven join, whatever the library, the limits and the preview" {
+  set_time_limit(240s)
+  var rng = random.new(each(0..8))
+  limits = Limits {
+    loudness: rng.between(1, 50),
+    pitch: rng.between(1, 20),
+    speed: rng.between(1, 20),
+  }
+
+  scene = Scene { seed: rng.below(1000), limits }
+  tab = open_scene(scene)
+  if rng.below(2) == 0 {
+    tab.type("Retakes to preview", "{rng.below(tab.count(css(".bar")))}")
+  }
+
+  check_both_sheets(tab, scene)
 }
 
 test "the sheet names just the joins that its retakes leave, and no dot calls their clips fine" {
