@@ -21,7 +21,7 @@ been tried only in Chromium. It needs Node 22.15 or later.
   the clips that it plays beside.
 - **Click a prompt** to see each join close up, and which retake or adjustment fixes it.
 - **Slide along the retake list** to see the whole page as it would be after that many retakes. The
-  level adjustments follow, so slide to the retakes that you'll record before you download them.
+  level adjustments and both downloads follow, so slide to the retakes that you'll record.
 - **Clash limits** sets how wide a gap goes unnoticed, and **Invent new recordings** makes other
   measurements for the same script. The browser remembers both.
 
@@ -55,15 +55,28 @@ by more than its limit, and *uneven* if only the loudness does.
   Adjustments are ranked as retakes are, and go on until no join is uneven. So one may open a join
   with a clip that was fine, or fix nothing until a later one is made.
 - **The level list on the page follows the preview,** which starts at no retakes.
-- **Some jarring joins may be left over.** They follow the retakes, on the page and in the download,
-  and their clips are never drawn as ones to keep. On the page, one that a retake opens names that
-  retake. At the usual limits, 2 of the first 100 libraries have some.
+- **Some jarring joins may be left over.** They follow the retakes, on the page and on a sheet of
+  the whole list, and their clips are never drawn as ones to keep. On the page, one that a retake
+  opens names that retake. At the usual limits, 2 of the first 100 libraries have some.
 - **A join counts once,** however many prompts share it. A tie goes to the fixes that are heard
   most, then to the step that opens fewest, then to the clip that was recorded first, and last to
   the house voice.
 - **The usual limits** are 3 dB, 1.5 semitones and 16 words a minute. They're made up too.
 - **Undo goes back one library,** while its notice shows. The page opens with library 6, and each
   Invent new recordings adds one.
+
+### The sheets
+
+With the same preview, carrying out the retake sheet and then the first level sheet on offer leaves
+no uneven join. Downloading never moves the preview, and each button says which retakes it's for.
+
+- **The retake sheet** has the previewed retakes, or all of them when none is previewed. If it stops
+  short of the whole list, it has no leftovers. Its last row then says how many retakes it leaves
+  out, and how many joins jar after those that it has.
+- **The level sheet** is for after the previewed retakes. With none previewed there are two: first
+  the one for after all the retakes, and then the one for recording none. If the retake list is
+  empty, there's one. A level sheet with nothing to adjust is still on offer, and has just its
+  headings.
 
 ## What's proved
 

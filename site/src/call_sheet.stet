@@ -2,25 +2,39 @@
 import csv
 import ./library { Library }
 import ./plan { Plan }
-import ./prompts { ClipId, Join, Prompt }
-import ./wording { change }
+import ./prompts { ClipId, Join, Prompt, heard_joins }
+import ./tally { count_joins }
+import ./wording { change, left_out }
 
 const headings: List<Text> = [
   "Rank", "Clip", "Session", "Loudness", "Pitch", "Speed", "Joins fixed", "Joins opened",
   "Check it in",
 ]
 
-// Level adjustments are only right after the retakes that they were worked out for, so their sheet
-// says how many that is.
-pub fn call_sheet(plan: Plan, library: Library, retakes_done: Size) -> Text {
+// The first `count` retakes. The leftovers are what the whole list leaves, so a shorter sheet has
+// none.
+pub fn retake_sheet(retakes: Plan, count: Size, library: Library) -> Text {
   var rows: List<List<Text>> = [headings]
-  for turn in 0..plan.steps.size { rows.push(row_for(turn, plan, library)) }
-  for join in plan.leftovers() { rows.push(leftover_row(join, library)) }
-  if plan.remedy == :level {
-    rows[0].push("Retakes made first")
-    for at in 1..rows.size { rows[at].push("{retakes_done}") }
+  for turn in 0..count { rows.push(row_for(turn, retakes, library)) }
+  if count < retakes.steps.size {
+    rows.push(left_out_row(retakes, count, library))
+  } else {
+    for join in retakes.leftovers() { rows.push(leftover_row(join, library)) }
   }
 
+  as_csv(rows)
+}
+
+// The adjustments to make after the first `count` retakes. They're wrong for any other number, so
+// each row says how many that is.
+pub fn level_sheet(retakes: Plan, count: Size, library: Library) -> Text {
+  levels = Plan(:level, heard_joins(library.prompts), retakes.stages[count])
+  var rows: List<List<Text>> = [headings + ["Retakes made first"]]
+  for turn in 0..levels.steps.size { rows.push(row_for(turn, levels, library) + ["{count}"]) }
+  as_csv(rows)
+}
+
+fn as_csv(rows: [List<Text>]) -> Text {
   var sheet = csv.Writer.for_people(',')
   for row in rows { sheet.write_row(row) }
   sheet.take_text()
@@ -56,6 +70,11 @@ fn leftover_row(join: Join, library: Library) -> List<Text> {
     "",
     library.sentence(prompt_to_check(join.first, [join], library.prompts).clips),
   ]
+}
+
+fn left_out_row(retakes: Plan, count: Size, library: Library) -> List<Text> {
+  jarring = count_joins(:jarring, heard_joins(library.prompts), retakes.stages[count])
+  ["Left out", left_out(retakes.steps.size - count, jarring), "", "", "", "", "", "", ""]
 }
 
 // The clip's most heard prompt that has one of these joins. A level adjustment may fix none until a

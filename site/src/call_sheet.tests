@@ -1,5 +1,4 @@
 import ./library { Clip, invent }
-import ./prompts { heard_joins }
 import ./sound { Limits, Sound }
 
 test "an adjustment that fixes nothing by itself still has a prompt to check it in" {
@@ -12,8 +11,8 @@ test "an adjustment that fixes nothing by itself still has a prompt to check it 
     prompts: [Prompt { game: "Safari", clips: [0, 1], plays: 5 }],
   }
 
-  plan = Plan(:level, heard_joins(library.prompts), library.mix(Limits {}))
-  expect csv.rows(call_sheet(plan, library, 0), ',').map(row => row.join("|"))[1..] == [
+  retakes = Plan(:retake, heard_joins(library.prompts), library.mix(Limits {}))
+  expect csv.rows(level_sheet(retakes, 0, library), ',').map(row => row.join("|"))[1..] == [
     "1|Tap the|Launch|4.0 dB louder|same pitch|same speed|0|0|Tap the cow|0",
     "2|cow|Farm|4.0 dB quieter|same pitch|same speed|1|0|Tap the cow|0",
   ]

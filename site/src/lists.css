@@ -1,9 +1,9 @@
 .lists :global([role="tablist"]) { flex: none; margin-top: -0.5rem; }
 .lists :global([role="tab"]) { font: 700 1.05rem var(--font-script); }
 .list-panel { display: flex; flex-direction: column; gap: 0.6rem; min-height: 0; margin: 0; padding: 0; }
-.advice { display: flex; justify-content: space-between; align-items: center; gap: 0.75rem; }
+.advice { display: flex; flex-wrap: wrap; align-items: center; gap: 0.5rem 0.75rem; }
 .advice button { flex: none; }
-.advice p { margin: 0; color: var(--muted-foreground); }
+.advice p { flex: 1 1 14rem; margin: 0; color: var(--muted-foreground); }
 .scroller { min-height: 0; margin-inline: -0.5rem; overflow-y: auto; }
 .steps, .leftovers ul { margin: 0; padding: 0; list-style: none; }
 .steps li { margin: 0; border-top: 1px solid var(--border); }

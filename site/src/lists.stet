@@ -2,7 +2,7 @@
 import browser
 import icons { Icon }
 import widgets/tabs
-import ./call_sheet { call_sheet }
+import ./call_sheet { level_sheet, retake_sheet }
 import ./picker
 import ./plan { Plan }
 import ./preview { LevelPreview, RetakePreview }
@@ -35,10 +35,9 @@ pub view Lists() {
       }
       <div class="advice">
         <p>{advice(@plan)}</p>
-        if not is_clear(@plan) {
-          <button class="small" on.click={download(@plan)}>
-            <Icon name={icons.download}/>"Download"
-          </button>
+        match @remedy {
+          :retake => <RetakeDownload/>
+          :level => <LevelDownloads/>
         }
       </div>
       <div class="scroller" key={@remedy}>
@@ -59,9 +58,45 @@ pub view Lists() {
   </section>
 }
 
-fn download(plan: Plan) {
-  sheet = call_sheet(plan, studio.library, studio.retakes_done)
-  Files.download(File([sheet], "{plan.remedy.name}-list.csv"))
+view RetakeDownload() {
+  if is_clear(studio.retakes) { return }
+
+  count = studio.retakes_to_record
+
+  <Download remedy={:retake} retakes={count} label={count.with_noun("retake", "retakes")}/>
+}
+
+// The first is always the one that goes with the retake sheet, even if it has nothing to adjust.
+view LevelDownloads() {
+  count = studio.retakes_to_record
+
+  <div class="row">
+    <Download remedy={:level} retakes={count} label={for_retakes(count)}/>
+    if studio.retakes_done == 0 and count > 0 {
+      <Download remedy={:level} retakes={0} label={for_retakes(0)}/>
+    }
+  </div>
+}
+
+fn for_retakes(count: Size) -> Text {
+  if count == 0 { return "for no retakes" }
+  is_all = count > 1 and count == studio.retakes.steps.size
+  "for after {if is_all { "all " } else { "" }}{count.with_noun("retake", "retakes")}"
+}
+
+view Download(remedy: Remedy, retakes: Size, label: Str) {
+  <button class="small" on.click={download(remedy, retakes)}>
+    <Icon name={icons.download}/>"Download {label}"
+  </button>
+}
+
+fn download(remedy: Remedy, retakes: Size) {
+  sheet = match remedy {
+    :retake => retake_sheet(studio.retakes, retakes, studio.library)
+    :level => level_sheet(studio.retakes, retakes, studio.library)
+  }
+
+  Files.download(File([sheet], "{remedy.name}-list.csv"))
 }
 
 fn is_clear(plan: Plan) -> Bool { plan.steps.is_empty() and plan.leftovers().is_empty() }

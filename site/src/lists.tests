@@ -41,9 +41,9 @@ test "clicking a retake shows its prompts, whatever was selected, and a second c
 
 test "each list downloads as a spreadsheet" {
   tab = open_tab("/")
-  tab.click("Download")
+  tab.click("Download 17 retakes")
   tab.click("Level adjustments (16)")
-  tab.click("Download")
+  tab.click("Download for no retakes")
   files = tab.downloads()
   expect files.map(file => file.name) == ["retake-list.csv", "level-list.csv"]
 
@@ -59,7 +59,7 @@ test "each list downloads as a spreadsheet" {
 test "the level list says which retakes it's for, and so does its sheet" {
   tab = open_tab("/")
   tab.click("Level adjustments (16)")
-  tab.click("Download")
+  tab.click("Download for no retakes")
   rows = csv.rows(tab.downloads()[0].text(), ',')
   expect rows[0].last() == "Retakes made first" and rows[1].last() == "0"
   expect tab.texts(css(".preview small")) == [

@@ -5,7 +5,7 @@ import json
 import random
 import test_tabs { BrowserTab, css, open_tab }
 import ./directions { carry_out }
-import ./downloads { download }
+import ./downloads { download, offers }
 import ./library { Library, invent }
 import ./model { Listing }
 import ./prompts { ClipId, Mix, Prompt }
@@ -112,8 +112,14 @@ fn relief(fewer: Int) -> Text {
 }
 
 // `retakes_first` is the last column, which only the level sheet has.
-fn check_download(tab: BrowserTab, list: Listing, library: Library, retakes_first: Int?) {
-  tab.click("Download")
+fn check_download(
+  tab: BrowserTab,
+  offer: Str,
+  list: Listing,
+  library: Library,
+  retakes_first: Int?,
+) {
+  tab.click(offer)
   file = tab.downloads().last() else panic("nothing was downloaded")
   rows = csv.rows(file.text(), ',').map(row => row.join("|"))
   expect rows.size == 1 + list.steps.size + list.leftovers.size
@@ -151,10 +157,28 @@ test "every row, leftover and downloaded line of both lists is the model's" {
   ] {
     tab.click("{title} ({list.steps.size})")
     check_rows(tab, remedy, list, library)
-    check_download(tab, list, library, if remedy == :level { scene.retakes } else { none })
     expect tab.texts(css(".leftovers .sentence"))
       == list.leftovers.map(join => words([join.first, join.second], library))
   }
+
+  check_download(
+    tab,
+    offers(tab)[if scene.retakes == 0 { 1 } else { 0 }],
+    levels,
+    library,
+    scene.retakes,
+  )
+  all = retakes.steps.size
+  if scene.retakes == 0 {
+    after_all = model.listing(:level, library.prompts, retakes.stages[all])
+    check_download(tab, offers(tab)[0], after_all, library, all)
+  }
+
+  tab.click("Retakes ({all})")
+  previewed = download(tab)[..scene.retakes]
+  tab.type("Retakes to preview", "0")
+  check_download(tab, "Download {all} retakes", retakes, library, none)
+  expect previewed == download(tab)[..scene.retakes]
 }
 
 fn carry_out_row(edit mix: Mix, row: Map<Text, Text>, library: Library) {
@@ -219,6 +243,7 @@ test "the sheet names just the joins that its retakes leave, and no dot calls th
   tab = open_scene(scene)
   library = invent(scene.seed)
   var mix = library.mix(scene.limits), named = List<Text>()
+  tab.type("Retakes to preview", "0")
   for row in download(tab) {
     if row["Rank"] == "Left over" {
       named.push(row["Clip"])
@@ -232,6 +257,7 @@ test "the sheet names just the joins that its retakes leave, and no dot calls th
     .map(it => [library.clips[it.join.first].text, library.clips[it.join.second].text])
   expect named == left.map(pair => pair.join(" / "))
 
+  tab.type("Retakes to preview", "{scene.retakes}")
   for clip in library.clips {
     dot = ".chart-pitch [data-tip^=\"“{clip.text}”\"]"
     if left.any(pair => pair.has(clip.text)) {

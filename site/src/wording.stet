@@ -63,3 +63,11 @@ pub table relief(fewer_prompts: Int) -> Text {
 }
 
 expect relief(12) == "12 fewer prompts jar" and relief(-3) == "3 more prompts jar"
+
+// What a retake sheet says if it stops short of the whole list.
+pub fn left_out(retakes: Int, jarring_joins: Int) -> Text {
+  "{retakes.with_noun("retake is", "retakes are")} left out, and "
+    + jarring_joins.with_noun("join still jars", "joins still jar")
+}
+
+expect left_out(1, 1) == "1 retake is left out, and 1 join still jars"
