@@ -88,3 +88,23 @@ test "with no retakes to make, there's one level sheet" {
   expect cells_under("Retakes made first", download(tab)) == List<Text>.filled(17, "0")
   expect offers(tab) == ["Download for no retakes"]
 }
+
+test "a retake is checked in a prompt that no longer jars, or else the sheet says so" {
+  (seed, rank, clip, prompt) = each(
+    (7, 1, "Does the", "Does the whale have a tail?"),
+    (8, 2, "Does the", "Does the zebra lay eggs? (still clashes)"),
+    // This one is then uneven, which isn't the actor's concern.
+    (6, 8, "ten", "Can you count ten shells"),
+  )
+
+  row = download(open_scene(Scene { seed }))[rank - 1]
+  expect row["Clip"] == clip and row["Check it in"] == prompt
+}
+
+test "a level adjustment is checked in a prompt that's smooth by then" {
+  tab = open_tab("/")
+  show_levels(tab)
+  checks = download(tab).map(row => "{row["Clip"]}|{row["Check it in"]}")
+  expect checks[1] == "have a tail?|Does the lion have a tail?"
+  expect checks[3] == "Does the|Does the sheep have a tail?"
+}
