@@ -1,5 +1,9 @@
+import ./directions { carry_out }
 import ./library { Clip, invent }
+import ./model
+import ./plan { small_script }
 import ./sound { Limits, Sound }
+import ./steps { Remedy }
 
 test "an adjustment that fixes nothing by itself still has a prompt to check it in" {
   library = Library {
@@ -16,4 +20,71 @@ test "an adjustment that fixes nothing by itself still has a prompt to check it 
     "1|Tap the|Launch|4.0 dB louder|same pitch|same speed|0|0|Tap the cow|0",
     "2|cow|Farm|4.0 dB quieter|same pitch|same speed|1|0|Tap the cow|0",
   ]
+}
+
+// Each clip says its own number, so a sentence on a sheet can be read back.
+fn numbered_library(seed: u32) -> (Library, Limits) {
+  (prompts, mix) = small_script(seed)
+  clips = List.filled_by(mix.sounds.size, id => Clip {
+    text: "{id}",
+    part: :number,
+    session: 0,
+    sound: mix.sounds[id],
+  })
+
+  (Library { sessions: invent(0).sessions, clips, prompts }, mix.limits)
+}
+
+fn clips_in(sentence: Str) -> List<ClipId> {
+  sentence.split(' ').list().filter_map(word => ClipId.of(try word.to_int()))
+}
+
+fn rows_of(sheet: Str) -> List<List<Text>> { csv.rows(sheet, ',')[1..] }
+
+test "whoever works down the sheets is warned of just the prompts that still sound wrong" (
+  seed: u32,
+  cut: u8,
+) {
+  (library, limits) = numbered_library(seed)
+  var mix = library.mix(limits)
+  retakes = Plan(:retake, heard_joins(library.prompts), mix)
+  count = cut % (retakes.steps.size + 1)
+  for (sheet, is_for_actor) in [
+    (retake_sheet(retakes, count, library), true),
+    (level_sheet(retakes, count, library), false),
+  ] {
+    for row in rows_of(sheet) {
+      if row[0] == "Left out" { continue }
+      carry_out(edit mix.sounds[clips_in(row[1])[0]], row[3..6].join(", "))
+      verdict = model.verdict(clips_in(row[8]), mix)
+      sounds_wrong = verdict == :jarring or (verdict == :uneven and not is_for_actor)
+      expect row[8].ends_with(" (still clashes)") == sounds_wrong
+    }
+  }
+}
+
+test "each row's prompt is the one that the plain model chooses" (seed: u32) {
+  (library, limits) = numbered_library(seed)
+  start = library.mix(limits)
+  retakes = Plan(:retake, heard_joins(library.prompts), start)
+  for (sheet, remedy) in [
+    (retake_sheet(retakes, retakes.steps.size, library), Remedy.retake),
+    (level_sheet(retakes, 0, library), Remedy.level),
+  ] {
+    list = model.listing(remedy, library.prompts, start)
+    var checks = List<(Prompt, Text)>()
+    for turn, step in list.steps {
+      checks.push(
+        model.check_it_in(remedy, step.clip, step.fixes, library.prompts, list.stages[turn + 1])
+      )
+    }
+
+    end = list.stages[list.steps.size]
+    for join in list.leftovers {
+      checks.push(model.check_it_in(remedy, join.first, [join], library.prompts, end))
+    }
+
+    expect rows_of(sheet).map(row => row[8])
+      == checks.map(((prompt, note)) => library.sentence(prompt.clips) + note)
+  }
 }

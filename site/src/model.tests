@@ -60,6 +60,29 @@ pub fn listing(remedy: Remedy, prompts: [Prompt], start: Mix) -> Listing {
   Listing { steps, stages, leftovers: joins.filter(it => clashes(it, remedy, mix)) }
 }
 
+// The "Check it in" prompt for a row about these joins, and the note that follows it. `mix` is how
+// the clips sound once that row is done.
+pub fn check_it_in(
+  remedy: Remedy,
+  clip: ClipId,
+  joins: [Join],
+  prompts: [Prompt],
+  mix: Mix,
+) -> (Prompt, Text) {
+  ranked = prompts
+    .filter(prompt => {
+      if joins.is_empty() { return prompt.clips.has(clip) }
+      joins_of([prompt]).any(it => joins.has(it.join))
+    })
+    .sorted_by(prompt => -Int(prompt.plays))
+  for prompt in ranked {
+    sounds = verdict(prompt.clips, mix)
+    if sounds == :smooth or (sounds == :uneven and remedy == :retake) { return (prompt, "") }
+  }
+
+  (ranked[0], " (still clashes)")
+}
+
 fn clashes(join: Join, remedy: Remedy, mix: Mix) -> Bool {
   verdict([join.first, join.second], mix)
     == if remedy == :retake { Verdict.jarring } else { :uneven }

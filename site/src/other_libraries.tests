@@ -126,19 +126,16 @@ fn check_download(
   expect rows[0]
     == "Rank|Clip|Session|Loudness|Pitch|Speed|Joins fixed|Joins opened|Check it in"
       + if retakes_first is none { "" } else { "|Retakes made first" }
+  remedy = if retakes_first is none { Remedy.retake } else { :level }
   ending = retakes_first.map(count => "|{count}") else ""
   for turn, step in list.steps {
     clip = library.clips[step.clip]
     (loudness, pitch, speed) = changes(list, turn)
-    helped = library.prompts.filter(prompt => {
-      if step.fixes.is_empty() { return prompt.clips.has(step.clip) }
-      model.joins_of([prompt]).any(it => step.fixes.has(it.join))
-    })
-
-    example = helped.sorted_by(prompt => -Int(prompt.plays))[0]
+    (example, note) =
+      model.check_it_in(remedy, step.clip, step.fixes, library.prompts, list.stages[turn + 1])
     expect rows[turn + 1]
       == "{turn + 1}|{clip.text}|{library.sessions[clip.session].name}|{loudness}|{pitch}|{speed}|"
-        + "{step.fixes.size}|{step.opens.size}|{words(example.clips, library)}{ending}"
+        + "{step.fixes.size}|{step.opens.size}|{words(example.clips, library)}{note}{ending}"
   }
 }
 

@@ -116,7 +116,7 @@ test "a clip that plays beside no other is left alone, however far it strays" {
 }
 
 // A few clips, so that ties, repeats and clips that follow themselves are all common.
-fn small_script(seed: u32) -> (List<Prompt>, Mix) {
+pub fn small_script(seed: u32) -> (List<Prompt>, Mix) {
   var rng = random.new(seed)
   sounds = List.filled_by(7, _ => Sound {
     loudness: rng.between(-4, 4),

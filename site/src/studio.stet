@@ -27,7 +27,11 @@ live leftovers = @retakes.leftovers()
 pub live retakes_done: Size = min(@asked_for.retakes, @retakes.steps.size)
 
 // How many retakes the sheets are for.
-pub live retakes_to_record: Size = if @retakes_done > 0 { @retakes_done } else { @retakes.steps.size }
+pub live retakes_to_record: Size = if @retakes_done > 0 {
+  @retakes_done
+} else {
+  @retakes.steps.size
+}
 
 // Levels are set last, since a retake changes which joins are left with only a jump in loudness.
 pub live levels = Plan(:level, @heard, @retakes.stages[@retakes_done])
