@@ -77,6 +77,11 @@ no uneven join. Downloading never moves the preview, and each button says which 
   the one for after all the retakes, and then the one for recording none. If the retake list is
   empty, there's one. A level sheet with nothing to adjust is still on offer, and has just its
   headings.
+- **A "Check it in" prompt is clean at its row, or says that it isn't.** Of the prompts with a join
+  that the row fixes (or all its clip's prompts, if it fixes none), it's the most heard that's clean
+  once that row and those above it are done. Clean means not jarring on the retake sheet, and smooth
+  on the level sheet. If none is clean, it's the most heard, followed by "(still clashes)", as a
+  leftover's always is. A tie goes to the first in the script.
 
 ## What's proved
 
@@ -122,6 +127,12 @@ These hold for any clips, prompts and limits.
 - Changing any clips' loudness, or the loudness limit, leaves the retakes' clips, order and credit
   as they were, and the pitch and speed that each aims for.
 
+**The prompt to check a row in** (checks.stet)
+
+- It plays one of the row's joins, or its clip if the row has none. It's the most heard such prompt
+  that's clean, or the most heard of all if none is, and it's called clean just when it is. That a
+  sheet asks about the sounds at the right row, and prints the answer, is only tested. So are ties.
+
 ### Where the proofs stop
 
 - They cover calls that return. Nothing proves that a call never panics, or that it ends.
@@ -153,7 +164,7 @@ It's all in site/src.
 
 | | Files |
 |-|-|
-| Rules | sound, prompts, median, group_levels, steps, plan, tally, selection |
+| Rules | sound, prompts, median, group_levels, steps, plan, checks, tally, selection |
 | Only for proofs | ranking, proofs/plan, proofs/loudness |
 | Invented data | script, library |
 | Words and scales | axis, wording, call_sheet |

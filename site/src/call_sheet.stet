@@ -1,8 +1,9 @@
 // A list as a spreadsheet, to take into the studio.
 import csv
+import ./checks { Check }
 import ./library { Library }
 import ./plan { Plan }
-import ./prompts { ClipId, Join, Prompt, heard_joins }
+import ./prompts { Join, Mix, heard_joins }
 import ./tally { count_joins }
 import ./wording { change, left_out }
 
@@ -19,7 +20,9 @@ pub fn retake_sheet(retakes: Plan, count: Size, library: Library) -> Text {
   if count < retakes.steps.size {
     rows.push(left_out_row(retakes, count, library))
   } else {
-    for join in retakes.leftovers() { rows.push(leftover_row(join, library)) }
+    for join in retakes.leftovers() {
+      rows.push(leftover_row(join, retakes.stages[count], library))
+    }
   }
 
   as_csv(rows)
@@ -43,6 +46,7 @@ fn as_csv(rows: [List<Text>]) -> Text {
 fn row_for(turn: Size, plan: Plan, library: Library) -> List<Text> {
   step = plan.steps[turn]
   now = plan.stages[turn].sounds[step.clip]
+  check = Check(plan.remedy, step.clip, step.fixes, library.prompts, plan.stages[turn + 1])
 
   [
     "{turn + 1}",
@@ -53,12 +57,12 @@ fn row_for(turn: Size, plan: Plan, library: Library) -> List<Text> {
     change(:speed, now, step.aim),
     "{step.fixes.size}",
     "{step.opens.size}",
-    library.sentence(prompt_to_check(step.clip, step.fixes, library.prompts).clips),
+    check_it_in(check, library),
   ]
 }
 
 // Its measures are left blank, since in the other rows those are directions.
-fn leftover_row(join: Join, library: Library) -> List<Text> {
+fn leftover_row(join: Join, mix: Mix, library: Library) -> List<Text> {
   [
     "Left over",
     "{library.clips[join.first].text} / {library.clips[join.second].text}",
@@ -68,7 +72,7 @@ fn leftover_row(join: Join, library: Library) -> List<Text> {
     "",
     "",
     "",
-    library.sentence(prompt_to_check(join.first, [join], library.prompts).clips),
+    check_it_in(Check(:retake, join.first, [join], library.prompts, mix), library),
   ]
 }
 
@@ -77,10 +81,6 @@ fn left_out_row(retakes: Plan, count: Size, library: Library) -> List<Text> {
   ["Left out", left_out(retakes.steps.size - count, jarring), "", "", "", "", "", "", ""]
 }
 
-// The clip's most heard prompt that has one of these joins. A level adjustment may fix none until a
-// later one is made too, and then any of its prompts will do.
-fn prompt_to_check(clip: ClipId, joins: [Join], prompts: [Prompt]) -> Prompt {
-  own = prompts.filter(prompt => prompt.clips.has(clip))
-  own.max_by(prompt => (prompt.joins().any(join => joins.has(join)), prompt.plays))
-    else panic("a clip that clashes is in some prompt")
+fn check_it_in(check: Check, library: Library) -> Text {
+  library.sentence(check.prompt.clips) + if check.is_clean { "" } else { " (still clashes)" }
 }

@@ -2,6 +2,7 @@ import ./directions { carry_out }
 import ./library { Clip, invent }
 import ./model
 import ./plan { small_script }
+import ./prompts { ClipId, Prompt }
 import ./sound { Limits, Sound }
 import ./steps { Remedy }
 
@@ -17,7 +18,7 @@ test "an adjustment that fixes nothing by itself still has a prompt to check it 
 
   retakes = Plan(:retake, heard_joins(library.prompts), library.mix(Limits {}))
   expect csv.rows(level_sheet(retakes, 0, library), ',').map(row => row.join("|"))[1..] == [
-    "1|Tap the|Launch|4.0 dB louder|same pitch|same speed|0|0|Tap the cow|0",
+    "1|Tap the|Launch|4.0 dB louder|same pitch|same speed|0|0|Tap the cow (still clashes)|0",
     "2|cow|Farm|4.0 dB quieter|same pitch|same speed|1|0|Tap the cow|0",
   ]
 }

@@ -16,7 +16,7 @@ pub fn Join.other(self, clip: ClipId) -> ClipId {
 // `plays` is how many times children hear the prompt in a week.
 pub data Prompt { game: Text, clips: List<ClipId>, plays: u32 }
 
-spec fn Prompt.plays_together(self, join: Join) -> Bool {
+pub spec fn Prompt.plays_together(self, join: Join) -> Bool {
   any i in 1..@clips.size { @clips[i - 1] == join.first and @clips[i] == join.second }
 }
 
