@@ -53,3 +53,17 @@ test "every other tooltip is on a button" {
   tab.click(css("[role=tab]", showing: each("Retakes", "Level adjustments")))
   expect tab.count(css("[data-tip]:not(button):not(.dot):not(.seam):not(.bar)")) == 0
 }
+
+// What a screen reader says that a slider is set to.
+fn spoken(tab: BrowserTab, slider: Str) -> Text {
+  tab.attribute(slider, "aria-valuetext") else tab.value(slider)
+}
+
+test "a brush's thumbs give a screen reader their values with their units" {
+  tab = open_tab("/")
+  expect spoken(tab, "Loudness from") == "−8.0 dB" and spoken(tab, "Loudness to") == "+8.0 dB"
+  expect spoken(tab, "Pitch from") == "−4.0 semitones" and spoken(tab, "Speed to") == "+50 wpm"
+
+  tab.press_in("Loudness from", "right")
+  expect spoken(tab, "Loudness from") == "−7.9 dB"
+}
