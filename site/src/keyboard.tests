@@ -67,3 +67,52 @@ test "a brush's thumbs give a screen reader their values with their units" {
   tab.press_in("Loudness from", "right")
   expect spoken(tab, "Loudness from") == "−7.9 dB"
 }
+
+// Each brush is spoken as the selection's title writes it, or as its whole axis if it isn't there.
+fn check_thumbs(tab: BrowserTab) {
+  title = tab.texts(css("#affected-title"))[0]
+  for (chart, reach, unit) in [
+    ("Loudness", "8.0", " dB"), ("Pitch", "4.0", " semitones"), ("Speed", "50", " wpm"),
+  ] {
+    (from, to) = (spoken(tab, "{chart} from"), spoken(tab, "{chart} to"))
+    expect from.ends_with(unit) and to.ends_with(unit)
+    if title.contains(unit) {
+      expect title.contains(" {from.replace(unit, "")} to {to}")
+    } else {
+      expect from == "−{reach}{unit}" and to == "+{reach}{unit}"
+    }
+  }
+}
+
+test "however a brush is moved or cleared, a screen reader gets what the page shows" {
+  set_time_limit(120s)
+  chart = each("Loudness", "Pitch", "Speed")
+  tab = open_tab("/")
+  for (thumb, value) in [("from", "-7"), ("to", "25"), ("to", "0"), ("from", "0")] {
+    tab.type("{chart} {thumb}", value)
+    check_thumbs(tab)
+  }
+
+  // The thumbs have met, so this has nowhere to go.
+  tab.press_in("{chart} from", "right")
+  check_thumbs(tab)
+
+  plot = css(".chart-{chart.lower_ascii()} .plot")
+  tab.point_at(plot, 10.0, 17.0)
+  tab.pointer_down()
+  tab.point_at(plot, 120.0, 17.0)
+  check_thumbs(tab)
+  tab.press("escape")
+  tab.pointer_up()
+  check_thumbs(tab)
+  tab.click("Clear selection")
+  check_thumbs(tab)
+}
+
+test "only the slider that counts retakes gives a screen reader a bare number" {
+  tab = open_tab("/")
+  tab.click("Clash limits")
+  expect spoken(tab, "Pitch limit") == "1.5 semitones"
+  bare = css("input[type=range]:not([aria-valuetext])")
+  expect tab.count(bare) == 1 and tab.name_of(bare) == "Retakes to preview"
+}
