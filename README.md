@@ -16,7 +16,7 @@ been tried only in Chromium. It needs Node 22.15 or later.
 
 - **Drag across a chart, or click a session,** to see the prompts that those clips are in and how
   often children hear them. Brushes and a session narrow each other. The sliders under the charts
-  brush too, and Escape cancels a drag.
+  brush too, and give a screen reader each value with its unit. Escape cancels a drag.
 - **Click a dot or a retake, or type in Find a clip,** to read that clip's measurements and tie it to
   the clips that it plays beside.
 - **Click a prompt** to see each join close up, and which retake or adjustment fixes it.

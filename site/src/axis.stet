@@ -29,5 +29,7 @@ pub fn Axis.signed(self, value: Int) -> Text {
   if value == 0 { "0" } else if value < 0 { "−{@digits(value)}" } else { "+{@digits(value)}" }
 }
 
+pub fn Axis.reading(self, value: Int) -> Text { "{@signed(value)} {@unit}" }
+
 expect axis_of(:pitch).signed(-7) == "−0.7" and axis_of(:speed).signed(25) == "+25"
 expect axis_of(:pitch).place(-40) == 0.0 and axis_of(:pitch).place(20) == 75.0

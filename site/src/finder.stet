@@ -44,10 +44,7 @@ fn clips_saying(typed: Str) -> List<ClipId> {
 }
 
 fn readings(clip: ClipId) -> Text {
-  amounts = Measure.all.map(measure => {
-    axis = axis_of(measure)
-    "{axis.signed(studio.mix.sounds[clip].get(measure))} {axis.unit}"
-  })
-
+  sound = studio.mix.sounds[clip]
+  amounts = Measure.all.map(measure => axis_of(measure).reading(sound.get(measure)))
   "“{studio.library.clips[clip].text}” {amounts.join(", ")}"
 }

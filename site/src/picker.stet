@@ -1,4 +1,5 @@
 // The selection, which the charts, the lists and the table of prompts all share.
+import browser
 import widgets/range_slider { Range }
 import ./axis { axis_of }
 import ./prompts { ClipId }
@@ -34,6 +35,19 @@ pub fn clear() { @selection = Selection {} }
 
 // A chart's brush as a slider, for fine adjustment and for the keyboard.
 pub view BrushSlider(measure: Measure) {
+  var thumbs = List<HTMLInputElement>()
+
+  live range = @selection.ranges[Int(measure)]
+
+  // The widget has no parameter for what its thumbs say, and their own values may be in tenths.
+  task describe_thumbs {
+    run while not @thumbs.is_empty()
+    restart on @range
+
+    @thumbs[0].set_attribute("aria-valuetext", axis_of(measure).reading(@range.low))
+    @thumbs[1].set_attribute("aria-valuetext", axis_of(measure).reading(@range.high))
+  }
+
   axis = axis_of(measure)
 
   // allow(old-index): Each measure always has the same place in the list.
@@ -44,6 +58,7 @@ pub view BrushSlider(measure: Measure) {
     min={-axis.reach}
     max={axis.reach}
     value={edit @selection.ranges[Int(measure)]}
+    on.mount={@thumbs = element.query_selector_all("input")}
     on.input={@selection.clip = none}
   />
 }

@@ -92,7 +92,7 @@ view Links(clip: ClipId, measure: Measure) {
 
 view Dot(clip: ClipId, measure: Measure) {
   axis = axis_of(measure)
-  reading = axis.signed(studio.mix.sounds[clip].get(measure))
+  reading = axis.reading(studio.mix.sounds[clip].get(measure))
 
   <circle
     class="dot {studio.fate_of(clip).tone}"
@@ -100,7 +100,7 @@ view Dot(clip: ClipId, measure: Measure) {
     cx="{across(clip, measure)}%"
     cy={@heights[clip]}
     r={if picker.selection.clip == clip { 7.0 } else { 4.5 }}
-    data-tip="“{studio.library.clips[clip].text}” {reading} {axis.unit}"
+    data-tip="“{studio.library.clips[clip].text}” {reading}"
     on.pointerdown={pointer.press_dot(clip)}
   />
 }
