@@ -92,3 +92,14 @@ test "settings that can't be read give way to the usual ones" {
   tab.reload()
   expect jarring_joins(tab) == "134"
 }
+
+test "an older Undo leaves the library that another tab has invented since" {
+  (first, second) = (open_tab("/"), open_tab("/"))
+  first.click("Invent new recordings")
+  second.click("Invent new recordings")
+  if first.is_visible("Undo") { first.click("Undo") }
+  expect jarring_joins(first) == "220" and jarring_joins(second) == "220"
+
+  second.click("Undo")
+  expect jarring_joins(first) == "219" and jarring_joins(second) == "219"
+}
