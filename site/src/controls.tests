@@ -1,3 +1,4 @@
+import json { Json }
 import test_tabs { BrowserTab, css, open_tab }
 
 with test_tabs
@@ -102,4 +103,73 @@ test "an older Undo leaves the library that another tab has invented since" {
 
   second.click("Undo")
   expect jarring_joins(first) == "219" and jarring_joins(second) == "219"
+}
+
+data Saved { seed: Int }
+Saved is Json
+
+fn saved_library(tab: BrowserTab) -> Int {
+  json.decode<Saved>(tab.stored(:local, "settings") else panic("nothing is saved")).seed
+}
+
+type Move = invent | undo | change_limit
+
+test "whatever two tabs do, an Undo works just when it's for the latest change of library" {
+  set_time_limit(240s)
+  tabs = [open_tab("/"), open_tab("/")]
+  moves = [
+    (0, Move.invent),
+    (1, each(Move.invent, Move.change_limit)),
+    (each(0, 1), each(Move.invent, Move.undo)),
+    (0, Move.undo),
+    (1, Move.undo),
+  ]
+
+  var library = 6, may_undo: Int? = none
+  for (who, move) in moves {
+    tab = tabs[who]
+    match move {
+      :invent => {
+        tab.click("Invent new recordings")
+        library += 1
+        may_undo = who
+      }
+      :undo => {
+        if tab.is_visible("Undo") { tab.click("Undo") }
+        if may_undo == who {
+          library -= 1
+          may_undo = none
+        }
+      }
+      :change_limit => {
+        tab.click("Clash limits")
+        tab.type("Pitch limit", "25")
+        tab.press("escape")
+      }
+    }
+
+    expect saved_library(tab) == library
+    for at, it in tabs { expect it.is_visible("Undo") == (may_undo == at) }
+  }
+}
+
+// A tab that's frozen, or in the back/forward cache, misses what the others save.
+test "a tab that hasn't heard of another's library doesn't undo that either" {
+  missed_before_inventing = each(false, true)
+  tab = open_tab("/")
+  if missed_before_inventing { tab.store(:local, "settings", `{"seed":8}`, is_heard: false) }
+  tab.click("Invent new recordings")
+  if not missed_before_inventing { tab.store(:local, "settings", `{"seed":8}`, is_heard: false) }
+  tab.click("Undo")
+  expect saved_library(tab) == 8 and jarring_joins(tab) == "220"
+}
+
+test "inventing and Undo work when nothing can be saved" {
+  tab = open_tab("/")
+  tab.set_storage_full(true)
+  tab.click("Invent new recordings")
+  tab.click("Invent new recordings")
+  expect jarring_joins(tab) == "220"
+  tab.click("Undo")
+  expect jarring_joins(tab) == "219"
 }
