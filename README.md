@@ -63,7 +63,9 @@ by more than its limit, and *uneven* if only the loudness does.
   the house voice.
 - **The usual limits** are 3 dB, 1.5 semitones and 16 words a minute. They're made up too.
 - **Undo goes back one library,** while its notice shows. The page opens with library 6, and each
-  Invent new recordings adds one.
+  Invent new recordings adds one. Once the library has changed again, in any tab, the older Undo
+  goes. A tab that slept through the change keeps its Undo, which does nothing unless the library is
+  back at the one that it invented.
 
 ### The sheets
 

@@ -48,12 +48,22 @@ view LimitSlider(measure: Measure) {
   </label>
 }
 
+// The seed of the library that this tab invented last.
+var invented: u32? = none
+
 action invent_another() {
   restart if running
 
-  before = copy studio.seed
-  studio.open_library(before +% 1)
+  seed = studio.invent_library()
+  @invented = seed
   if await toasts.show_with_button("Every clip has new measurements.", "Undo") {
-    studio.open_library(before)
+    studio.undo_library(seed)
   }
+}
+
+// Once another tab has changed the library, this one's Undo goes for good.
+task withdraw_undo {
+  run while @invented != studio.seed
+
+  invent_another.stop()
 }

@@ -56,7 +56,20 @@ task forget_steps_that_left_the_lists {
   @asked_for = Preview { retakes: @retakes_done, is_leveled: @levels_done > 0 }
 }
 
-pub fn open_library(chosen: u32) { @settings.change(it => it.seed = chosen) }
+// Returns the new library's seed. This and its undoing go by what's saved, since a tab that was
+// frozen may not have heard of another's library.
+pub fn invent_library() -> u32 {
+  @settings.change(it => {
+    it.seed = it.seed +% 1
+    it.seed
+  })
+}
+
+pub fn undo_library(invented: u32) {
+  @settings.change(it => {
+    if it.seed == invented { it.seed = invented -% 1 }
+  })
+}
 
 pub fn set_limit(measure: Measure, limit: Size) {
   @settings.change(it => it.limits.set(measure, limit))
