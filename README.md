@@ -113,7 +113,8 @@ These hold for any clips, prompts and limits.
   that turn. Each measure has its own median, which for an even number is halfway between the middle
   two, rounded toward the house voice.
 - A level adjustment changes nothing but one clip's loudness, and after the last one no join is
-  uneven. That the level it aims for is its group's median is only tested.
+  uneven. Its aim is the median loudness of that clip's group, as the clips sound before any
+  adjustment. Finding the groups is only tested.
 - A step is credited with exactly the joins that clashed before it and don't after it: jarring ones
   for a retake, and uneven ones for a level adjustment. None of those is credited to another step of
   that list, and all are still fixed at its end.
@@ -151,7 +152,7 @@ ones, and the others would panic.
 ## What's only tested
 
 - Inventing the library, and turning a drag, a slider or a click into a selection.
-- Finding each clip's group, and that group's median level.
+- Finding each clip's group.
 - All that the page draws, its wording, the preview, the saved settings and the downloads.
 
 Most page tests use the library that the page opens with, and figures that a separate program worked

@@ -1,5 +1,5 @@
 // Chooses which clips to retake, or to level, one clip at a time.
-import ./group_levels { group_levels }
+import ./group_levels { group_levels, is_group_median }
 import ./prompts { ClipId, Join, Mix }
 import ./ranking { Turn, beats, has_clash }
 import ./sound { Offset, Sound, house_voice }
@@ -59,6 +59,13 @@ pub type Plan {
   claim if @remedy == :level {
     every step in @steps {
       @stages[@steps.size].sounds[step.clip].loudness == @levels[step.clip]
+    }
+  }
+  // An adjustment aims for the median loudness of its clip's group, as the list found it.
+  claim every clip in 0..@levels.size { is_group_median(@levels[clip], clip, @joins, @stages[0]) }
+  claim if @remedy == :level {
+    every step in @steps {
+      is_group_median(step.aim.loudness, step.clip, @joins, @stages[0])
     }
   }
   // No clash is forgotten. Each is either credited to a step, or still there at the end.
