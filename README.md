@@ -153,10 +153,11 @@ ones, and the others would panic.
 
 - Inventing the library, and turning a drag, a slider or a click into a selection.
 - Finding each clip's group.
-- All that the page draws, its wording, the preview, the saved settings and the downloads.
+- All that the page draws, its wording, the preview, the saved settings, Undo and the downloads.
+  That includes the two sheets being for the same retakes.
 
-Most page tests use the library that the page opens with, and figures that a separate program worked
-out. model.tests is a slow, plain version of the rules. The planner is compared with it on small
+Most page tests use the library that the page opens with, and figures from the owner or a separate
+program. model.tests is a slow, plain version of the rules. The planner is compared with it on small
 random libraries, and so is the page for three other libraries: every row, leftover and downloaded
 line of both lists, and for one of them the headline, each session and a brush on each chart.
 Other tests carry out just what the directions and the sheets say, and check the sounds that result.
