@@ -40,16 +40,16 @@ by more than its limit, and *uneven* if only the loudness does.
 
 - **What a retake sounds like.** It matches either the *house voice*, which the first session set,
   or the median of the clips that it plays beside. A join counts as fixed only if it's then within
-  the pitch and speed limits. The page supposes that the actor hits the aim exactly.
+  the pitch and speed limits. Until a take is logged, the list supposes that the actor hits the aim.
 - **A retake takes its aim's loudness.** That can make a smooth join uneven, which the level
   adjustments then fix.
 - **A good clip may be retaken to match its neighbors,** if that fixes the most joins or wins a tie.
 - **A retake can open a jarring join** with a clip that drifted along with it, and the list says
-  when. That's allowed only if it fixes more than it opens, and the other clip jarred from the start
-  and hasn't been retaken. So the credits can add up to more than today's count, and a later retake
-  can fix more than an earlier one.
-- **A list never retakes a clip twice,** or opens a jarring join with one that was fine. It stops
-  instead, and shows the leftovers.
+  when. That's allowed only if it fixes more than it opens, and the list may still retake the other
+  clip. So the credits can add up to more than today's count, and a later retake can fix more than
+  an earlier one.
+- **A list never retakes a clip twice,** or opens a jarring join with one that it may not retake
+  (see Takes and sign-offs). It stops instead, and shows the leftovers.
 - **A level adjustment brings a clip to its group's level,** and changes only loudness. Clips are in
   one group if a chain of joins links them, and its level is their median, so bedtime stays quiet.
   Adjustments are ranked as retakes are, and go on until no join is uneven. So one may open a join
@@ -66,6 +66,39 @@ by more than its limit, and *uneven* if only the loudness does.
   Invent new recordings adds one. Once the library has changed again, in any tab, the older Undo
   goes. A tab that slept through the change keeps its Undo, which does nothing unless the library is
   back at the one that it invented.
+
+### Takes and sign-offs
+
+*Today* means the takes in use. Every figure, chart, prompt, list and sheet starts from them. Three
+rules must always hold:
+
+1. The list never retakes a signed-off clip, or opens a jarring join with one.
+2. Starting from the originals, logging the retakes in order, exactly as aimed, and signing each off
+   leaves the rest of the retake list as it was.
+3. With every clip back on take 1 and nothing signed off, every figure and list is as it was before.
+
+- **The list may retake a clip,** or open a jarring join with it, only if it isn't signed off, and it
+  either jars today, or is on take 1 and jarred among the originals.
+- **The original is take 1.** A new take is numbered one above the clip's highest, and goes into use.
+  Any take can be put into use, and any that's neither in use nor take 1 can be deleted. The others
+  keep their numbers, so only a deleted highest number is used again.
+- **The form** starts at the clip's aim if it's on the retake list, and otherwise at its take in use.
+  It says how many jarring joins the take would fix and open against today, and never a preview.
+- **A measurement has to fit its chart,** ends included, in tenths for dB and semitones and in whole
+  words a minute. It may begin with +, - or −. Spaces around it, ".5" and "1.50" are fine too.
+- **Any clip can be signed off,** and until that's withdrawn its takes can't be added to, switched or
+  deleted. Its neighbors may still be retaken, and it may still get a level adjustment.
+- **A leftover says which of its clips are signed off.** If any clip is, the leftovers also say how
+  many there would be with the same takes and no sign-offs.
+- **Saving or switching a take, or changing a sign-off, ends the preview,** in every tab. Deleting a
+  take doesn't.
+- **A clip stays in its session.** Its dots show a later take and a sign-off, and the close-up names
+  a later take in place of dates and months apart.
+- **Recorded** lists each clip with a logged take or a sign-off. At the current limits, it counts the
+  originals' jarring joins that are fixed today, and today's that are new.
+- **Each library keeps its own takes and sign-offs,** and open tabs agree on them. A form never saves
+  into another library. If the browser can't save, the page says so.
+- **Invent new recordings asks first** if the library has takes or sign-offs. Undo brings them back.
 
 ### The sheets
 
@@ -84,6 +117,9 @@ no uneven join. Downloading never moves the preview, and each button says which 
   once that row and those above it are done. Clean means not jarring on the retake sheet, and smooth
   on the level sheet. If none is clean, it's the most heard, followed by "(still clashes)", as a
   leftover's always is. A tie goes to the first in the script.
+- **"Take", the last column,** is the take that a row's directions start from, and is blank in "Left
+  over" and "Left out" rows. That's the take in use, unless a level sheet adjusts a clip that one of
+  its retakes replaces first. Then it's the number that the retake will get when it's logged.
 
 ## What's proved
 
