@@ -39,13 +39,26 @@ pub fn verdict(clips: [ClipId], mix: Mix) -> Verdict {
   worst
 }
 
-pub fn listing(remedy: Remedy, prompts: [Prompt], start: Mix) -> Listing {
+// `start` has the takes in use, and `jarred_on_take_1` the clips that are on take 1 and jarred among
+// the originals.
+pub fn listing(
+  remedy: Remedy,
+  prompts: [Prompt],
+  start: Mix,
+  signed_off: [ClipId] = [],
+  jarred_on_take_1: [ClipId] = [],
+) -> Listing {
   heard = joins_of(prompts)
   joins = heard.map(it => it.join)
   var is_waiting = List.filled(start.sounds.size, remedy == :level)
   for join in joins.filter(it => clashes(it, remedy, start)) {
     is_waiting[join.first] = true
     is_waiting[join.second] = true
+  }
+
+  if remedy == :retake {
+    for clip in jarred_on_take_1 { is_waiting[clip] = true }
+    for clip in signed_off { is_waiting[clip] = false }
   }
 
   levels = levels_by_group(joins, start)

@@ -1,9 +1,9 @@
 // Chooses which clips to retake, or to level, one clip at a time.
 import ./group_levels { group_levels, is_group_median }
 import ./prompts { ClipId, Join, Mix }
-import ./ranking { Turn, beats, has_clash }
+import ./ranking { Turn, beats, has_clash, may_retake }
 import ./sound { Offset, Sound, house_voice }
-import ./steps { Remedy, Step, median_sound, neighbors, options }
+import ./steps { History, Remedy, Step, median_sound, neighbors, options }
 
 part proofs/loudness
 part proofs/plan
@@ -11,6 +11,7 @@ part proofs/plan
 pub type Plan {
   pub readonly remedy: Remedy,
   pub readonly joins: List<Join>,
+  pub readonly history: History,
   pub readonly steps: List<Step>,
   // `stages[n]` is how the clips sound after the first n steps.
   pub readonly stages: List<Mix>,
@@ -37,19 +38,19 @@ pub type Plan {
       @joins.has(join) and join.has(step.clip) and not @remedy.is_needed(join, @stages[@steps.size])
     }
   }
-  // Only a clip that jarred at the start is retaken, and every retake is worth taking.
+  // Only a clip that may be retaken is, and every retake is worth taking.
   claim if @remedy == :retake {
-    every step in @steps { has_clash(step.clip, @remedy, @joins, @stages[0]) }
+    every step in @steps { may_retake(step.clip, @joins, @stages[0], @history) }
   }
   claim if @remedy == :retake {
     every step in @steps { step.fixes.size > step.opens.size }
   }
-  // A clip that was in no jarring join at the start is never put in one.
+  // No other clip is put in a jarring join.
   claim if @remedy == :retake {
     every step in @steps {
       every join in step.opens {
-        has_clash(join.first, @remedy, @joins, @stages[0])
-          and has_clash(join.second, @remedy, @joins, @stages[0])
+        may_retake(join.first, @joins, @stages[0], @history)
+          and may_retake(join.second, @joins, @stages[0], @history)
       }
     }
   }
@@ -78,20 +79,26 @@ pub type Plan {
   claim every step in @steps { not @waiting.has(step.clip) }
   claim every clip in @waiting {
     clip < @stages[0].sounds.size
-      and (@remedy == :level or has_clash(clip, @remedy, @joins, @stages[0]))
+      and (@remedy == :level or may_retake(clip, @joins, @stages[0], @history))
   }
   claim every clip in 0..@stages[0].sounds.size {
-    if @remedy == :level or has_clash(clip, @remedy, @joins, @stages[0]) {
+    if @remedy == :level or may_retake(clip, @joins, @stages[0], @history) {
       @waiting.has(clip) or @steps.any(step => step.clip == clip)
     }
   }
 
-pub fn Plan.new(remedy: Remedy, heard: Map<Join, Int>, start: Mix) -> Plan {
+pub fn Plan.new(
+  remedy: Remedy,
+  heard: Map<Join, Int>,
+  start: Mix,
+  history: History = History {},
+) -> Plan {
   require every join, _ in heard {
     join.first < start.sounds.size and join.second < start.sounds.size
   }
 
   claim result.remedy == remedy and result.joins == heard.keys() and result.stages[0] == start
+  claim result.history == history
   claim result.is_ranked(heard) and result.turn(result.steps.size).ends_the_list()
 
   // A fader can fix any clash in loudness alone, so the level adjustments leave none.
@@ -101,8 +108,8 @@ pub fn Plan.new(remedy: Remedy, heard: Map<Join, Int>, start: Mix) -> Plan {
 
   joins = heard.keys()
   levels = group_levels(joins, start)
-  waiting = eligible_clips(remedy, joins, start)
-  var plan = Plan { remedy, joins, steps: [], stages: [start], levels, waiting }
+  waiting = eligible_clips(remedy, joins, start, history)
+  var plan = Plan { remedy, joins, history, steps: [], stages: [start], levels, waiting }
   while plan.best_step(heard) is some(step) {
     // Each step so far won its turn, and adding another doesn't change those turns.
     invariant plan.is_ranked(heard)
@@ -119,14 +126,16 @@ pub fn Plan.new(remedy: Remedy, heard: Map<Join, Int>, start: Mix) -> Plan {
 
 // Change any clips' loudness, or its limit, and the retake list has the same clips in the same
 // order. Each has the same credit, opens the same joins, and aims for the same pitch and speed.
-pub proof fn loudness_has_no_say(heard: Map<Join, Int>, a: Mix, b: Mix) {
+pub proof fn loudness_has_no_say(heard: Map<Join, Int>, a: Mix, b: Mix, history: History) {
   require differ_only_in_loudness(a, b)
   require every join, _ in heard { join.first < a.sounds.size and join.second < a.sounds.size }
-  claim if Plan.new(:retake, heard, a) returns one and Plan.new(:retake, heard, b) returns other {
+  claim if Plan.new(:retake, heard, a, history) returns one
+      and Plan.new(:retake, heard, b, history) returns other {
     are_same_retakes(one.steps, other.steps)
   }
 
-  if Plan.new(:retake, heard, a) returns one and Plan.new(:retake, heard, b) returns other {
+  if Plan.new(:retake, heard, a, history) returns one
+      and Plan.new(:retake, heard, b, history) returns other {
     lists_agree(one, other, heard)
   }
 }
@@ -157,6 +166,7 @@ pub spec fn Plan.turn(self, done: Int) -> Turn {
     joins: @joins,
     levels: @levels,
     start: @stages[0],
+    history: @history,
     earlier: @steps[..done],
     now: @stages[done],
   }
@@ -214,23 +224,25 @@ spec fn count_clashes(remedy: Remedy, joins: [Join], mix: Mix) -> Int {
   joins.count(join => remedy.is_needed(join, mix))
 }
 
-fn is_in_clash(clip: ClipId, remedy: Remedy, joins: [Join], mix: Mix) -> Bool {
+pub fn is_in_clash(clip: ClipId, remedy: Remedy, joins: [Join], mix: Mix) -> Bool {
   claim if mix.covers(joins) { result == has_clash(clip, remedy, joins, mix) }
 
   joins.any(join => join.has(clip) and remedy.is_needed(join, mix))
 }
 
-// Any clip may be leveled, but the actor is only called back for one that jars.
-fn eligible_clips(remedy: Remedy, joins: [Join], mix: Mix) -> List<ClipId> {
+// Any clip may be leveled, even one that's signed off. The actor is only called back for one that
+// jars, or whose take did among the originals.
+fn eligible_clips(remedy: Remedy, joins: [Join], mix: Mix, history: History) -> List<ClipId> {
   proved require mix.covers(joins)
   claim every clip: ClipId {
     result.has(clip)
-      == (clip < mix.sounds.size and (remedy == :level or has_clash(clip, remedy, joins, mix)))
+      == (clip < mix.sounds.size and (remedy == :level or may_retake(clip, joins, mix, history)))
   }
 
   var clips = List<ClipId>()
   for clip in 0..mix.sounds.size {
-    if remedy == :level or is_in_clash(clip, remedy, joins, mix) { clips.push(clip) }
+    has_jarred = is_in_clash(clip, :retake, joins, mix) or history.jarred_at_first.has(clip)
+    if remedy == :level or (has_jarred and not history.signed_off.has(clip)) { clips.push(clip) }
   }
 
   clips
@@ -315,7 +327,7 @@ fn Plan.add(edit self, take step: Step) {
   }
 
   claim @remedy == old @remedy and @joins == old @joins and @stages[0] == old @stages[0]
-  claim @levels == old @levels
+  claim @levels == old @levels and @history == old @history
   claim @steps == old @steps + [step] and @stages[..@steps.size] == old @stages
 
   after = @stages[@steps.size].with_sound(step.clip, step.aim)

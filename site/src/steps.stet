@@ -41,6 +41,10 @@ fn Remedy.matching(self, sound: Sound, target: Sound) -> Sound {
   }
 }
 
+// What a retake list has to know about the clips, besides how they sound today. `jarred_at_first`
+// has those that are still on take 1, and that jarred among the originals.
+pub data History { signed_off: List<ClipId> = [], jarred_at_first: List<ClipId> = [] }
+
 // One line of a list, which gives `clip` the sound `aim`. A clip that strayed together with some of
 // its neighbors may stop matching them, and `opens` has those joins.
 pub data Step { clip: ClipId, aim: Sound, fixes: List<Join>, opens: List<Join> }
