@@ -6,6 +6,7 @@ pub type Offset = Int where -10_000 <= it <= 10_000
 
 // Loudness is in tenths of a decibel, pitch in tenths of a semitone, and speed in words a minute.
 pub data Sound { loudness: Offset = 0, pitch: Offset = 0, speed: Offset = 0 }
+pub Sound is Json
 
 pub const house_voice = Sound {}
 
