@@ -1,4 +1,4 @@
-// How each measure is named, written and laid out.
+// How each measure is named, written, read and laid out.
 import ./sound { Measure }
 
 // An axis runs from -reach to reach, with the house voice in the middle.
@@ -30,6 +30,23 @@ pub fn Axis.signed(self, value: Int) -> Text {
 }
 
 pub fn Axis.reading(self, value: Int) -> Text { "{@signed(value)} {@unit}" }
+
+// Returns none unless `typed` is a plain number that's exactly one of the axis's values.
+pub fn Axis.value_of(self, typed: Str) -> Int? {
+  claim if result is some(value) { -@reach <= value <= @reach }
+
+  text = typed.trim()
+  below_zero = text.strip_prefix("-") else text.strip_prefix("−")
+  (whole, decimals) = (below_zero else text.strip_prefix("+") else text).cut('.')
+  if decimals == "" or (whole.is_empty() and decimals is none) { return none }
+
+  places = if @is_in_tenths { 1 } else { 0 }
+  fraction = (decimals else "0").bytes
+  if not fraction[places..].all(digit => digit == '0') { return none }
+  size = try concat(["0", whole, fraction[..places]]).parse_digits(10)
+  if size > @reach { return none }
+  if below_zero is none { size } else { -size }
+}
 
 expect axis_of(:pitch).signed(-7) == "−0.7" and axis_of(:speed).signed(25) == "+25"
 expect axis_of(:pitch).place(-40) == 0.0 and axis_of(:pitch).place(20) == 75.0
