@@ -8,6 +8,7 @@ import ./lists { Lists }
 import ./pointer
 import ./preview { PreviewNotice }
 import ./summary { Summary }
+import ./takes_dialog { TakesDialog }
 
 view Page() {
   <main class="dashboard" on.keydown.escape={pointer.cancel()}>
@@ -29,6 +30,7 @@ view Page() {
     </div>
     <p class="muted">"The measurements and the play counts are invented. There’s no audio."</p>
     <PreviewNotice/>
+    <TakesDialog/>
     <toasts.ToastList/>
     <tooltips.Tooltips/>
   </main>

@@ -1,10 +1,12 @@
 // Picks a clip by its words and gives its measurements, as clicking and pointing at its dots do.
+import icons { Icon }
 import widgets/combobox
 import ./axis { axis_of }
 import ./picker
 import ./prompts { ClipId }
 import ./sound { Measure }
 import ./studio
+import ./takes_dialog
 
 pub view Finder() {
   var typed = ""
@@ -30,6 +32,11 @@ pub view Finder() {
     <span class="readings" role="status">
       if picker.selection.clip is some(clip) { {readings(clip)} }
     </span>
+    if picker.selection.clip is some(clip) {
+      <button class="small" on.click={takes_dialog.open(clip)}>
+        <Icon name={icons.mic}/>"Takes and sign-off"
+      </button>
+    }
   </div>
 }
 

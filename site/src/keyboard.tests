@@ -24,7 +24,7 @@ test "typing a clip's words picks it, and gives its measurements" {
 
 test "a retake that opens a join explains that when it has the focus" {
   tab = open_tab("/")
-  tab.focus(css(".steps li:nth-child(8) .step"))
+  tab.focus(css(".steps li:nth-child(8) .log"))
   tab.press("tab")
   wait(1s)
   expect tab.is_visible("It stops matching a clip that drifted with it.")

@@ -19,7 +19,7 @@ pub table Quirk  | note: Str             | drift: Sound {
 
 pub data Session { name: Text, date: time.Date, quirk: Quirk }
 
-// `session` is a position in the library's sessions.
+// `session` is a position in the library's sessions, and `sound` is the original, take 1.
 pub data Clip { text: Text, part: Part, session: Size, sound: Sound }
 
 pub data Library { sessions: List<Session>, clips: List<Clip>, prompts: List<Prompt> }

@@ -6,14 +6,14 @@
 .advice p { flex: 1 1 14rem; margin: 0; color: var(--muted-foreground); }
 .scroller { min-height: 0; margin-inline: -0.5rem; overflow-y: auto; }
 .steps, .leftovers ul { margin: 0; padding: 0; list-style: none; }
-.steps li { margin: 0; border-top: 1px solid var(--border); }
+.steps li { display: flex; margin: 0; border-top: 1px solid var(--border); }
 
 .step {
   display: grid;
   grid-template-columns: auto minmax(0, 1fr) auto;
   align-items: start;
   gap: 0.6rem;
-  width: 100%;
+  flex: 1;
   padding: 0.55rem 0.5rem;
   border-radius: 0;
   font-size: 12px;
@@ -24,6 +24,8 @@
 
 .step:hover { background: var(--muted); }
 .step[aria-pressed="true"] { background: var(--selected); box-shadow: inset 3px 0 var(--primary); }
+
+.log { flex: none; flex-direction: column; gap: 0.1rem; height: auto; border-radius: 0; font-size: 12px; outline-offset: -2px; }
 
 .rank {
   display: grid;

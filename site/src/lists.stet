@@ -9,6 +9,7 @@ import ./preview { LevelPreview, RetakePreview }
 import ./sentence { Sentence }
 import ./steps { Remedy, Step }
 import ./studio
+import ./takes_dialog
 import ./wording
 
 pub view Lists() {
@@ -147,6 +148,15 @@ view StepRow(rank: Int, step: Step, direction: Str, effect: Str, remedy: Remedy)
         }
       </span>
     </button>
+    if remedy == :retake {
+      <button
+        class="ghost small log"
+        aria-label="Log a take of “{clip.text}”"
+        on.click={takes_dialog.open(step.clip)}
+      >
+        <Icon name={icons.mic}/>"Log"
+      </button>
+    }
   </li>
 }
 

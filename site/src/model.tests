@@ -39,8 +39,8 @@ pub fn verdict(clips: [ClipId], mix: Mix) -> Verdict {
   worst
 }
 
-// `start` has the takes in use, and `jarred_on_take_1` the clips that are on take 1 and jarred among
-// the originals.
+// `start` has the takes in use, and `jarred_on_take_1` the clips that are on take 1 and jarred
+// among the originals.
 pub fn listing(
   remedy: Remedy,
   prompts: [Prompt],

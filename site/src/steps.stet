@@ -141,6 +141,19 @@ pub fn options(
   [to_house, to_neighbors]
 }
 
+// What giving the clip this sound would do, whether or not a list would choose it.
+pub fn try_take(clip: ClipId, sound: Sound, joins: [Join], mix: Mix) -> Step {
+  require clip < mix.sounds.size
+  require every join in joins {
+    join.first < mix.sounds.size and join.second < mix.sounds.size
+  }
+
+  claim result.clip == clip and result.aim == sound
+  claim result.leads(:retake, joins, mix, mix.with_sound(clip, sound))
+
+  step_toward(sound, :retake, clip, joins, mix)
+}
+
 fn step_toward(target: Sound, remedy: Remedy, clip: ClipId, own: [Join], mix: Mix) -> Step {
   proved require mix.covers(own) and clip < mix.sounds.size
   claim result.clip == clip and result.aim == remedy.matching(mix.sounds[clip], target)

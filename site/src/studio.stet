@@ -2,14 +2,19 @@
 import json { Json }
 import storage
 import ./library { invent }
+import ./logbook { Logbook }
 import ./plan { Plan }
 import ./prompts { ClipId, heard_joins }
 import ./sound { Limits, Measure }
 import ./steps { Remedy }
+import ./takes { Change }
 import ./tally { Tally }
 
 data Settings { seed: u32 = 6, limits: Limits = Limits {} }
 Settings is Json
+
+data Logbooks { by_seed: Map<u32, Logbook> = Map() }
+Logbooks is Json
 
 // The page can show the library as it would be after the first few retakes, and after leveling.
 type Preview { retakes: Size = 0, is_leveled: Bool = false }
@@ -18,11 +23,17 @@ var asked_for = Preview {}
 
 live settings = storage.slot("settings", Settings {})
 
+// These are kept apart from the settings, so that no change to those can cost a take.
+live logbooks = storage.slot("takes", Logbooks {}, area: :unsent)
+
 pub live seed = @settings.value.seed
 pub live limits = @settings.value.limits
 pub live library = invent(@seed)
 pub live heard = heard_joins(@library.prompts)
-pub live retakes = Plan(:retake, @heard, @library.mix(@limits))
+pub live logbook = @logbooks.value.by_seed.get(@seed) else Logbook {}
+pub live originals = @library.mix(@limits)
+pub live retakes = @logbook.retakes(@heard, @originals)
+pub live today = @retakes.stages[0]
 live leftovers = @retakes.leftovers()
 pub live retakes_done: Size = min(@asked_for.retakes, @retakes.steps.size)
 
@@ -43,9 +54,15 @@ pub live mix = @levels.stages[@levels_done]
 // The prompts that jar today, then after one retake, and so on.
 pub live still_jarring = @retakes.stages.map(stage => Tally(@library.prompts, stage).jarring)
 
-// These two are tasks because another tab can change the settings too.
-task end_preview_with_its_library {
-  restart on @seed
+// Each clip's take in use, its sound and whether it's signed off.
+live in_use = List.filled_by(@library.clips.size, clip => {
+  takes = @logbook.takes_of(clip)
+  (takes.in_use, takes.sound_in_use(@library.clips[clip].sound), takes.is_signed_off)
+})
+
+// These two are tasks because another tab can change the settings and the takes too.
+task end_preview_with_its_takes {
+  restart on @seed, @in_use
 
   end_preview()
 }
@@ -69,6 +86,12 @@ pub fn undo_library(invented: u32) {
   @settings.change(it => {
     if it.seed == invented { it.seed = invented -% 1 }
   })
+}
+
+// Changes what's saved for the library with this seed, whichever is open by now. Returns false if
+// the change isn't allowed.
+pub fn change_takes(seed: u32, clip: ClipId, change: Change) -> Bool {
+  @logbooks.change(it => it.by_seed.get_or_insert(seed, Logbook {}).apply(clip, change))
 }
 
 pub fn set_limit(measure: Measure, limit: Size) {

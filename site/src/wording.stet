@@ -32,6 +32,13 @@ pub fn change(measure: Measure, from: Sound, to: Sound) -> Text {
 expect change(:pitch, Sound { pitch: 20 }, Sound { pitch: -3 }) == "2.3 semitones lower"
 expect change(:speed, Sound { pitch: 20 }, Sound {}) == "same speed"
 
+// What a measurement has to be, as in "a whole number from −50 to +50".
+pub fn allowed_values(measure: Measure) -> Text {
+  axis = axis_of(measure)
+  ends = "from {axis.signed(-axis.reach)} to {axis.signed(axis.reach)}"
+  if axis.is_in_tenths { "a number {ends}, in tenths" } else { "a whole number {ends}" }
+}
+
 // Names each jump at a join that's over its limit.
 pub fn jumps(join: Join, mix: Mix) -> Text {
   (from, to) = (mix.sounds[join.first], mix.sounds[join.second])
