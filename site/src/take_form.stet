@@ -31,12 +31,20 @@ pub view TakeForm(seed: u32, clip: ClipId) {
 
     @is_saved = studio.change_takes(seed, clip, :log(@sound else panic("every field was read")))
     if @is_saved { @typed = none }
+    Window.focus("log-another")
   }
+
+  fn start_another() {
+    @is_saved = false
+    Window.focus("take-loudness")
+  }
+
+  if @takes.is_signed_off { return }
 
   // The form goes once it's saved, so that a second press can't log the clip's next aim as a take.
   if @is_saved {
     <div class="row">
-      <button autofocus aria-describedby="take-in-use" on.click={@is_saved = false}>
+      <button id="log-another" aria-describedby="take-in-use" on.click={start_another()}>
         "Log another take"
       </button>
       <span id="take-in-use">"Take {@takes.in_use} is now in use."</span>
@@ -86,7 +94,6 @@ view Field(measure: Measure, text: Str, is_refused: Bool, on.enter: Text) {
       <input
         id="take-{measure.name}"
         autocomplete="off"
-        autofocus={measure == :loudness}
         aria-invalid={is_refused}
         aria-describedby="take-{measure.name}-refusal"
         value={text}

@@ -7,12 +7,9 @@ pub fn figures(tab: BrowserTab) -> List<Text> { tab.texts(css(".figures strong")
 
 pub fn retake_list(tab: BrowserTab) -> List<Text> { tab.texts(css(".step .words")) }
 
-// Picks the clip by its dot, so it needn't be on the retake list.
 pub fn open_takes(tab: BrowserTab, words: Str) {
-  if not tab.is_visible("Prompts with “{words}”") {
-    tab.click(css(".chart-pitch [data-tip^=\"“{words}”\"]"))
-  }
-
+  tab.type("Find a clip", words)
+  tab.press("enter")
   tab.click("Takes and sign-off")
 }
 

@@ -1,10 +1,12 @@
-// The picked clip's takes, and the form for logging another.
+// The picked clip's takes, its sign-off, and the form for logging another.
 import icons { Icon }
 import widgets/dialog
 import ./picker
 import ./prompts { ClipId }
 import ./studio
 import ./take_form { TakeForm }
+import ./take_table { TakeTable }
+import ./takes { Change }
 
 // The dialog belongs to the library that it was opened in.
 type Opened { seed: u32, clip: ClipId }
@@ -14,6 +16,7 @@ var opened: Opened? = none
 pub fn open(clip: ClipId) {
   picker.pick_clip(clip)
   @opened = Opened { seed: studio.seed, clip }
+  Window.focus("take-loudness")
 }
 
 fn close() { @opened = none }
@@ -31,6 +34,29 @@ pub view TakesDialog() {
         <Icon name={icons.x}/>
       </button>
     </header>
+    <TakeTable seed={seed} clip={clip}/>
+    <SignOff seed={seed} clip={clip}/>
     <TakeForm seed={seed} clip={clip}/>
   </dialog.Dialog>
+}
+
+view SignOff(seed: u32, clip: ClipId) {
+  takes = studio.logbook.takes_of(clip)
+  (change, label) = if takes.is_signed_off {
+    (Change.withdraw, "Withdraw sign-off")
+  } else {
+    (Change.sign_off, "Sign off")
+  }
+
+  <div class="sign-off">
+    <p role="status">
+      if takes.is_signed_off {
+        <b>"Signed off on take {takes.in_use}."</b>
+        " Until you withdraw that, its takes can’t be added to, switched or deleted."
+      } else {
+        "Happy with take {takes.in_use}? Sign it off, and the retake list leaves this clip alone."
+      }
+    </p>
+    <button on.click={_ = studio.change_takes(seed, clip, change)}>{label}</button>
+  </div>
 }
