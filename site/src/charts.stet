@@ -21,6 +21,8 @@ pub view Charts() {
       </hgroup>
       <ul class="legend">
         for fate in studio.Fate.all { <li class={fate.tone}>{fate.label}</li> }
+        <li class="later-take">"Later take"</li>
+        <li class="signed-off">"Signed off"</li>
       </ul>
     </header>
     <div class="segmented chart-switch" role="group" aria-label="Chart to show">

@@ -36,10 +36,13 @@ pub view CloseUp(prompt: Prompt, on.close) {
 
 view Take(clip: ClipId) {
   session = studio.library.session_of(clip)
+  number = studio.logbook.takes_of(clip).in_use
 
   <div>
     <b>{studio.library.clips[clip].text}</b>
-    <small>" {session.name}, {locale.date(session.date)}"</small>
+    <small>
+      " {session.name}, {if number == 1 { locale.date(session.date) } else { "take {number}" }}"
+    </small>
   </div>
 }
 
@@ -83,8 +86,18 @@ view Story(join: Join) {
   <li>
     <Sentence clips={[join.first, join.second]}/>
     <span class="verdict is-{verdict.name}">{verdict_label(verdict)}</span>
-    <p>"{time_apart(join)} {cure(join)}"</p>
+    <p>"{later_takes(join) else time_apart(join)} {cure(join)}"</p>
   </li>
+}
+
+// A later take wasn't recorded on its session's date.
+fn later_takes(join: Join) -> Text? {
+  named = [join.first, join.second].filter_map(clip => {
+    number = studio.logbook.takes_of(clip).in_use
+    if number == 1 { none } else { "“{studio.library.clips[clip].text}” is on take {number}" }
+  })
+
+  if named.is_empty() { none } else { "{named.join(", and ")}." }
 }
 
 fn time_apart(join: Join) -> Text {

@@ -1,4 +1,5 @@
 import test_tabs { BrowserTab, css, open_tab }
+import ./takes_dialog { log_take, press_for }
 
 with test_tabs
 
@@ -42,4 +43,22 @@ test "a close-up follows the preview" {
     "Recorded on the same day. There’s nothing to fix.",
     "Recorded 19 months apart. There’s nothing to fix.",
   ]
+}
+
+test "a close-up names a later take in place of its date, and of the months apart" {
+  tab = open_tab("/")
+  log_take(tab, "seal", "0", "0", "0")
+  open_prompt(tab, "Well done! You found the seal")
+  expect tab.texts(css(".takes small"))[1..] == ["Launch, Feb 11, 2025", "Snow, take 2"]
+  expect tab.texts(css(".stories p")) == [
+    "Recorded on the same day. There’s nothing to fix.",
+    "“seal” is on take 2. There’s nothing to fix.",
+  ]
+
+  tab.click("Close")
+  log_take(tab, "You found the", "0", "0", "0")
+  press_for(tab, "You found the", "Save take")
+  open_prompt(tab, "Well done! You found the seal")
+  expect tab.texts(css(".stories p"))[1]
+    == "“You found the” is on take 3, and “seal” is on take 2. There’s nothing to fix."
 }

@@ -7,6 +7,7 @@ import ./prompts { ClipId }
 import ./sound { Measure }
 import ./studio
 import ./takes_dialog
+import ./wording { take_note }
 
 pub view Finder() {
   var typed = ""
@@ -53,5 +54,5 @@ fn clips_saying(typed: Str) -> List<ClipId> {
 fn readings(clip: ClipId) -> Text {
   sound = studio.mix.sounds[clip]
   amounts = Measure.all.map(measure => axis_of(measure).reading(sound.get(measure)))
-  "“{studio.library.clips[clip].text}” {amounts.join(", ")}"
+  "“{studio.library.clips[clip].text}” {amounts.join(", ")}{take_note(studio.logbook.takes_of(clip))}"
 }

@@ -19,9 +19,12 @@
 .tie.over { stroke: var(--mark); opacity: 0.8; }
 
 .dot { fill: var(--mark); stroke: var(--card); cursor: pointer; }
-.dot.faded { opacity: 0.3; }
+.dot.later-take { stroke: var(--foreground); stroke-width: 2; }
+.signed-off { fill: none; stroke: var(--foreground); transform-box: fill-box; translate: -50% -50%; pointer-events: none; }
+.faded { opacity: 0.3; }
 .dot:hover { stroke: var(--foreground); opacity: 1; }
 
 @media (prefers-reduced-motion: no-preference) {
   .dot { transition: cx 300ms, fill 300ms; }
+  .signed-off { transition: x 300ms; }
 }

@@ -6,6 +6,7 @@ import ./pointer
 import ./prompts { ClipId }
 import ./sound { Measure }
 import ./studio
+import ./wording { take_note }
 
 pub const row_height = 34
 
@@ -93,14 +94,29 @@ view Links(clip: ClipId, measure: Measure) {
 view Dot(clip: ClipId, measure: Measure) {
   axis = axis_of(measure)
   reading = axis.reading(studio.mix.sounds[clip].get(measure))
+  takes = studio.logbook.takes_of(clip)
+  radius = if picker.selection.clip == clip { 7.0 } else { 4.5 }
 
+  if takes.is_signed_off {
+    half = radius + 2.0
+    <rect
+      class="signed-off"
+      class.faded={not picker.clips.has(clip)}
+      x="{across(clip, measure)}%"
+      y={@heights[clip]}
+      width={2.0 * half}
+      height={2.0 * half}
+      rx="1.5"
+    />
+  }
   <circle
     class="dot {studio.fate_of(clip).tone}"
+    class.later-take={takes.in_use != 1}
     class.faded={not picker.clips.has(clip)}
     cx="{across(clip, measure)}%"
     cy={@heights[clip]}
-    r={if picker.selection.clip == clip { 7.0 } else { 4.5 }}
-    data-tip="“{studio.library.clips[clip].text}” {reading}"
+    r={radius}
+    data-tip="“{studio.library.clips[clip].text}” {reading}{take_note(takes)}"
     on.pointerdown={pointer.press_dot(clip)}
   />
 }

@@ -89,6 +89,24 @@ test "while a clip is signed off, its takes can't be added to, switched or delet
   expect controls.all(it => tab.is_visible(it))
 }
 
+test "a clip's dots stay in its row, and show a later take and a sign-off" {
+  tab = open_tab("/")
+  dot = css(`.chart-pitch [data-tip^="“polar bear”"]`)
+  row = tab.attribute(dot, "cy")
+  log_take(tab, "polar bear", "+0.2", "+1.4", "+3")
+  expect tab.attribute(dot, "cx") == "67.5%" and tab.attribute(dot, "cy") == row
+  expect tab.attribute(dot, "data-tip") == "“polar bear” +1.4 semitones, on take 2"
+  expect tab.count(css(".plot .later-take")) == 3 and tab.count(css(".plot .signed-off")) == 0
+
+  press_for(tab, "polar bear", "Use take 1")
+  press_for(tab, "polar bear", "Sign off")
+  expect tab.count(css(".plot .later-take")) == 0 and tab.count(css(".plot .signed-off")) == 3
+  frame = css(".chart-pitch .signed-off")
+  expect tab.attribute(frame, "x") == tab.attribute(dot, "cx") and tab.attribute(frame, "y") == row
+  expect tab.texts(css(".readings"))
+    == ["“polar bear” +1.5 dB, +2.2 semitones, +10 wpm, signed off on take 1"]
+}
+
 test "logging 15 of library 56's retakes as aimed, and signing them off, leaves the other 11" {
   set_time_limit(240s)
   tab = open_scene(Scene { seed: 56 })

@@ -4,6 +4,7 @@ import ./plan { Plan }
 import ./prompts { Join, Mix }
 import ./sound { Measure, Sound, Verdict, house_voice }
 import ./steps { Remedy }
+import ./takes { Takes }
 
 // Rounding never turns a few into none, or most into all.
 pub fn percent(part: Int, whole: Int) -> Text {
@@ -37,6 +38,12 @@ pub fn allowed_values(measure: Measure) -> Text {
   axis = axis_of(measure)
   ends = "from {axis.signed(-axis.reach)} to {axis.signed(axis.reach)}"
   if axis.is_in_tenths { "a number {ends}, in tenths" } else { "a whole number {ends}" }
+}
+
+// What follows a clip's measurements, which is nothing for an original that isn't signed off.
+pub fn take_note(takes: Takes) -> Text {
+  if takes.is_signed_off { return ", signed off on take {takes.in_use}" }
+  if takes.in_use == 1 { "" } else { ", on take {takes.in_use}" }
 }
 
 // Names each jump at a join that's over its limit.
