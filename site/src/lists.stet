@@ -6,6 +6,7 @@ import ./call_sheet { level_sheet, retake_sheet }
 import ./picker
 import ./plan { Plan }
 import ./preview { LevelPreview, RetakePreview }
+import ./prompts { Join }
 import ./sentence { Sentence }
 import ./steps { Remedy, Step }
 import ./studio
@@ -168,6 +169,7 @@ view Leftovers(plan: Plan) {
   <div class="leftovers">
     <h3>"{joins.size.with_noun("join", "joins")} left over"</h3>
     <p>"The list found no safe fix for these, so judge them by ear."</p>
+    if not plan.history.signed_off.is_empty() { <WithoutSignOffs/> }
     <ul>
       for i, join in joins key i {
         <li>
@@ -176,8 +178,24 @@ view Leftovers(plan: Plan) {
           if plan.steps.find_where(step => step.opens.has(join)) is some(turn) {
             <small class="muted">" opened by step {turn + 1}"</small>
           }
+          if signed_off_in(join) is some(note) { <small class="muted">" {note}"</small> }
         </li>
       }
     </ul>
   </div>
+}
+
+view WithoutSignOffs() {
+  live count =
+    studio.logbook.without_sign_offs().retakes(studio.heard, studio.originals).leftovers().size
+
+  <p>"With no sign-offs, there would be {if @count == 0 { "none" } else { "{@count}" }}."</p>
+}
+
+fn signed_off_in(join: Join) -> Text? {
+  named = [join.first, join.second]
+    .filter(clip => studio.logbook.takes_of(clip).is_signed_off)
+    .map(clip => "“{studio.library.clips[clip].text}”")
+  if named.is_empty() { return none }
+  "({named.join(" and ")} {if named.size == 1 { "is" } else { "are" }} signed off)"
 }

@@ -1,5 +1,7 @@
 import csv
 import test_tabs { css, open_tab }
+import ./other_libraries { Scene, open_scene }
+import ./takes_dialog { log_take, press_for }
 
 with test_tabs
 
@@ -65,4 +67,30 @@ test "the level list says which retakes it's for, and so does its sheet" {
   expect tab.texts(css(".preview small")) == [
     "They’re for the clips as they sound today. Retakes change them, so first preview those that you’ll record.",
   ]
+}
+
+test "a leftover names its signed-off clips, and the list says what the sign-offs cost" {
+  set_time_limit(120s)
+  tab = open_tab("/")
+  press_for(tab, "snowflakes", "Sign off")
+  left = tab.texts(css(".leftovers li"))
+  expect left.size == 23 and left.count(it => it.contains("signed off")) == 7
+  expect left.count(it => it.ends_with(" snowflakes (“snowflakes” is signed off)")) == 7
+  expect tab.is_visible("With no sign-offs, there would be none.")
+
+  press_for(tab, "two", "Sign off")
+  expect tab.is_visible("(“two” and “snowflakes” are signed off)")
+}
+
+test "the count with no sign-offs shows with any sign-off, and goes by the takes in use" {
+  set_time_limit(120s)
+  tab = open_scene(Scene { seed: 64 })
+  expect tab.is_visible("22 joins left over") and tab.count(css(".leftovers p")) == 1
+  press_for(tab, "Mr. Moon", "Sign off")
+  expect tab.is_visible("With no sign-offs, there would be 22.")
+
+  log_take(tab, "red", "0", "0", "0")
+  expect tab.count(css(".leftovers")) == 0
+  for words in tab.texts(css(".step .words"))[..3] { press_for(tab, words, "Sign off") }
+  expect tab.is_visible("With no sign-offs, there would be none.")
 }

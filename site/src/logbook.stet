@@ -12,6 +12,11 @@ pub Logbook is Json
 
 pub fn Logbook.takes_of(self, clip: ClipId) -> Takes { @clips.get(clip) else Takes() }
 
+pub fn Logbook.without_sign_offs(take self) -> Logbook {
+  for _, edit takes in @clips { _ = takes.apply(:withdraw) }
+  self
+}
+
 // Returns false if the change isn't allowed.
 pub fn Logbook.apply(edit self, clip: ClipId, change: Change) -> Bool {
   claim every other: ClipId {
