@@ -2,6 +2,7 @@
 import csv
 import ./checks { Check }
 import ./library { Library }
+import ./logbook { Logbook }
 import ./plan { Plan }
 import ./prompts { Join, Mix, heard_joins }
 import ./tally { count_joins }
@@ -14,9 +15,12 @@ const headings: List<Text> = [
 
 // The first `count` retakes. The leftovers are what the whole list leaves, so a shorter sheet has
 // none.
-pub fn retake_sheet(retakes: Plan, count: Size, library: Library) -> Text {
-  var rows: List<List<Text>> = [headings]
-  for turn in 0..count { rows.push(row_for(turn, retakes, library)) }
+pub fn retake_sheet(retakes: Plan, count: Size, library: Library, logbook: Logbook) -> Text {
+  var rows: List<List<Text>> = [headings + ["Take"]]
+  for turn, step in retakes.steps[..count] {
+    rows.push(row_for(turn, retakes, library) + ["{logbook.takes_of(step.clip).in_use}"])
+  }
+
   if count < retakes.steps.size {
     rows.push(left_out_row(retakes, count, library))
   } else {
@@ -30,10 +34,17 @@ pub fn retake_sheet(retakes: Plan, count: Size, library: Library) -> Text {
 
 // The adjustments to make after the first `count` retakes. They're wrong for any other number, so
 // each row says how many that is.
-pub fn level_sheet(retakes: Plan, count: Size, library: Library) -> Text {
+pub fn level_sheet(retakes: Plan, count: Size, library: Library, logbook: Logbook) -> Text {
   levels = Plan(:level, heard_joins(library.prompts), retakes.stages[count])
-  var rows: List<List<Text>> = [headings + ["Retakes made first"]]
-  for turn in 0..levels.steps.size { rows.push(row_for(turn, levels, library) + ["{count}"]) }
+  var rows: List<List<Text>> = [headings + ["Retakes made first", "Take"]]
+  for turn, step in levels.steps {
+    // If the clip is retaken first, the directions are for that take, which isn't logged yet.
+    takes = logbook.takes_of(step.clip)
+    is_retaken = retakes.steps[..count].any(retake => retake.clip == step.clip)
+    number = if is_retaken { takes.next_number() } else { takes.in_use }
+    rows.push(row_for(turn, levels, library) + ["{count}", "{number}"])
+  }
+
   as_csv(rows)
 }
 
@@ -73,12 +84,13 @@ fn leftover_row(join: Join, mix: Mix, library: Library) -> List<Text> {
     "",
     "",
     check_it_in(Check(:retake, join.first, [join], library.prompts, mix), library),
+    "",
   ]
 }
 
 fn left_out_row(retakes: Plan, count: Size, library: Library) -> List<Text> {
   jarring = count_joins(:jarring, heard_joins(library.prompts), retakes.stages[count])
-  ["Left out", left_out(retakes.steps.size - count, jarring), "", "", "", "", "", "", ""]
+  ["Left out", left_out(retakes.steps.size - count, jarring), "", "", "", "", "", "", "", ""]
 }
 
 fn check_it_in(check: Check, library: Library) -> Text {

@@ -1,5 +1,6 @@
 import ./directions { carry_out }
 import ./library { Clip, invent }
+import ./logbook { small_logbook }
 import ./model
 import ./plan { small_script }
 import ./prompts { ClipId, Prompt }
@@ -17,10 +18,11 @@ test "an adjustment that fixes nothing by itself still has a prompt to check it 
   }
 
   retakes = Plan(:retake, heard_joins(library.prompts), library.mix(Limits {}))
-  expect csv.rows(level_sheet(retakes, 0, library), ',').map(row => row.join("|"))[1..] == [
-    "1|Tap the|Launch|4.0 dB louder|same pitch|same speed|0|0|Tap the cow (still clashes)|0",
-    "2|cow|Farm|4.0 dB quieter|same pitch|same speed|1|0|Tap the cow|0",
-  ]
+  expect csv.rows(level_sheet(retakes, 0, library, Logbook {}), ',').map(row => row.join("|"))[1..]
+    == [
+      "1|Tap the|Launch|4.0 dB louder|same pitch|same speed|0|0|Tap the cow (still clashes)|0|1",
+      "2|cow|Farm|4.0 dB quieter|same pitch|same speed|1|0|Tap the cow|0|1",
+    ]
 }
 
 // Each clip says its own number, so a sentence on a sheet can be read back.
@@ -51,8 +53,8 @@ test "whoever works down the sheets is warned of just the prompts that still sou
   retakes = Plan(:retake, heard_joins(library.prompts), mix)
   count = cut % (retakes.steps.size + 1)
   for (sheet, is_for_actor) in [
-    (retake_sheet(retakes, count, library), true),
-    (level_sheet(retakes, count, library), false),
+    (retake_sheet(retakes, count, library, Logbook {}), true),
+    (level_sheet(retakes, count, library, Logbook {}), false),
   ] {
     for row in rows_of(sheet) {
       if row[0] == "Left out" { continue }
@@ -69,8 +71,8 @@ test "each row's prompt is the one that the plain model chooses" (seed: u32) {
   start = library.mix(limits)
   retakes = Plan(:retake, heard_joins(library.prompts), start)
   for (sheet, remedy) in [
-    (retake_sheet(retakes, retakes.steps.size, library), Remedy.retake),
-    (level_sheet(retakes, 0, library), Remedy.level),
+    (retake_sheet(retakes, retakes.steps.size, library, Logbook {}), Remedy.retake),
+    (level_sheet(retakes, 0, library, Logbook {}), Remedy.level),
   ] {
     list = model.listing(remedy, library.prompts, start)
     var checks = List<(Prompt, Text)>()
@@ -87,5 +89,41 @@ test "each row's prompt is the one that the plain model chooses" (seed: u32) {
 
     expect rows_of(sheet).map(row => row[8])
       == checks.map(((prompt, note)) => library.sentence(prompt.clips) + note)
+  }
+}
+
+test "a studio that starts each row from the take that it names ends up with no uneven join" (
+  seed: u32,
+  changes: u32,
+  cut: u8,
+) {
+  (library, limits) = numbered_library(seed)
+  originals = library.mix(limits)
+  var logbook = small_logbook(changes)
+  retakes = logbook.retakes(heard_joins(library.prompts), originals)
+  count = cut % (retakes.steps.size + 1)
+  levels = rows_of(level_sheet(retakes, count, library, logbook))
+  for row in rows_of(retake_sheet(retakes, count, library, logbook)) {
+    if row[0] is "Left over" | "Left out" {
+      expect row[9..] == [""]
+      continue
+    }
+
+    clip = clips_in(row[1])[0]
+    expect row[9..] == ["{logbook.takes_of(clip).in_use}"]
+    var sound = logbook.today(originals).sounds[clip]
+    carry_out(edit sound, row[3..6].join(", "))
+    expect logbook.apply(clip, :log(sound))
+  }
+
+  var mix = logbook.today(originals)
+  for row in levels {
+    clip = clips_in(row[1])[0]
+    expect row[10..] == ["{logbook.takes_of(clip).in_use}"]
+    carry_out(edit mix.sounds[clip], row[3..6].join(", "))
+  }
+
+  for heard in model.joins_of(library.prompts) {
+    expect model.verdict([heard.join.first, heard.join.second], mix) != :uneven
   }
 }

@@ -2,6 +2,7 @@
 import csv
 import test_tabs { BrowserTab, css, open_tab }
 import ./other_libraries { Scene, open_scene }
+import ./takes_dialog { log_take, press_for }
 
 with test_tabs
 
@@ -107,4 +108,28 @@ test "a level adjustment is checked in a prompt that's smooth by then" {
   checks = download(tab).map(row => "{row["Clip"]}|{row["Check it in"]}")
   expect checks[1] == "have a tail?|Does the lion have a tail?"
   expect checks[3] == "Does the|Does the sheep have a tail?"
+}
+
+test "a retake's row starts from the take in use, and says which that is" {
+  tab = open_tab("/")
+  log_take(tab, "polar bear", "+0.2", "+1.4", "+3")
+  sheet = download(tab)
+  expect sheet[13].values()[..7].join("|")
+    == "14|polar bear|Snow|0.2 dB quieter|1.4 semitones lower|3 wpm slower|3"
+  expect cells_under("Take", sheet).join("") == "11111111111112111"
+}
+
+test "a signed-off take that's too loud is adjusted, and never retaken" {
+  tab = open_tab("/")
+  log_take(tab, "polar bear", "+5.0", "0", "0")
+  press_for(tab, "polar bear", "Sign off")
+  clips = cells_under("Clip", download(tab))
+  expect tab.texts(css(".figures strong"))[0] == "126"
+  expect clips.size == 16 and not clips.has("polar bear")
+
+  show_levels(tab)
+  expect offers(tab)[0] == "Download for after all 16 retakes"
+  row = download(tab)[7]
+  expect ["Rank", "Clip", "Loudness", "Joins fixed", "Take"].map(heading => row[heading])
+    == ["8", "polar bear", "5.0 dB quieter", "10", "2"]
 }

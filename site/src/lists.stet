@@ -94,8 +94,8 @@ view Download(remedy: Remedy, retakes: Size, label: Str) {
 
 fn download(remedy: Remedy, retakes: Size) {
   sheet = match remedy {
-    :retake => retake_sheet(studio.retakes, retakes, studio.library)
-    :level => level_sheet(studio.retakes, retakes, studio.library)
+    :retake => retake_sheet(studio.retakes, retakes, studio.library, studio.logbook)
+    :level => level_sheet(studio.retakes, retakes, studio.library, studio.logbook)
   }
 
   Files.download(File([sheet], "{remedy.name}-list.csv"))

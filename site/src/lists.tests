@@ -52,7 +52,7 @@ test "each list downloads as a spreadsheet" {
   retakes = csv.rows(files[0].text(), ',').map(row => row.join("|"))
   expect retakes.size == 18
   expect retakes[2]
-    == "2|polar bear|Snow|1.5 dB quieter|2.2 semitones lower|10 wpm slower|9|0|Where is the polar bear"
+    == "2|polar bear|Snow|1.5 dB quieter|2.2 semitones lower|10 wpm slower|9|0|Where is the polar bear|1"
 
   levels = csv.rows(files[1].text(), ',').map(row => row.join("|"))
   expect levels[1].starts_with("1|Can you spot the|Ocean|4.8 dB louder|same pitch|same speed|16|5|")
@@ -63,7 +63,7 @@ test "the level list says which retakes it's for, and so does its sheet" {
   tab.click("Level adjustments (16)")
   tab.click("Download for no retakes")
   rows = csv.rows(tab.downloads()[0].text(), ',')
-  expect rows[0].last() == "Retakes made first" and rows[1].last() == "0"
+  expect rows[0][9..] == ["Retakes made first", "Take"] and rows[1][9..] == ["0", "1"]
   expect tab.texts(css(".preview small")) == [
     "They’re for the clips as they sound today. Retakes change them, so first preview those that you’ll record.",
   ]

@@ -6,7 +6,7 @@ import ./prompts { Prompt, heard_joins }
 import ./sound { Limits, Sound }
 
 // Tries some changes, of which many are refused.
-fn small_logbook(seed: u32) -> Logbook {
+pub fn small_logbook(seed: u32) -> Logbook {
   var rng = random.new(seed), logbook = Logbook {}
   for _ in 0..rng.below(20) {
     change: Change = match rng.below(7) {

@@ -10,7 +10,7 @@ import ./library { Library, invent }
 import ./model { Listing }
 import ./prompts { ClipId, Mix, Prompt }
 import ./sound { Limits, Sound, Verdict }
-import ./steps { Remedy }
+import ./steps { Remedy, Step }
 
 with test_tabs
 
@@ -111,13 +111,13 @@ fn relief(fewer: Int) -> Text {
   fewer.abs().with_noun("{way} prompt jars", "{way} prompts jar")
 }
 
-// `retakes_first` is the last column, which only the level sheet has.
+// `retakes_first` has the retakes that a level sheet is for, and is none for the retake sheet.
 fn check_download(
   tab: BrowserTab,
   offer: Str,
   list: Listing,
   library: Library,
-  retakes_first: Int?,
+  retakes_first: List<Step>?,
 ) {
   tab.click(offer)
   file = tab.downloads().last() else panic("nothing was downloaded")
@@ -125,10 +125,14 @@ fn check_download(
   expect rows.size == 1 + list.steps.size + list.leftovers.size
   expect rows[0]
     == "Rank|Clip|Session|Loudness|Pitch|Speed|Joins fixed|Joins opened|Check it in"
-      + if retakes_first is none { "" } else { "|Retakes made first" }
+      + if retakes_first is none { "|Take" } else { "|Retakes made first|Take" }
   remedy = if retakes_first is none { Remedy.retake } else { :level }
-  ending = retakes_first.map(count => "|{count}") else ""
   for turn, step in list.steps {
+    ending = match retakes_first {
+      some(made) => "|{made.size}|{1 + made.count(it => it.clip == step.clip)}"
+      none => "|1"
+    }
+
     clip = library.clips[step.clip]
     (loudness, pitch, speed) = changes(list, turn)
     (example, note) =
@@ -163,12 +167,12 @@ test "every row, leftover and downloaded line of both lists is the model's" {
     offers(tab)[if scene.retakes == 0 { 1 } else { 0 }],
     levels,
     library,
-    scene.retakes,
+    retakes.steps[..scene.retakes],
   )
   all = retakes.steps.size
   if scene.retakes == 0 {
     after_all = model.listing(:level, library.prompts, retakes.stages[all])
-    check_download(tab, offers(tab)[0], after_all, library, all)
+    check_download(tab, offers(tab)[0], after_all, library, retakes.steps)
   }
 
   tab.click("Retakes ({all})")
