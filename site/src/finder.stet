@@ -1,13 +1,11 @@
 // Picks a clip by its words and gives its measurements, as clicking and pointing at its dots do.
 import icons { Icon }
 import widgets/combobox
-import ./axis { axis_of }
 import ./picker
 import ./prompts { ClipId }
-import ./sound { Measure }
 import ./studio
 import ./takes_dialog
-import ./wording { take_note }
+import ./wording { measurements, take_note }
 
 pub view Finder() {
   var typed = ""
@@ -52,7 +50,6 @@ fn clips_saying(typed: Str) -> List<ClipId> {
 }
 
 fn readings(clip: ClipId) -> Text {
-  sound = studio.mix.sounds[clip]
-  amounts = Measure.all.map(measure => axis_of(measure).reading(sound.get(measure)))
-  "“{studio.library.clips[clip].text}” {amounts.join(", ")}{take_note(studio.logbook.takes_of(clip))}"
+  note = take_note(studio.logbook.takes_of(clip))
+  "“{studio.library.clips[clip].text}” {measurements(studio.mix.sounds[clip])}{note}"
 }

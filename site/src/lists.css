@@ -23,7 +23,7 @@
 }
 
 .step:hover { background: var(--muted); }
-.step[aria-pressed="true"] { background: var(--selected); box-shadow: inset 3px 0 var(--primary); }
+.step[aria-pressed="true"], .step[aria-current="true"] { background: var(--selected); box-shadow: inset 3px 0 var(--primary); }
 
 .log { flex: none; flex-direction: column; gap: 0.1rem; height: auto; border-radius: 0; font-size: 12px; outline-offset: -2px; }
 
@@ -45,6 +45,14 @@
 .credit b { font-size: 1.2rem; line-height: 1.2; color: var(--foreground); }
 .opens { color: var(--destructive); text-decoration: underline dotted; }
 
+.progress { margin: 0; padding: 0.6rem 0.75rem; border-radius: var(--radius); font-weight: 600; background: var(--muted); }
+.how-to-begin { margin: 0; color: var(--muted-foreground); }
+.recorded { grid-template-columns: minmax(0, 1fr) auto; align-items: center; }
+
 .leftovers { display: grid; gap: 0.35rem; padding: 0.75rem 0.5rem; border-top: 1px solid var(--border); }
 .leftovers > * { margin: 0; }
 .leftovers li { margin-top: 0.3rem; }
+
+@media (width <= 27rem) {
+  .lists :global([role="tab"]) { flex: 0 1 auto; height: auto; font-size: 0.95rem; line-height: 1.15; white-space: normal; }
+}

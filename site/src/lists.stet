@@ -1,4 +1,5 @@
 // The voice director's two lists: retakes for the actor, and level adjustments for the engineer.
+// A third tab has what's been recorded so far.
 import browser
 import icons { Icon }
 import widgets/tabs
@@ -6,58 +7,113 @@ import ./call_sheet { level_sheet, retake_sheet }
 import ./picker
 import ./plan { Plan }
 import ./preview { LevelPreview, RetakePreview }
-import ./prompts { Join }
+import ./prompts { ClipId, Join }
 import ./sentence { Sentence }
 import ./steps { Remedy, Step }
 import ./studio
 import ./takes_dialog
+import ./tally { Progress }
 import ./wording
 
-pub view Lists() {
-  var remedy = Remedy.retake
+type Tab = list(Remedy) | recorded
 
-  live plan = studio.plan_for(@remedy)
+pub view Lists() {
+  var shown = Tab.list(:retake)
 
   <section class="panel lists" aria-label="What to fix">
     <tabs.Tabs
       id="lists"
       aria-label="Lists"
-      items={Remedy.all}
-      selected={@remedy}
-      on.select={@remedy = value}
+      items={[Tab.list(:retake), Tab.list(:level), Tab.recorded]}
+      selected={@shown}
+      on.select={@shown = value}
     >
       view label(tab) {
-        "{wording.list_title(tab)} ({studio.plan_for(tab).steps.size})"
+        match tab {
+          :list(remedy) => "{wording.list_title(remedy)} ({studio.plan_for(remedy).steps.size})"
+          :recorded => "Recorded"
+        }
       }
     </tabs.Tabs>
     <tabs.Panel id="lists" class="list-panel">
-      match @remedy {
-        :retake => <RetakePreview/>
-        :level => <LevelPreview/>
+      match @shown {
+        :list(remedy) => <StepList remedy={remedy}/>
+        :recorded => <Recorded/>
       }
-      <div class="advice">
-        <p>{advice(@plan)}</p>
-        match @remedy {
-          :retake => <RetakeDownload/>
-          :level => <LevelDownloads/>
-        }
-      </div>
-      <div class="scroller" key={@remedy}>
-        <ol class="steps">
-          for turn, step in @plan.steps key step.clip {
-            <StepRow
-              rank={turn + 1}
-              step={step}
-              direction={wording.direction(@plan, turn)}
-              effect={effect(@plan, turn)}
-              remedy={@remedy}
-            />
-          }
-        </ol>
-        <Leftovers plan={@plan}/>
-      </div>
     </tabs.Panel>
   </section>
+}
+
+view StepList(remedy: Remedy) {
+  live plan = studio.plan_for(remedy)
+
+  match remedy {
+    :retake => <RetakePreview/>
+    :level => <LevelPreview/>
+  }
+  <div class="advice">
+    <p>{advice(@plan)}</p>
+    match remedy {
+      :retake => <RetakeDownload/>
+      :level => <LevelDownloads/>
+    }
+  </div>
+  <div class="scroller" key={remedy}>
+    <ol class="steps">
+      for turn, step in @plan.steps key step.clip {
+        <StepRow
+          rank={turn + 1}
+          step={step}
+          direction={wording.direction(@plan, turn)}
+          effect={effect(@plan, turn)}
+          remedy={remedy}
+        />
+      }
+    </ol>
+    <Leftovers plan={@plan}/>
+  </div>
+}
+
+view Recorded() {
+  live progress = Progress(studio.retakes.joins, studio.originals, studio.today)
+
+  <p class="progress">{wording.progress(@progress)}</p>
+  if studio.recorded.is_empty() {
+    <p class="how-to-begin">
+      "Nothing is recorded yet. To begin, press Log beside a retake, or pick any clip and press Takes and sign-off."
+    </p>
+  }
+  <div class="scroller">
+    <ul class="steps">
+      for clip in studio.recorded { <RecordedRow clip={clip}/> }
+    </ul>
+  </div>
+}
+
+view RecordedRow(clip: ClipId) {
+  words = studio.library.clips[clip].text
+  takes = studio.logbook.takes_of(clip)
+
+  <li>
+    <button
+      class="step recorded plain"
+      aria-current={picker.selection.clip == clip}
+      on.click={picker.pick_clip(clip)}
+    >
+      <span class="about">
+        <span class="words">{words}</span>
+        <span>"Take {takes.in_use}: {wording.measurements(studio.today.sounds[clip])}"</span>
+      </span>
+      if takes.is_signed_off { <span class="badge">"Signed off"</span> }
+    </button>
+    <button
+      class="ghost small log"
+      aria-label="Takes of “{words}”"
+      on.click={takes_dialog.open(clip)}
+    >
+      <Icon name={icons.mic}/>"Takes"
+    </button>
+  </li>
 }
 
 view RetakeDownload() {

@@ -1,5 +1,5 @@
 import csv
-import test_tabs { css, open_tab }
+import test_tabs { BrowserTab, css, open_tab }
 import ./other_libraries { Scene, open_scene }
 import ./takes_dialog { log_take, press_for }
 
@@ -93,4 +93,62 @@ test "the count with no sign-offs shows with any sign-off, and goes by the takes
   expect tab.count(css(".leftovers")) == 0
   for words in tab.texts(css(".step .words"))[..3] { press_for(tab, words, "Sign off") }
   expect tab.is_visible("With no sign-offs, there would be none.")
+}
+
+fn progress(tab: BrowserTab) -> Text { tab.texts(css(".progress"))[0] }
+
+test "Recorded says how to begin, and then lists each clip with a take or a sign-off" {
+  set_time_limit(120s)
+  tab = open_tab("/")
+  tab.click("Recorded")
+  expect tab.is_visible(css(".how-to-begin")) and tab.count(css(".recorded")) == 0
+
+  press_for(tab, "Show me the", "Save take")
+  press_for(tab, "snowflakes", "Sign off")
+  expect not tab.is_visible(css(".how-to-begin"))
+  expect tab.texts(css(".recorded")) == [
+    "snowflakes Take 1: +3.3 dB, +1.9 semitones, +13 wpm Signed off",
+    "Show me the Take 2: +0.2 dB, +0.3 semitones, +1 wpm",
+  ]
+  expect progress(tab)
+    == "23 of the originals’ 134 jarring joins are fixed, and none of today’s is new."
+
+  for _ in 0..2 {
+    tab.click(css(".recorded", showing: "Show me the"))
+    expect tab.is_visible("Prompts with “Show me the”")
+  }
+
+  tab.click("Takes of “snowflakes”")
+  tab.click("Withdraw sign-off")
+  tab.click("Close")
+  expect tab.texts(css(".recorded .words")) == ["Show me the"]
+}
+
+test "progress counts new joins too, at the current limits, and never counts a preview" {
+  set_time_limit(120s)
+  tab = open_tab("/")
+  log_take(tab, "lion", "0", "−3.0", "0")
+  tab.type("Retakes to preview", "5")
+  tab.click("Recorded")
+  expect progress(tab)
+    == "0 of the originals’ 134 jarring joins are fixed, and 9 of today’s are new."
+
+  tab.click("Back to today")
+  tab.click("Clash limits")
+  tab.type("Pitch limit", "25")
+  tab.press("escape")
+  opened = (tab.texts(css(".figures strong"))[0].to_int() else panic("it's a number")) - 95
+  expect progress(tab)
+    == "0 of the originals’ 95 jarring joins are fixed, and {opened} of today’s are new."
+
+  press_for(tab, "lion", "Use take 1")
+  expect progress(tab)
+    == "0 of the originals’ 95 jarring joins are fixed, and none of today’s is new."
+  expect tab.texts(css(".recorded"))[0].starts_with("lion Take 1: ")
+}
+
+test "all three tabs fit on a phone" {
+  tab = open_tab("/")
+  tab.resize(320, 640)
+  expect not tab.overflows_horizontally(css("[role=tablist]"))
 }

@@ -31,6 +31,11 @@ pub live limits = @settings.value.limits
 pub live library = invent(@seed)
 pub live heard = heard_joins(@library.prompts)
 pub live logbook = @logbooks.value.by_seed.get(@seed) else Logbook {}
+
+pub live recorded = List
+  .filled_by(@library.clips.size, clip => ClipId(clip))
+  .filter(clip => not @logbook.takes_of(clip).is_untouched())
+
 pub live originals = @library.mix(@limits)
 pub live retakes = @logbook.retakes(@heard, @originals)
 pub live today = @retakes.stages[0]

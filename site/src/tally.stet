@@ -74,6 +74,31 @@ pub fn count_joins(verdict: Verdict, heard: Map<Join, Int>, mix: Mix) -> Int {
   heard.count((join, _) => mix.judge(join) == verdict)
 }
 
+// How many joins jarred among the originals, how many of those don't today, and how many jar today
+// that didn't then.
+pub data Progress { at_first: Int, fixed: Int, opened: Int }
+
+pub fn Progress.new(joins: [Join], originals: Mix, today: Mix) -> Progress {
+  // The three figures account for all of today's jarring joins.
+  claim if originals.covers(joins) and today.covers(joins) {
+    result.at_first == joins.count(join => originals.judge(join) == :jarring)
+      and result.fixed
+        == joins.count(join => originals.judge(join) == :jarring and today.judge(join) != :jarring)
+      and result.at_first - result.fixed + result.opened
+        == joins.count(join => today.judge(join) == :jarring)
+  }
+
+  var progress = Progress { at_first: 0, fixed: 0, opened: 0 }
+  for join in joins {
+    (jarred, jars) = (originals.judge(join) == :jarring, today.judge(join) == :jarring)
+    if jarred { progress.at_first += 1 }
+    if jarred and not jars { progress.fixed += 1 }
+    if jars and not jarred { progress.opened += 1 }
+  }
+
+  progress
+}
+
 pub fn most_heard_jarring(prompts: [Prompt], mix: Mix) -> Prompt? {
   claim if result is some(worst) { prompts.has(worst) and mix.worst_join(worst) == :jarring }
   claim every prompt in prompts {

@@ -5,6 +5,7 @@ import ./prompts { Join, Mix }
 import ./sound { Measure, Sound, Verdict, house_voice }
 import ./steps { Remedy }
 import ./takes { Takes }
+import ./tally { Progress }
 
 // Rounding never turns a few into none, or most into all.
 pub fn percent(part: Int, whole: Int) -> Text {
@@ -38,6 +39,10 @@ pub fn allowed_values(measure: Measure) -> Text {
   axis = axis_of(measure)
   ends = "from {axis.signed(-axis.reach)} to {axis.signed(axis.reach)}"
   if axis.is_in_tenths { "a number {ends}, in tenths" } else { "a whole number {ends}" }
+}
+
+pub fn measurements(sound: Sound) -> Text {
+  Measure.all.map(measure => axis_of(measure).reading(sound.get(measure))).join(", ")
 }
 
 // What follows a clip's measurements, which is nothing for an original that isn't signed off.
@@ -85,3 +90,14 @@ pub fn left_out(retakes: Int, jarring_joins: Int) -> Text {
 }
 
 expect left_out(1, 1) == "1 retake is left out, and 1 join still jars"
+
+pub fn progress(made: Progress) -> Text {
+  fixed =
+    "{made.fixed} of the originals’ {made.at_first.with_noun("jarring join", "jarring joins")}"
+  opened = if made.opened == 0 { "none" } else { "{made.opened}" }
+  "{fixed} {if made.fixed == 1 { "is" } else { "are" }} fixed, "
+    + "and {opened} of today’s {if made.opened <= 1 { "is" } else { "are" }} new."
+}
+
+expect progress(Progress { at_first: 2, fixed: 1, opened: 1 })
+  == "1 of the originals’ 2 jarring joins is fixed, and 1 of today’s is new."
