@@ -54,5 +54,5 @@
 .leftovers li { margin-top: 0.3rem; }
 
 @media (width <= 27rem) {
-  .lists :global([role="tab"]) { flex: 0 1 auto; height: auto; font-size: 0.95rem; line-height: 1.15; white-space: normal; }
+  .lists :global([role="tab"]) { flex: 0 1 auto; height: auto; padding-block: 0.4rem; font-size: 0.95rem; line-height: 1.15; white-space: normal; }
 }

@@ -90,7 +90,7 @@ view Field(measure: Measure, text: Str, is_refused: Bool, on.enter: Text) {
 
   <div class="field-{measure.name}">
     <label>
-      "{axis.title} ({axis.unit})"
+      <span>"{axis.title} "<span class="unit">"({axis.unit})"</span></span>
       <input
         id="take-{measure.name}"
         autocomplete="off"

@@ -16,7 +16,7 @@ var opened: Opened? = none
 pub fn open(clip: ClipId) {
   picker.pick_clip(clip)
   @opened = Opened { seed: studio.seed, clip }
-  Window.focus("take-loudness")
+  if not studio.logbook.takes_of(clip).is_signed_off { Window.focus("take-loudness") }
 }
 
 fn close() { @opened = none }

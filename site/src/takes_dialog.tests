@@ -149,3 +149,16 @@ test "the keyboard can log, switch, delete and sign off, and never loses its pla
   tab.press("escape")
   expect not tab.is_visible(css(".takes-dialog")) and tab.count(css(".lists:focus-within")) == 1
 }
+
+test "the dialog and its table fit on a phone, and so does the page behind" {
+  tab = open_tab("/")
+  tab.resize(each(320, 360), 640)
+  log_take(tab, "Which word starts with", "-8", "-4", "-50")
+  open_takes(tab, "Which word starts with")
+  tab.click("Use take 1")
+  (box, last) = (tab.bounding_box(css(".takes-dialog")), tab.bounding_box("Delete take 2"))
+  expect box.x >= 0.0 and last.x + last.width <= box.x + box.width
+  for part in ["html", ".takes-dialog", ".take-table > *"] {
+    expect not tab.overflows_horizontally(css(part))
+  }
+}
