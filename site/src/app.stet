@@ -1,4 +1,5 @@
 import icons { Icon }
+import widgets/dialog
 import widgets/toasts
 import widgets/tooltips
 import ./affected { Affected }
@@ -31,6 +32,7 @@ view Page() {
     <p class="muted">"The measurements and the play counts are invented. There’s no audio."</p>
     <PreviewNotice/>
     <TakesDialog/>
+    <dialog.ConfirmDialog/>
     <toasts.ToastList/>
     <tooltips.Tooltips/>
   </main>

@@ -1,5 +1,6 @@
 // The controls in the masthead, which change what's being judged and how strictly.
 import icons { Icon }
+import widgets/dialog
 import widgets/floating
 import widgets/menus
 import widgets/toasts
@@ -25,7 +26,7 @@ pub view Controls() {
         </button>
       </div>
     </menus.Popover>
-    <button on.click={invent_another()}><Icon name={icons.dices}/>"Invent new recordings"</button>
+    <button on.click={ask_to_invent()}><Icon name={icons.dices}/>"Invent new recordings"</button>
   </div>
 }
 
@@ -46,6 +47,36 @@ view LimitSlider(measure: Measure) {
       on.input={studio.set_limit(measure, value)}
     />
   </label>
+}
+
+// The seed of the library that this tab last asked about leaving.
+var asked_about: u32? = none
+
+action ask_to_invent() {
+  skip if running
+
+  studio.catch_up()
+  if studio.recorded.is_empty() { return invent_another() }
+
+  @asked_about = studio.seed
+  detail = "You have takes or sign-offs for {studio.recorded.size.with_noun("clip", "clips")}. "
+    + "The new recordings start without them, and only Undo, while it shows, brings them back."
+  if await dialog.confirm(
+    "Leave these recordings?",
+    detail,
+    accept: "Invent",
+    is_destructive: true,
+  ) {
+    studio.catch_up()
+    if @asked_about == studio.seed { invent_another() }
+  }
+}
+
+// A yes wouldn't be about the library that another tab has opened since.
+task withdraw_question {
+  run while @asked_about != studio.seed
+
+  ask_to_invent.stop()
 }
 
 // The seed of the library that this tab invented last.

@@ -78,6 +78,12 @@ task forget_steps_that_left_the_lists {
   @asked_for = Preview { retakes: @retakes_done, is_leveled: @levels_done > 0 }
 }
 
+// A tab that was frozen may not have heard what the others saved.
+pub fn catch_up() {
+  @settings.read_again()
+  @logbooks.read_again()
+}
+
 // Returns the new library's seed. This and its undoing go by what's saved, since a tab that was
 // frozen may not have heard of another's library.
 pub fn invent_library() -> u32 {
