@@ -1,7 +1,7 @@
 // Takes and sign-offs through reloads, other tabs and other libraries.
 import test_tabs { BrowserTab, css, open_tab }
-import ./take_form { figures, open_takes }
-import ./takes_dialog { press_for }
+import ./take_form { enter, entries, figures, open_takes }
+import ./takes_dialog { press_for, take_rows }
 
 with test_tabs
 
@@ -84,4 +84,91 @@ test "a yes for one library doesn't leave the one that another tab has opened si
   expect tab.is_visible(question) == not is_heard
   if not is_heard { tab.click("Invent") }
   expect figures(tab)[0] == "219"
+}
+
+test "two tabs that fill in the same clip's form each get a take, and neither loses its typing" {
+  set_time_limit(120s)
+  tabs = [open_tab("/"), open_tab("/")]
+  for at, tab in tabs {
+    open_takes(tab, "polar bear")
+    _ = enter(tab, "{at + 1}", "0", "0")
+  }
+
+  tabs[0].click("Save take")
+  expect tabs[1].is_visible("Log take 3") and entries(tabs[1]) == ["2", "0", "0"]
+  tabs[1].click("Save take")
+  for tab in tabs {
+    expect take_rows(tab)[1..] == ["2 +1.0 0 0 Use", "3 +2.0 0 0 In use"]
+  }
+}
+
+fn lion_with(loudness: Int, rest: Str) -> Text {
+  `{"by_seed":[[6,{"clips":[[2,{"logged":[{"number":2,"sound":{"loudness":LOUDNESS}}],REST}]]}]]}`
+    .replace("LOUDNESS", "{loudness}")
+    .replace("REST", rest)
+}
+
+test "a tab that missed another's take logs its own after it" {
+  tab = open_tab("/")
+  open_takes(tab, "lion")
+  _ = enter(tab, "2", "0", "0")
+  tab.store(:unsent, "takes", lion_with(10, `"in_use":2`), is_heard: false)
+  tab.click("Save take")
+  expect take_rows(tab)[1..] == ["2 +1.0 0 0 Use", "3 +2.0 0 0 In use"]
+}
+
+test "a tab that missed a change doesn't touch a take that it never showed, or a signed-off clip" {
+  set_time_limit(120s)
+  (button, rest) = each(
+    ("Delete take 2", `"in_use":1`),
+    ("Use take 2", `"in_use":1`),
+    ("Sign off", `"in_use":2`),
+    ("Save take", `"is_signed_off":true`),
+  )
+
+  tab = open_tab("/")
+  tab.store(:unsent, "takes", lion_with(10, `"in_use":1`))
+  open_takes(tab, "lion")
+  tab.store(:unsent, "takes", lion_with(20, rest), is_heard: false)
+  tab.click(button)
+  expect tab.is_visible("Another tab changed this clip’s takes first, so that wasn’t done.")
+  expect take_rows(tab).size == 2 and take_rows(tab)[1].starts_with("2 +2.0 0 0")
+  expect take_rows(tab)[1].ends_with("In use") == (button == "Sign off")
+  expect tab.is_visible("Withdraw sign-off") == (button == "Save take")
+}
+
+test "another tab's take ends this one's preview, and takes outlast a change of limits" {
+  set_time_limit(120s)
+  (first, second) = (open_tab("/"), open_tab("/"))
+  first.type("Retakes to preview", "5")
+  press_for(second, "Show me the", "Save take")
+  expect figures(first)[0] == "111" and not first.is_visible("Back to today")
+
+  first.click("Clash limits")
+  first.type("Pitch limit", "25")
+  first.click("Use the usual limits")
+  second.reload()
+  expect figures(second)[0] == "111"
+}
+
+test "a form closes when its library does, and stays closed when that comes back" {
+  set_time_limit(120s)
+  (first, second) = (open_tab("/"), open_tab("/"))
+  open_takes(first, "lion")
+  second.click("Invent new recordings")
+  expect not first.is_visible("Save take")
+  expect first.is_visible("The recordings have changed, so the takes of the old ones were closed.")
+  second.click("Undo")
+  expect not first.is_visible("Save take") and recorded(first).is_empty()
+}
+
+test "a form in a tab that missed a change of library saves into its own" {
+  tab = open_tab("/")
+  open_takes(tab, "Show me the")
+  tab.store(:local, "settings", `{"seed":7}`, is_heard: false)
+  tab.click("Save take")
+  tab.reload()
+  expect figures(tab)[0] == "219" and recorded(tab).is_empty()
+  tab.store(:local, "settings", `{"seed":6}`)
+  expect figures(tab)[0] == "111"
 }

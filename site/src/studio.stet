@@ -1,6 +1,7 @@
 // The library that's open, and all that's worked out from it.
 import json { Json }
 import storage
+import widgets/toasts
 import ./library { invent }
 import ./logbook { Logbook }
 import ./plan { Plan }
@@ -99,10 +100,23 @@ pub fn undo_library(invented: u32) {
   })
 }
 
-// Changes what's saved for the library with this seed, whichever is open by now. Returns false if
-// the change isn't allowed.
+// Changes what's saved for the library with this seed, whichever is open by now. Returns false, and
+// says why, if another tab's change is in the way.
 pub fn change_takes(seed: u32, clip: ClipId, change: Change) -> Bool {
-  @logbooks.change(it => it.by_seed.get_or_insert(seed, Logbook {}).apply(clip, change))
+  seen = @logbook.takes_of(clip)
+  is_done = @logbooks.change(it => {
+    edit saved = it.by_seed.get_or_insert(seed, Logbook {})
+
+    // A new take goes after any that this tab missed. The other changes are about the takes that it
+    // showed, and a number may mean another take by now.
+    (change is :log(_) or saved.takes_of(clip) == seen) and saved.apply(clip, change)
+  })
+
+  if not is_done {
+    toasts.show("Another tab changed this clip’s takes first, so that wasn’t done.", kind: :warning)
+  }
+
+  is_done
 }
 
 pub fn set_limit(measure: Measure, limit: Size) {

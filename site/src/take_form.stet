@@ -30,7 +30,8 @@ pub view TakeForm(seed: u32, clip: ClipId) {
     }
 
     @is_saved = studio.change_takes(seed, clip, :log(@sound else panic("every field was read")))
-    if @is_saved { @typed = none }
+    if not @is_saved { return }
+    @typed = none
     Window.focus("log-another")
   }
 

@@ -1,6 +1,7 @@
 // The picked clip's takes, its sign-off, and the form for logging another.
 import icons { Icon }
 import widgets/dialog
+import widgets/toasts
 import ./picker
 import ./prompts { ClipId }
 import ./studio
@@ -20,6 +21,16 @@ pub fn open(clip: ClipId) {
 }
 
 fn close() { @opened = none }
+
+task close_with_its_library {
+  run while @opened is some(it) and it.seed != studio.seed
+
+  toasts.show(
+    "The recordings have changed, so the takes of the old ones were closed.",
+    kind: :warning,
+  )
+  close()
+}
 
 pub view TakesDialog() {
   Opened { seed, clip } = @opened else return
