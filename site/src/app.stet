@@ -8,6 +8,7 @@ import ./controls { Controls }
 import ./lists { Lists }
 import ./pointer
 import ./preview { PreviewNotice }
+import ./saving_alert { SavingAlert }
 import ./summary { Summary }
 import ./takes_dialog { TakesDialog }
 
@@ -23,6 +24,7 @@ view Page() {
       </hgroup>
       <Controls/>
     </header>
+    <SavingAlert/>
     <Summary/>
     <div class="board">
       <Charts/>

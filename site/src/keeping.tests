@@ -172,3 +172,34 @@ test "a form in a tab that missed a change of library saves into its own" {
   tab.store(:local, "settings", `{"seed":6}`)
   expect figures(tab)[0] == "111"
 }
+
+test "the page says so for as long as it can't save, and keeps the takes until it can" {
+  set_time_limit(120s)
+  tab = open_tab("/")
+  tab.set_storage_full(true)
+  for (words, button) in [("Show me the", "Save take"), ("snowflakes", "Sign off")] {
+    open_takes(tab, words)
+    tab.click(button)
+    expect tab.has_text(css(".takes-dialog .alert"), "couldn’t save")
+    tab.click("Close")
+  }
+
+  tab.click("Invent new recordings")
+  tab.click("Cancel")
+  expect tab.has_text(css(".alert"), "couldn’t save")
+
+  tab.set_storage_full(false)
+  press_for(tab, "lion", "Sign off")
+  expect tab.count(css(".alert")) == 0
+  tab.reload()
+  expect recorded(tab) == ["lion", "snowflakes", "Show me the"]
+}
+
+test "saved takes that can't be read are reported, and cost neither the page nor its settings" {
+  tab = open_tab("/")
+  tab.store(:local, "settings", `{"seed":6,"limits":{"loudness":30,"pitch":25,"speed":16}}`)
+  expect tab.count(css(".alert")) == 0
+  tab.store(:unsent, "takes", lion_with(10, `"in_use":3`))
+  tab.reload()
+  expect figures(tab)[0] == "95" and tab.has_text(css(".alert"), "couldn’t be read")
+}

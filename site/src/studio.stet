@@ -25,7 +25,10 @@ var asked_for = Preview {}
 live settings = storage.slot("settings", Settings {})
 
 // These are kept apart from the settings, so that no change to those can cost a take.
-live logbooks = storage.slot("takes", Logbooks {}, area: :unsent)
+live logbooks = storage.slot("takes", Logbooks {}, area: :unsent, shows_notice: false)
+
+pub live are_takes_unsaved = @logbooks.has_failed
+pub live are_takes_unreadable = @logbooks.is_unreadable
 
 pub live seed = @settings.value.seed
 pub live limits = @settings.value.limits

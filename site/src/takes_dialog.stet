@@ -4,6 +4,7 @@ import widgets/dialog
 import widgets/toasts
 import ./picker
 import ./prompts { ClipId }
+import ./saving_alert { SavingAlert }
 import ./studio
 import ./take_form { TakeForm }
 import ./take_table { TakeTable }
@@ -45,6 +46,7 @@ pub view TakesDialog() {
         <Icon name={icons.x}/>
       </button>
     </header>
+    <SavingAlert/>
     <TakeTable seed={seed} clip={clip}/>
     <SignOff seed={seed} clip={clip}/>
     <TakeForm seed={seed} clip={clip}/>
