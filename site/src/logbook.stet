@@ -1,9 +1,9 @@
 // A library's takes and sign-offs, and what they make of its clips and its retake list.
 import json { Json }
-import ./plan { Plan, is_in_clash }
+import ./plan { Plan, goes_on_the_same, is_in_clash, no_other_clip_jars, only_retaken_clips_change }
 import ./prompts { ClipId, Join, Mix }
-import ./ranking { has_clash }
-import ./steps { History }
+import ./ranking { has_clash, may_retake }
+import ./steps { History, Step }
 import ./takes { Change, Takes }
 
 // A clip that isn't here has only its original, and isn't signed off.
@@ -68,6 +68,16 @@ pub fn Logbook.retakes(self, heard: Map<Join, Int>, originals: Mix) -> Plan {
     join.first < originals.sounds.size and join.second < originals.sounds.size
   }
 
+  claim result.is_whole_retake_list(heard) and result.joins == heard.keys()
+  claim result.stages[0] == @today(originals)
+  claim every clip in 0..originals.sounds.size {
+    takes = @takes_of(clip)
+    jars_today = has_clash(clip, :retake, result.joins, result.stages[0])
+    jarred_at_first = has_clash(clip, :retake, result.joins, originals)
+    may_retake(clip, result.joins, result.stages[0], result.history)
+      == (not takes.is_signed_off and (jars_today or (takes.in_use == 1 and jarred_at_first)))
+  }
+
   // The list never retakes a signed-off clip, or opens a jarring join with one.
   claim every step in result.steps {
     not @takes_of(step.clip).is_signed_off and every join in step.opens {
@@ -76,4 +86,47 @@ pub fn Logbook.retakes(self, heard: Map<Join, Int>, originals: Mix) -> Plan {
   }
 
   Plan(:retake, heard, @today(originals), @history(heard.keys(), originals))
+}
+
+// The clips of these retakes sound as aimed and are signed off. The others are on take 1, and
+// aren't.
+spec fn Logbook.has_made(self, retakes: [Step], originals: Mix) -> Bool {
+  every clip in 0..originals.sounds.size {
+    takes = @takes_of(clip)
+    takes.is_signed_off == (any step in retakes { step.clip == clip })
+      and (takes.is_signed_off or takes.in_use == 1)
+      and every step in retakes {
+        step.clip != clip or takes.sound_in_use(originals.sounds[clip]) == step.aim
+      }
+  }
+}
+
+// Logging the originals' first retakes exactly as aimed, and signing each off, leaves the rest of
+// that list. When `done` is 0, this says that take 1 and no sign-offs bring the whole list back.
+pub proof fn the_rest_of_the_list_stays(
+  logbook: Logbook,
+  done: Size,
+  heard: Map<Join, Int>,
+  originals: Mix,
+) {
+  require every join, _ in heard {
+    join.first < originals.sounds.size and join.second < originals.sounds.size
+  }
+
+  claim if Plan.new(:retake, heard, originals) returns whole
+      and logbook.retakes(heard, originals) returns rest {
+    if done <= whole.steps.size and logbook.has_made(whole.steps[..done], originals) {
+      rest.steps == whole.steps[done..] and rest.stages == whole.stages[done..]
+    }
+  }
+
+  if Plan.new(:retake, heard, originals) returns whole
+      and logbook.retakes(heard, originals) returns rest {
+    if done <= whole.steps.size and logbook.has_made(whole.steps[..done], originals) {
+      only_retaken_clips_change(whole, done, heard)
+      no_other_clip_jars(whole, done)
+      prove rest.stages[0].sounds == whole.stages[done].sounds
+      goes_on_the_same(rest, whole, done, heard)
+    }
+  }
 }

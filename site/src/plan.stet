@@ -7,6 +7,7 @@ import ./steps { History, Remedy, Step, median_sound, neighbors, options }
 
 part proofs/loudness
 part proofs/plan
+part proofs/resuming
 
 pub type Plan {
   pub readonly remedy: Remedy,
