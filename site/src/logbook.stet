@@ -1,6 +1,9 @@
 // A library's takes and sign-offs, and what they make of its clips and its retake list.
 import json { Json }
-import ./plan { Plan, goes_on_the_same, is_in_clash, no_other_clip_jars, only_retaken_clips_change }
+import ./plan {
+  Plan, are_same_retakes, differ_only_in_loudness, lists_agree, goes_on_the_same, is_in_clash,
+  no_other_clip_jars, only_retaken_clips_change,
+}
 import ./prompts { ClipId, Join, Mix }
 import ./ranking { has_clash, may_retake }
 import ./steps { History, Step }
@@ -42,25 +45,19 @@ pub fn Logbook.today(self, originals: Mix) -> Mix {
 
 fn Logbook.history(self, joins: [Join], originals: Mix) -> History {
   proved require originals.covers(joins)
-  claim every clip: ClipId {
-    result.signed_off.has(clip) == (clip < originals.sounds.size and @takes_of(clip).is_signed_off)
-  }
+  spec ids = range_list(0, originals.sounds.size)
+  claim result.signed_off == ids.filter(clip => @takes_of(clip).is_signed_off)
+  claim result.jarred_at_first == ids.filter(
+    clip => @takes_of(clip).in_use == 1 and has_clash(clip, :retake, joins, originals)
+  )
 
-  claim every clip: ClipId {
-    result.jarred_at_first.has(clip)
-      == (@takes_of(clip).in_use == 1 and has_clash(clip, :retake, joins, originals))
+  clips = List.filled_by(originals.sounds.size, clip => ClipId(clip))
+  History {
+    signed_off: clips.filter(clip => @takes_of(clip).is_signed_off),
+    jarred_at_first: clips.filter(
+      clip => @takes_of(clip).in_use == 1 and is_in_clash(clip, :retake, joins, originals)
+    ),
   }
-
-  var history = History {}
-  for clip in 0..originals.sounds.size {
-    takes = @takes_of(clip)
-    if takes.is_signed_off { history.signed_off.push(clip) }
-    if takes.in_use == 1 and is_in_clash(clip, :retake, joins, originals) {
-      history.jarred_at_first.push(clip)
-    }
-  }
-
-  history
 }
 
 pub fn Logbook.retakes(self, heard: Map<Join, Int>, originals: Mix) -> Plan {
@@ -127,6 +124,44 @@ pub proof fn the_rest_of_the_list_stays(
       no_other_clip_jars(whole, done)
       prove rest.stages[0].sounds == whole.stages[done].sounds
       goes_on_the_same(rest, whole, done, heard)
+    }
+  }
+}
+
+// Change the loudness of any takes, or its limit, and the actor has the same retakes to make.
+pub proof fn loudness_of_takes_has_no_say(
+  a: Logbook,
+  b: Logbook,
+  heard: Map<Join, Int>,
+  a_originals: Mix,
+  b_originals: Mix,
+) {
+  require every join, _ in heard {
+    join.first < a_originals.sounds.size and join.second < a_originals.sounds.size
+  }
+
+  require differ_only_in_loudness(a_originals, b_originals)
+  require every clip: ClipId {
+    a.takes_of(clip).in_use == b.takes_of(clip).in_use
+      and a.takes_of(clip).is_signed_off == b.takes_of(clip).is_signed_off
+  }
+
+  claim if a.retakes(heard, a_originals) returns one
+      and b.retakes(heard, b_originals) returns other {
+    if differ_only_in_loudness(one.stages[0], other.stages[0]) {
+      are_same_retakes(one.steps, other.steps)
+    }
+  }
+
+  if a.retakes(heard, a_originals) returns one and b.retakes(heard, b_originals) returns other {
+    if differ_only_in_loudness(one.stages[0], other.stages[0]) {
+      prove every clip: ClipId {
+        has_clash(clip, :retake, heard.keys(), a_originals)
+          == has_clash(clip, :retake, heard.keys(), b_originals)
+      }
+
+      prove one.history == other.history
+      lists_agree(one, other, heard)
     }
   }
 }

@@ -143,7 +143,7 @@ pub proof fn loudness_has_no_say(heard: Map<Join, Int>, a: Mix, b: Mix, history:
 
 spec fn is_same_delivery(a: Sound, b: Sound) -> Bool { a.pitch == b.pitch and a.speed == b.speed }
 
-spec fn differ_only_in_loudness(a: Mix, b: Mix) -> Bool {
+pub spec fn differ_only_in_loudness(a: Mix, b: Mix) -> Bool {
   a.limits.pitch == b.limits.pitch
     and a.limits.speed == b.limits.speed
     and a.sounds.size == b.sounds.size
@@ -154,7 +154,7 @@ spec fn is_same_retake(a: Step, b: Step) -> Bool {
   a.clip == b.clip and a.fixes == b.fixes and a.opens == b.opens and is_same_delivery(a.aim, b.aim)
 }
 
-spec fn are_same_retakes(a: [Step], b: [Step]) -> Bool {
+pub spec fn are_same_retakes(a: [Step], b: [Step]) -> Bool {
   a.size == b.size and every turn in 0..a.size { is_same_retake(a[turn], b[turn]) }
 }
 

@@ -50,6 +50,14 @@ pub fn Takes.next_number(self) -> Size {
 }
 
 pub fn Takes.allows(self, change: Change) -> Bool {
+  spec numbers = [1] + @logged.map(it => it.number)
+  claim if change is :sign_off | :withdraw { result }
+  claim if change is :log(_) { result == not @is_signed_off }
+  claim if change is :use(number) { result == (not @is_signed_off and numbers.has(number)) }
+  claim if change is :delete(number) {
+    result == (not @is_signed_off and numbers.has(number) and number != 1 and number != @in_use)
+  }
+
   match change {
     :sign_off | :withdraw => true
     _ if @is_signed_off => false

@@ -82,7 +82,7 @@ proof fn winners_agree(ours: Step, theirs: Step, a: Turn, b: Turn, heard: Map<Jo
   prove ours.clip == theirs.clip and (ours.aim == house_voice) == (theirs.aim == house_voice)
 }
 
-spec fn are_twin_lists(a: Plan, b: Plan, heard: Map<Join, Int>) -> Bool {
+pub spec fn are_twin_lists(a: Plan, b: Plan, heard: Map<Join, Int>) -> Bool {
   a.remedy == :retake
     and b.remedy == :retake
     and a.joins == b.joins
@@ -103,7 +103,7 @@ proof fn turns_agree(a: Plan, b: Plan, heard: Map<Join, Int>, done: Int) {
   }
 }
 
-proof fn lists_agree(a: Plan, b: Plan, heard: Map<Join, Int>) {
+pub proof fn lists_agree(a: Plan, b: Plan, heard: Map<Join, Int>) {
   require are_twin_lists(a, b, heard)
   require a.turn(a.steps.size).ends_the_list() and b.turn(b.steps.size).ends_the_list()
   claim are_same_retakes(a.steps, b.steps)
