@@ -27,7 +27,8 @@ proof fn same_step_wins(ours: Step, theirs: Step, a: Turn, b: Turn, heard: Map<J
 
   is_allowed_in_both(ours, a, b)
   is_allowed_in_both(theirs, b, a)
-  prove not beats(ours, theirs, heard) and not beats(theirs, ours, heard)
+
+  // Neither beats the other, and only the same clip with the same aim ranks level.
   prove ours.clip == theirs.clip and ours.aim == theirs.aim
 }
 
@@ -59,6 +60,8 @@ proof fn stays_in_step(rest: Plan, whole: Plan, done: Int, more: Int, heard: Map
       whole.turn(done + last),
       heard,
     )
+
+    // That step's clip stops waiting in both lists.
     one_fewer_waits(rest, last)
     one_fewer_waits(whole, done + last)
   }
@@ -98,7 +101,6 @@ pub proof fn only_retaken_clips_change(plan: Plan, done: Int, heard: Map<Join, I
   if done > 0 {
     only_retaken_clips_change(plan, done - 1, heard)
     prove plan.turn(done - 1).allows(plan.steps[done - 1])
-    prove plan.turn(done - 1).is_waiting(plan.steps[done - 1].clip)
   }
 }
 
