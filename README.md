@@ -22,8 +22,11 @@ been tried only in Chromium. It needs Node 22.15 or later.
 - **Click a prompt** to see each join close up, and which retake or adjustment fixes it.
 - **Slide along the retake list** to see the whole page as it would be after that many retakes. The
   level adjustments and both downloads follow, so slide to the retakes that you'll record.
+- **Press Log beside a retake, or Takes and sign-off for the picked clip,** to enter a take that you've
+  recorded, switch or delete takes, or sign the clip off. A ring on its dots marks a later take, and
+  a square a sign-off. **Recorded** shows your progress.
 - **Clash limits** sets how wide a gap goes unnoticed, and **Invent new recordings** makes other
-  measurements for the same script. The browser remembers both.
+  measurements for the same script. The browser remembers both, and your takes and sign-offs.
 
 ## The rules
 
@@ -84,21 +87,29 @@ rules must always hold:
   keep their numbers, so only a deleted highest number is used again.
 - **The form** starts at the clip's aim if it's on the retake list, and otherwise at its take in use.
   It says how many jarring joins the take would fix and open against today, and never a preview.
+  Saving leaves the dialog open, so that the take can be signed off.
 - **A measurement has to fit its chart,** ends included, in tenths for dB and semitones and in whole
   words a minute. It may begin with +, - or −. Spaces around it, ".5" and "1.50" are fine too.
 - **Any clip can be signed off,** and until that's withdrawn its takes can't be added to, switched or
   deleted. Its neighbors may still be retaken, and it may still get a level adjustment.
 - **A leftover says which of its clips are signed off.** If any clip is, the leftovers also say how
-  many there would be with the same takes and no sign-offs.
+  many there would be with the same takes and no sign-offs. With no leftovers, it says nothing.
 - **Saving or switching a take, or changing a sign-off, ends the preview,** in every tab. Deleting a
   take doesn't.
 - **A clip stays in its session.** Its dots show a later take and a sign-off, and the close-up names
   a later take in place of dates and months apart.
 - **Recorded** lists each clip with a logged take or a sign-off. At the current limits, it counts the
   originals' jarring joins that are fixed today, and today's that are new.
-- **Each library keeps its own takes and sign-offs,** and open tabs agree on them. A form never saves
-  into another library. If the browser can't save, the page says so.
-- **Invent new recordings asks first** if the library has takes or sign-offs. Undo brings them back.
+- **Each library keeps its own takes and sign-offs,** and open tabs agree on them. A form closes when
+  the library changes, and never saves into another.
+- **A tab that slept through another's change** logs its take after the ones that it missed. It won't
+  switch, delete, sign off or withdraw until it has shown them. The browser has no lock, so two
+  presses in two tabs within a few milliseconds could lose one. Only a press saves takes.
+- **If the browser can't save,** the page says so until it can. The unsaved takes stay in that tab
+  and go in with its next save, unless another tab saves first.
+- **Invent new recordings asks first** if the library has takes or sign-offs. Undo brings them back,
+  and once it has gone, nothing on the page leads back to them. The question goes if another tab
+  changes the library.
 
 ### The sheets
 
@@ -156,15 +167,32 @@ These hold for any clips, prompts and limits.
   that list, and all are still fixed at its end.
 - Each step is allowed, and beats or equals every other that was allowed at its turn, by joins fixed
   and then by the rule for ties. The list ends only when no step is allowed.
-- A retake is allowed just when it has one of the two aims, it fixes more than it opens, and its clip
-  and those in the joins that it opens jarred at the start and haven't been retaken. An adjustment is
-  only ever of a clip that's in an uneven join at its turn, and that hasn't had one.
-- So a clip that's in no jarring join at the start is never retaken, and no retake puts it in one.
+- A retake is allowed just when it has one of the two aims, it fixes more than it opens, and the list
+  may retake its clip and those in the joins that it opens, and hasn't yet. An adjustment is only
+  ever of a clip that's in an uneven join at its turn, and that hasn't had one.
 - The leftovers are exactly the clashes that are still there at the end, each once. Every clash,
   even one that a step opens, is either credited to a step or a leftover, and never both. The
   credits and the leftovers add up to the clashes at the start and those that were opened.
-- Changing any clips' loudness, or the loudness limit, leaves the retakes' clips, order and credit
+- Changing any takes' loudness, or the loudness limit, leaves the retakes' clips, order and credit
   as they were, and the pitch and speed that each aims for.
+
+**Takes and sign-offs** (takes.stet, logbook.stet, steps.stet, tally.stet, axis.stet)
+
+- The retake list starts from the takes in use. It may retake a clip, or open a jarring join with
+  it, just when that isn't signed off, and jars today or is on take 1 and jarred among the originals.
+  So it never retakes a signed-off clip, or opens a jarring join with one.
+- If the originals' first retakes are in use as aimed and signed off, and every other clip is on take
+  1 and isn't, the list is exactly the rest of the originals' list, with the same sounds after each
+  step. So with every clip on take 1 and no sign-offs, the sounds and the list are the originals'.
+  That the figures and the level list then follow is only tested.
+- A clip's take in use always exists, and no two of its takes share a number. A new one is numbered
+  one above the highest, and goes into use. A take is only lost by deleting it, which is allowed
+  just when it's neither in use nor take 1 and the clip isn't signed off. Nothing happens to a
+  signed-off clip's takes, and a change to one clip leaves the others alone.
+- A trial take is credited with exactly the jarring joins that it fixes and opens. The counts of the
+  originals' jarring joins, those that are fixed and those that are new are exact.
+- A measurement that's accepted fits its chart. That it's the number that was typed, and that every
+  value on the chart is accepted, is only tested.
 
 **The prompt to check a row in** (checks.stet)
 
@@ -177,26 +205,30 @@ These hold for any clips, prompts and limits.
 - They cover calls that return. Nothing proves that a call never panics, or that it ends.
 - A list needn't be the shortest possible, and some aim other than the two might fix a leftover.
 - They end at the functions in those files. No claim says that the page passes them the right
-  library, limits, preview or selection, or draws what they return.
+  library, takes, limits, preview or selection, or draws what they return.
 
 ## What's checked as it runs
 
 That each clip in a prompt or a join is in the library, that each clip has a sound, that a median is
-of at least one value, and that saved limits aren't negative. Bad settings give way to the usual
-ones, and the others would panic.
+of at least one value, that saved limits aren't negative, and that saved takes keep their numbering
+and have the take in use. Bad settings give way to the usual ones. Bad takes give way to the
+originals, and the page says so. The others would panic.
 
 ## What's only tested
 
 - Inventing the library, and turning a drag, a slider or a click into a selection.
 - Finding each clip's group.
 - All that the page draws, its wording, the preview, the saved settings, Undo and the downloads.
-  That includes the two sheets being for the same retakes.
+  That includes the two sheets being for the same retakes, their "Take" column, and the count of
+  leftovers with no sign-offs.
+- Saving takes and sign-offs, keeping tabs and libraries apart, and asking before Invent.
 
 Most page tests use the library that the page opens with, and figures from the owner or a separate
 program. model.tests is a slow, plain version of the rules. The planner is compared with it on small
-random libraries, and so is the page for three other libraries: every row, leftover and downloaded
-line of both lists, and for one of them the headline, each session and a brush on each chart.
-Other tests carry out just what the directions and the sheets say, and check the sounds that result.
+random libraries, with and without takes and sign-offs. So is the page for three other libraries:
+every row, leftover and downloaded line of both lists, and for one of them the headline, each
+session and a brush on each chart. Other tests carry out just what the directions and the sheets
+say, and check the sounds that result.
 
 ## The code
 
@@ -204,15 +236,15 @@ It's all in site/src.
 
 | | Files |
 |-|-|
-| Rules | sound, prompts, median, group_levels, steps, plan, checks, tally, selection |
-| Only for proofs | ranking, proofs/plan, proofs/loudness |
+| Rules | sound, prompts, median, group_levels, steps, plan, takes, logbook, checks, tally, selection |
+| Only for proofs | ranking, proofs/plan, proofs/loudness, proofs/resuming |
 | Invented data | script, library |
 | Words and scales | axis, wording, call_sheet |
 | State | studio, picker, pointer |
-| Views | app, controls, summary, charts, plot, finder, affected, prompt_table, sentence, close_up, lists, preview |
+| Views | app, controls, summary, charts, plot, finder, affected, prompt_table, sentence, close_up, lists, preview, takes_dialog, take_table, take_form, saving_alert |
 
 The page uses Stet's look, data table, range slider, combobox, tabs, dialog, popover, tooltips,
 toasts and icons. The two lists aren't data tables or sortable lists, since each step's credit
-depends on those above it, and any other order would make it wrong. The charts don't use
-extra/zoomable, because a drag there is a brush. Escape is the page's only key of its own, so it has
-no shortcuts widget.
+depends on those above it, and any other order would make it wrong. Recorded shares their rows,
+since each is one button that picks a clip. The charts don't use extra/zoomable, because a drag
+there is a brush. Escape is the page's only key of its own, so it has no shortcuts widget.
