@@ -111,6 +111,29 @@ rules must always hold:
   and once it has gone, nothing on the page leads back to them. The question goes if another tab
   changes the library.
 
+### What each take fixed
+
+In Recorded, a clip that's on a later take shows how many of the originals' jarring joins that take
+has fixed, at the current limits. Joins that it opened aren't subtracted. A clip on take 1 shows no
+figure. Three rules must always hold:
+
+1. Each fixed join is credited to just one take, so the figures add up to the count above them.
+2. A preview, a selection or a sign-off never changes the figures.
+3. They depend only on the takes in use and the limits, so every tab and reload shows the same.
+
+**Open question: who gets a join with a later take on both sides?** The ticket doesn't say, the brief
+forbids crediting both, and saved takes don't say when they were logged. For now:
+
+- **If just one of the two takes would fix it alone,** beside the other clip's original, it's that
+  take's.
+- **Otherwise it goes as if the takes were made in the order of the originals' retake list,** at the
+  current limits and with no sign-offs. That's to the earlier take if either would do, and to the
+  later if it needs both. Clips that aren't on that list come last, in the order they were recorded.
+- **So retakes that are logged in order, as aimed, show what that list promised,** less any joins
+  that an earlier retake opened: "snowflakes" promises 9 and shows 6. Out of order, logging one take
+  can change a neighbor's figure. "polar bear" at 0, 0, 0 shows 8, and 9 once "Show me the" is
+  retaken too, since the join between them needs both.
+
 ### The sheets
 
 With the same preview, carrying out the retake sheet and then the first level sheet on offer leaves
