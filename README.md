@@ -24,7 +24,7 @@ been tried only in Chromium. It needs Node 22.15 or later.
   level adjustments and both downloads follow, so slide to the retakes that you'll record.
 - **Press Log beside a retake, or Takes and sign-off for the picked clip,** to enter a take that you've
   recorded, switch or delete takes, or sign the clip off. A ring on its dots marks a later take, and
-  a square a sign-off. **Recorded** shows your progress.
+  a square a sign-off. **Recorded** shows your progress, and how many joins each take has fixed.
 - **Clash limits** sets how wide a gap goes unnoticed, and **Invent new recordings** makes other
   measurements for the same script. The browser remembers both, and your takes and sign-offs.
 

@@ -48,6 +48,7 @@
 .progress { margin: 0; padding: 0.6rem 0.75rem; border-radius: var(--radius); font-weight: 600; background: var(--muted); }
 .how-to-begin { margin: 0; color: var(--muted-foreground); }
 .recorded { grid-template-columns: minmax(0, 1fr) auto; align-items: center; }
+.standing { display: flex; justify-content: end; align-items: center; gap: 0.6rem; }
 
 .leftovers { display: grid; gap: 0.35rem; padding: 0.75rem 0.5rem; border-top: 1px solid var(--border); }
 .leftovers > * { margin: 0; }
@@ -55,4 +56,7 @@
 
 @media (width <= 27rem) {
   .lists :global([role="tab"]) { flex: 0 1 auto; height: auto; padding-block: 0.4rem; font-size: 0.95rem; line-height: 1.15; white-space: normal; }
+
+  /* A sign-off and a figure together would crowd the words, so they get a line of their own. */
+  .recorded:has(.badge + .credit) { grid-template-columns: minmax(0, 1fr); row-gap: 0.1rem; }
 }

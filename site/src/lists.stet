@@ -104,7 +104,10 @@ view RecordedRow(clip: ClipId) {
         <span class="words">{words}</span>
         <span>"Take {takes.in_use}: {wording.measurements(studio.today.sounds[clip])}"</span>
       </span>
-      if takes.is_signed_off { <span class="badge">"Signed off"</span> }
+      <span class="standing">
+        if takes.is_signed_off { <span class="badge">"Signed off"</span> }
+        if takes.in_use != 1 { <Credit fixed={studio.joins_fixed[clip]}/> }
+      </span>
     </button>
     <button
       class="ghost small log"
@@ -197,13 +200,7 @@ view StepRow(rank: Int, step: Step, direction: Str, effect: Str, remedy: Remedy)
         <span class="direction">{direction}</span>
         <span class="effect">"{studio.library.session_of(step.clip).name} session · {effect}"</span>
       </span>
-      <span class="credit">
-        <b>"{step.fixes.size}"</b>
-        if step.fixes.size == 1 { " join fixed" } else { " joins fixed" }
-        if not step.opens.is_empty() {
-          <span class="opens">" opens {step.opens.size}"</span>
-        }
-      </span>
+      <Credit fixed={step.fixes.size} opens={step.opens.size}/>
     </button>
     if remedy == :retake {
       <button
@@ -215,6 +212,14 @@ view StepRow(rank: Int, step: Step, direction: Str, effect: Str, remedy: Remedy)
       </button>
     }
   </li>
+}
+
+view Credit(fixed: Int, opens: Int = 0) {
+  <span class="credit">
+    <b>"{fixed}"</b>
+    if fixed == 1 { " join fixed" } else { " joins fixed" }
+    if opens > 0 { <span class="opens">" opens {opens}"</span> }
+  </span>
 }
 
 view Leftovers(plan: Plan) {

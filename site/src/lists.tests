@@ -95,7 +95,7 @@ test "the count with no sign-offs shows with any sign-off, and goes by the takes
   expect tab.is_visible("With no sign-offs, there would be none.")
 }
 
-fn progress(tab: BrowserTab) -> Text { tab.texts(css(".progress"))[0] }
+pub fn progress(tab: BrowserTab) -> Text { tab.texts(css(".progress"))[0] }
 
 test "Recorded says how to begin, and then lists each clip with a take or a sign-off" {
   set_time_limit(120s)
@@ -108,7 +108,7 @@ test "Recorded says how to begin, and then lists each clip with a take or a sign
   expect not tab.is_visible(css(".how-to-begin"))
   expect tab.texts(css(".recorded")) == [
     "snowflakes Take 1: +3.3 dB, +1.9 semitones, +13 wpm Signed off",
-    "Show me the Take 2: +0.2 dB, +0.3 semitones, +1 wpm",
+    "Show me the Take 2: +0.2 dB, +0.3 semitones, +1 wpm 23 joins fixed",
   ]
   expect progress(tab)
     == "23 of the originals’ 134 jarring joins are fixed, and none of today’s is new."

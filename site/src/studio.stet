@@ -2,6 +2,7 @@
 import json { Json }
 import storage
 import widgets/toasts
+import ./credits { credits }
 import ./library { invent }
 import ./logbook { Logbook }
 import ./plan { Plan }
@@ -45,6 +46,11 @@ pub live retakes = @logbook.retakes(@heard, @originals)
 pub live today = @retakes.stages[0]
 live leftovers = @retakes.leftovers()
 pub live retakes_done: Size = min(@asked_for.retakes, @retakes.steps.size)
+
+// How many of the originals' jarring joins each clip's take in use has fixed. This goes by the
+// originals' retake list, since a sign-off changes today's.
+pub live joins_fixed = credits(@retakes.joins, @listed_at_first, @originals, @today)
+live listed_at_first = Plan(:retake, @heard, @originals).steps.map(step => step.clip)
 
 // How many retakes the sheets are for.
 pub live retakes_to_record: Size = if @retakes_done > 0 {

@@ -1,0 +1,155 @@
+// What Recorded says that each take has fixed. The first six tests are the owner's cases.
+import test_tabs { BrowserTab, css, open_tab }
+import ./lists { progress }
+import ./takes_dialog { log_take, press_for }
+
+with test_tabs
+
+fn open_recorded() -> BrowserTab {
+  tab = open_tab("/")
+  tab.click("Recorded")
+  tab
+}
+
+// Each row's words, and then its figure if it has one.
+fn rows(tab: BrowserTab) -> Text {
+  tab.texts(css(".recorded .words, .recorded .credit")).join(", ")
+}
+
+fn set_speed_limit(tab: BrowserTab, limit: Int) {
+  tab.click("Clash limits")
+  tab.type("Speed limit", "{limit}")
+  tab.press("escape")
+}
+
+test "a take's figure outlasts a preview, a selection, a sign-off and a reload" {
+  set_time_limit(120s)
+  tab = open_recorded()
+  log_take(tab, "Show me the", "+0.2", "+0.3", "+1")
+  expect rows(tab) == "Show me the, 23 joins fixed"
+
+  tab.click("Retakes (16)")
+  tab.type("Retakes to preview", "5")
+  tab.click("Recorded")
+  expect tab.is_visible("Previewing 5 retakes") and rows(tab) == "Show me the, 23 joins fixed"
+
+  tab.click(css(".session", showing: "Bedtime"))
+  expect rows(tab) == "Show me the, 23 joins fixed"
+
+  press_for(tab, "Show me the", "Sign off")
+  expect rows(tab) == "Show me the, 23 joins fixed"
+
+  tab.reload()
+  tab.click("Recorded")
+  expect rows(tab) == "Show me the, 23 joins fixed"
+}
+
+test "a figure follows the limits" {
+  set_time_limit(120s)
+  tab = open_recorded()
+  log_take(tab, "Show me the", "+0.2", "+0.3", "+1")
+  set_speed_limit(tab, 30)
+  expect rows(tab) == "Show me the, 10 joins fixed"
+  expect progress(tab)
+    == "10 of the originals’ 94 jarring joins are fixed, and 3 of today’s are new."
+}
+
+test "a figure follows the take in use, and take 1 has none" {
+  set_time_limit(120s)
+  tab = open_recorded()
+  log_take(tab, "polar bear", "+0.2", "+1.4", "+3")
+  expect rows(tab) == "polar bear, 5 joins fixed"
+  log_take(tab, "polar bear", "0", "0", "0")
+  expect rows(tab) == "polar bear, 8 joins fixed"
+  press_for(tab, "polar bear", "Use take 2")
+  expect rows(tab) == "polar bear, 5 joins fixed"
+  press_for(tab, "polar bear", "Use take 1")
+  expect rows(tab) == "polar bear"
+}
+
+test "each take has its own figure, even one that fixed nothing" {
+  set_time_limit(120s)
+  tab = open_recorded()
+  for words in ["polar bear", "seal", "ten"] { log_take(tab, words, "0", "0", "0") }
+  good = "seal, 8 joins fixed, polar bear, 8 joins fixed, ten, 8 joins fixed"
+  expect rows(tab) == good
+
+  log_take(tab, "lion", "0", "−3.0", "0")
+  expect rows(tab) == "lion, 0 joins fixed, {good}"
+  expect progress(tab)
+    == "24 of the originals’ 134 jarring joins are fixed, and 9 of today’s are new."
+}
+
+test "the joins that a take opened aren't subtracted" {
+  set_time_limit(120s)
+  tab = open_recorded()
+  log_take(tab, "white", "0", "0", "0")
+  expect rows(tab) == "white, 7 joins fixed"
+  expect progress(tab)
+    == "7 of the originals’ 134 jarring joins are fixed, and 2 of today’s are new."
+}
+
+test "one join is singular, and a signed-off original has no figure" {
+  set_time_limit(120s)
+  tab = open_recorded()
+  log_take(tab, "W", "0", "−0.7", "0")
+  press_for(tab, "snowflakes", "Sign off")
+  expect rows(tab) == "snowflakes, W, 1 join fixed"
+}
+
+test "a join between two takes counts once, whichever tab logs or signs off which first" {
+  set_time_limit(240s)
+  takes = [("Show me the", "+0.2", "+0.3", "+1"), ("polar bear", "0", "0", "0")]
+  first = each(0, 1)
+  tabs = [open_recorded(), open_recorded()]
+  both = "polar bear, 9 joins fixed, Show me the, 23 joins fixed"
+  for at in [first, 1 - first] {
+    (words, loudness, pitch, speed) = takes[at]
+    log_take(tabs[at], words, loudness, pitch, speed)
+  }
+
+  for tab in tabs {
+    expect rows(tab) == both and progress(tab).starts_with("32 of the originals’ 134 ")
+  }
+
+  press_for(tabs[0], takes[first].0, "Sign off")
+  for tab in tabs { expect rows(tab) == both }
+}
+
+// These are "lion" and "Show me the", saved as they were before there were figures.
+const saved =
+  `{"by_seed":[[6,{"clips":[[2,{"logged":[{"number":2,"sound":{"speed":14}}],"in_use":2}],`
+    + `[78,{"logged":[{"number":2,"sound":{"loudness":2,"pitch":3,"speed":1}}],`
+    + `"in_use":2,"is_signed_off":true}]]}]]}`
+
+test "takes that were already saved get figures, and a neighbor's needless take gets no credit" {
+  tab = open_tab("/")
+  tab.store(:unsent, "takes", saved)
+  tab.reload()
+  tab.click("Recorded")
+  expect rows(tab) == "lion, 0 joins fixed, Show me the, 23 joins fixed"
+
+  // Alone, that take would have fixed the join between them.
+  press_for(tab, "Show me the", "Withdraw sign-off")
+  press_for(tab, "Show me the", "Use take 1")
+  expect rows(tab) == "lion, 1 join fixed, Show me the"
+}
+
+test "a figure fits beside Signed off on a phone, and is read with its row" {
+  set_time_limit(120s)
+  tab = open_recorded()
+  tab.resize(each(320, 390, 440), 800)
+  log_take(tab, "Which word starts with", "-8", "-4", "-50")
+  press_for(tab, "Which word starts with", "Sign off")
+  expect tab.name_of(css(".recorded"))
+    == "Which word starts with Take 2: −8.0 dB, −4.0 semitones, −50 wpm Signed off 0 joins fixed"
+
+  [about, badge, figure] = [".about", ".badge", ".credit"].map(
+    part => tab.bounding_box(css(".recorded {part}"))
+  ) else panic("there are three")
+  expect badge.x + badge.width <= figure.x and figure.y < badge.y < figure.y + figure.height
+  expect about.width >= 150.0 and not about.overlaps(badge) and not about.overlaps(figure)
+  for part in ["html", ".lists .scroller", ".recorded"] {
+    expect not tab.overflows_horizontally(css(part))
+  }
+}
