@@ -217,6 +217,15 @@ These hold for any clips, prompts and limits.
 - A measurement that's accepted fits its chart. That it's the number that was typed, and that every
   value on the chart is accepted, is only tested.
 
+**What each take fixed** (credits.stet)
+
+- A join is credited just when it jarred among the originals and doesn't today, and then to exactly
+  one of its two clips. So the clips' figures add up to the count of fixed joins.
+- A clip that has its original pitch and speed, as one on take 1 does, is credited with nothing.
+- If just one of a join's two takes would fix it alone, that one is credited. Otherwise it's the
+  earlier if either would do, and the later if it needs both. Which is earlier is only tested, and
+  so is that retakes made in order show what the list promised.
+
 **The prompt to check a row in** (checks.stet)
 
 - It plays one of the row's joins, or its clip if the row has none. It's the most heard such prompt
@@ -232,10 +241,11 @@ These hold for any clips, prompts and limits.
 
 ## What's checked as it runs
 
-That each clip in a prompt or a join is in the library, that each clip has a sound, that a median is
-of at least one value, that saved limits aren't negative, and that saved takes keep their numbering
-and have the take in use. Bad settings give way to the usual ones. Bad takes give way to the
-originals, and the page says so. The others would panic.
+That each clip in a prompt or a join is in the library, that each clip has a sound, that today and
+the originals are compared at the same limits, that a median is of at least one value, that saved
+limits aren't negative, and that saved takes keep their numbering and have the take in use. Bad
+settings give way to the usual ones. Bad takes give way to the originals, and the page says so. The
+others would panic.
 
 ## What's only tested
 
@@ -245,6 +255,7 @@ originals, and the page says so. The others would panic.
   That includes the two sheets being for the same retakes, their "Take" column, and the count of
   leftovers with no sign-offs.
 - Saving takes and sign-offs, keeping tabs and libraries apart, and asking before Invent.
+- That Recorded's figures ignore previews, selections and sign-offs, and are the same in every tab.
 
 Most page tests use the library that the page opens with, and figures from the owner or a separate
 program. model.tests is a slow, plain version of the rules. The planner is compared with it on small
@@ -259,7 +270,7 @@ It's all in site/src.
 
 | | Files |
 |-|-|
-| Rules | sound, prompts, median, group_levels, steps, plan, takes, logbook, checks, tally, selection |
+| Rules | sound, prompts, median, group_levels, steps, plan, takes, logbook, credits, checks, tally, selection |
 | Only for proofs | ranking, proofs/plan, proofs/loudness, proofs/resuming |
 | Invented data | script, library |
 | Words and scales | axis, wording, call_sheet |
