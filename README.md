@@ -130,7 +130,7 @@ forbids crediting both, and saved takes don't say when they were logged. For now
   current limits and with no sign-offs. That's to the earlier take if either would do, and to the
   later if it needs both. Clips that aren't on that list come last, in the order they were recorded.
 - **So retakes that are logged in order, as aimed, show what that list promised,** less any joins
-  that an earlier retake opened: "snowflakes" promises 9 and shows 6. Out of order, logging one take
+  that an earlier retake opened: "snowflakes" promises 9 and shows 7. Out of order, logging one take
   can change a neighbor's figure. "polar bear" at 0, 0, 0 shows 8, and 9 once "Show me the" is
   retaken too, since the join between them needs both.
 
