@@ -157,7 +157,8 @@ no uneven join. Downloading never moves the preview, and each button says which 
 
 ## What's proved
 
-These hold for any clips, prompts and limits.
+These hold for any clips, prompts and limits. A *step* is one row of a list, so a retake or a level
+adjustment. A *clash* is a jarring join on the retake list, and an uneven one on the level list.
 
 **Joins and prompts** (sound.stet, prompts.stet)
 
@@ -179,20 +180,20 @@ These hold for any clips, prompts and limits.
 
 **Both lists** (steps.stet, median.stet, group_levels.stet, ranking.stet, plan.stet)
 
-- A retake changes one clip, to match the house voice or the median of its neighbors as they sound at
-  that turn. Each measure has its own median, which for an even number is halfway between the middle
+- A retake changes one clip, to match the house voice or the median of its neighbors after the steps
+  above it. Each measure has its own median, which for an even number is halfway between the middle
   two, rounded toward the house voice.
 - A level adjustment changes nothing but one clip's loudness, and after the last one no join is
   uneven. Its aim is the median loudness of that clip's group, as the clips sound before any
   adjustment. Finding the groups is only tested.
-- A step is credited with exactly the joins that clashed before it and don't after it: jarring ones
-  for a retake, and uneven ones for a level adjustment. None of those is credited to another step of
-  that list, and all are still fixed at its end.
-- Each step is allowed, and beats or equals every other that was allowed at its turn, by joins fixed
-  and then by the rule for ties. The list ends only when no step is allowed.
-- A retake is allowed just when it has one of the two aims, it fixes more than it opens, and the list
-  may retake its clip and those in the joins that it opens, and hasn't yet. An adjustment is only
-  ever of a clip that's in an uneven join at its turn, and that hasn't had one.
+- A step is credited with exactly the joins that clashed before it and don't after it. None of those
+  is credited to another step of that list, and all are still fixed at its end.
+- A retake is allowed just when it has one of those two aims, fixes more joins than it opens, and
+  involves only clips that the list may retake (see below) and hasn't yet. That means its own clip,
+  and any that it opens a join with.
+- A clip gets at most one level adjustment, and only while it's in an uneven join.
+- Each step is the best that's allowed at that point, by joins fixed and then by the rule for ties.
+  The list ends only when no step is allowed.
 - The leftovers are exactly the clashes that are still there at the end, each once. Every clash,
   even one that a step opens, is either credited to a step or a leftover, and never both. The
   credits and the leftovers add up to the clashes at the start and those that were opened.
@@ -201,19 +202,23 @@ These hold for any clips, prompts and limits.
 
 **Takes and sign-offs** (takes.stet, logbook.stet, steps.stet, tally.stet, axis.stet)
 
-- The retake list starts from the takes in use. It may retake a clip, or open a jarring join with
-  it, just when that isn't signed off, and jars today or is on take 1 and jarred among the originals.
-  So it never retakes a signed-off clip, or opens a jarring join with one.
-- If the originals' first retakes are in use as aimed and signed off, and every other clip is on take
-  1 and isn't, the list is exactly the rest of the originals' list, with the same sounds after each
-  step. So with every clip on take 1 and no sign-offs, the sounds and the list are the originals'.
-  That the figures and the level list then follow is only tested.
+These rules are proved for the takes that they're given. Looking up a clip's takes and saving changes
+to them are only tested, so nothing proves that a logged take or a sign-off is kept.
+
+- The retake list starts from the takes in use. It never retakes a signed-off clip, or opens a
+  jarring join with one. It may do either to any other clip just when that clip jars today, or is on
+  take 1 and jarred among the originals.
+- Starting from the originals, logging the retakes in order, exactly as aimed, and signing each off
+  leaves the rest of the retake list as it was.
+- With every clip on take 1 and no sign-offs, the sounds and the retake list are the originals'. That
+  the figures and the level list then follow is only tested.
 - A clip's take in use always exists, and no two of its takes share a number. A new one is numbered
-  one above the highest, and goes into use. A take is only lost by deleting it, which is allowed
-  just when it's neither in use nor take 1 and the clip isn't signed off. Nothing happens to a
-  signed-off clip's takes, and a change to one clip leaves the others alone.
-- A trial take is credited with exactly the jarring joins that it fixes and opens. The counts of the
-  originals' jarring joins, those that are fixed and those that are new are exact.
+  one above the highest, and goes into use.
+- Logging, switching and signing off never remove a take. One can be deleted just when it's neither
+  in use nor take 1, and its clip isn't signed off.
+- A signed-off clip's takes can't be changed, and a change to one clip leaves the others alone.
+- The form's counts of the jarring joins that a take would fix and open are exact. So are Recorded's
+  counts of the originals' jarring joins, those that are fixed, and those that are new.
 - A measurement that's accepted fits its chart. That it's the number that was typed, and that every
   value on the chart is accepted, is only tested.
 
@@ -223,8 +228,11 @@ These hold for any clips, prompts and limits.
   one of its two clips. So the clips' figures add up to the count of fixed joins.
 - A clip that has its original pitch and speed, as one on take 1 does, is credited with nothing.
 - If just one of a join's two takes would fix it alone, that one is credited. Otherwise it's the
-  earlier if either would do, and the later if it needs both. Which is earlier is only tested, and
-  so is that retakes made in order show what the list promised.
+  earlier if either would do, and the later if it needs both.
+
+"Earlier" means higher on the originals' retake list, and not logged first. So when takes are logged
+in another order, the credit may not go to the take that fixed the join (REVIEWS.md, bug 1). That
+the page uses that list's order, and that retakes made in it show what it promised, is only tested.
 
 **The prompt to check a row in** (checks.stet)
 
