@@ -70,3 +70,50 @@ These are as README.md says, or it doesn't say. I saw each, and each could hurt.
 5. **Can saves in two tabs at the same moment be left as they are?** With Save take pressed in both
    in the same millisecond, five times, 5 of the 10 takes were lost with no warning. That took a
    script, so one person is unlikely to meet it.
+
+## 2027-01-08, second review: prompts, close-ups, previews and other browser settings
+
+I ran the release build of commit a42bd5b in Chromium, and found no new bug. The code hasn't changed
+since the review above, so its two bugs still stand. Cases are written as they are there.
+
+### What I tried
+
+- **A separate model of what the first review didn't compare,** on 40 random sets of takes,
+  sign-offs, limits and previews, with dragged brushes and sessions. It agreed on every page of the
+  prompt table, 1,380 close-ups, the dots' colors, "fewer prompts jar" and "jarring plays fall by".
+- **Logging the first retake as aimed, again and again, with no sign-offs.** In the model, the list
+  always ran out, and it changed along the way in 3 of libraries 6 to 70. See question 6.
+- **The table's** sorting, searching and filters, and a clip with 120 takes.
+- **Saved work:** storage that's blocked, cleared by another tab, cut short, or full during Invent
+  and Undo, and coming back with Back after another tab's take.
+- **Other browser settings:** four locales and time zones, windows from 320 pixels wide, touch drags
+  and scrolls on a chart, and double taps where a button moves under the finger.
+- **About 5,000 random presses and entries in two tabs,** with no panic.
+
+### For the owner to decide
+
+Each follows README.md or your tickets, or they don't say. I saw each, and each could hurt.
+
+6. **Should the list undo a take that isn't signed off?** SPEC.md says that a join fixed by one retake
+   is never credited to another. That holds within one list, but logging a take makes a new list.
+   - Log "Show me the" at 0, +1.5, 0, and Recorded credits it with 20 joins. Retake 1 then reopens 6
+     of them, and the Snow animals' rows are credited with those.
+   - It can happen when the actor hits every aim. In library 49 (Invent 43 times), log the first row
+     12 times, as its form starts. The list, which had each clip once, now calls back "nine", "seven"
+     and "eight". It also adds four clips that it had left alone, so it no longer matches the sheet.
+7. **Should a previewed sound be marked as one?** Log "polar bear" at +5.0, 0, 0, sign it off, and
+   preview the level adjustments. The page reads "+0.2 dB, 0 semitones, 0 wpm, signed off on take 2",
+   though take 2 is +5.0. And with all 17 retakes previewed, the close-up of "Hooray! You found the
+   seal", which jars today, gives seal's 2026 date and says "There's nothing to fix". Only the
+   preview's notice says otherwise, and on a phone the close-up covers it.
+8. **Should a fix count twice in one prompt?** Click "purple" under Level adjustments. Its row says
+   "the fix is heard 17,974 times a week", while all its prompts are "heard 11,160 times a week". It
+   plays mid-sentence, and both joins count. The same sum breaks ties in both lists.
+9. **Should Sign off be harder to get wrong?**
+   - Press Log for "Show me the", type a take, and press Sign off without Save take. It signs off the
+     original and saves no take, leaving 37 joins over. The dialog does say "take 1".
+   - Save a take, and double-click the lower part of Sign off. The second click lands on Withdraw
+     sign-off, so the clip ends up not signed off. On a tablet, a double tap in the middle does too.
+10. **Should unreadable takes be recoverable?** With two takes saved, I cut the stored text short by
+    hand. The page warns, as README.md says, but the next take clears the warning for good. The old
+    text is still stored, and nothing on the page mentions or reaches it.
