@@ -1,6 +1,7 @@
 // What Recorded says that each take has fixed. The first six tests are the owner's cases.
 import test_tabs { BrowserTab, css, open_tab }
 import ./lists { progress }
+import ./take_form { retake_list }
 import ./takes_dialog { log_take, press_for }
 
 with test_tabs
@@ -95,6 +96,68 @@ test "one join is singular, and a signed-off original has no figure" {
   log_take(tab, "W", "0", "−0.7", "0")
   press_for(tab, "snowflakes", "Sign off")
   expect rows(tab) == "snowflakes, W, 1 join fixed"
+}
+
+test "a join that needs two takes goes to the one that was logged second, at any limits" {
+  set_time_limit(240s)
+  (tab, other) = (open_recorded(), open_recorded())
+  for words in ["polar bear", "seal", "puffin", "penguin", "reindeer", "walrus", "Show me the"] {
+    log_take(tab, words, "0", "0", "0")
+  }
+
+  tab.reload()
+  tab.click("Recorded")
+  for it in [tab, other] {
+    expect rows(it).replace(" joins fixed", "")
+      == "penguin, 8, walrus, 8, seal, 8, polar bear, 8, reindeer, 8, puffin, 8, Show me the, 29"
+    expect progress(it).starts_with("77 of ")
+  }
+
+  set_speed_limit(tab, 30)
+  expect rows(tab).replace(" joins fixed", "")
+    == "penguin, 9, walrus, 9, seal, 8, polar bear, 8, reindeer, 8, puffin, 9, Show me the, 10"
+  expect progress(tab).starts_with("61 of ")
+}
+
+test "a clip keeps a join through new takes and deletions, and lends it while on take 1" {
+  set_time_limit(240s)
+  tab = open_recorded()
+  shared = "lion, 1 join fixed, Show me the, 22 joins fixed"
+  log_take(tab, "lion", "0", "0", "+14")
+  log_take(tab, "Show me the", "+0.2", "+0.3", "+1")
+  expect rows(tab) == shared
+  log_take(tab, "lion", "0", "0", "+10")
+  expect rows(tab) == shared
+  press_for(tab, "lion", "Delete take 2")
+  expect rows(tab) == shared
+  press_for(tab, "lion", "Use take 1")
+  expect rows(tab) == "lion, Show me the, 23 joins fixed"
+  press_for(tab, "lion", "Use take 3")
+  expect rows(tab) == shared
+}
+
+test "a take gets nothing for a join that was fixed already" {
+  set_time_limit(120s)
+  tab = open_recorded()
+  log_take(tab, "Show me the", "+0.2", "+0.3", "+1")
+  log_take(tab, "lion", "0", "0", "+14")
+  expect rows(tab) == "lion, 0 joins fixed, Show me the, 23 joins fixed"
+}
+
+test "all 17 retakes, logged in order as aimed, show what they fixed of the originals' joins" {
+  set_time_limit(240s)
+  tab = open_tab("/")
+  for words in retake_list(tab) {
+    tab.click("Log a take of “{words}”")
+    for button in ["Save take", "Sign off", "Close"] { tab.click(button) }
+  }
+
+  tab.click("Recorded")
+  for row in ["Show me the, 23 joins", "polar bear, 9 joins", "snowflakes, 7 joins"] {
+    expect rows(tab).contains(row)
+  }
+
+  expect progress(tab).starts_with("134 of ")
 }
 
 test "a join between two takes counts once, whichever tab logs or signs off which first" {
