@@ -1,5 +1,6 @@
+import random
 import ./library { invent }
-import ./logbook { small_logbook }
+import ./logbook { Logbook, small_change, small_logbook }
 import ./model
 import ./plan { Plan, small_script }
 import ./prompts { Prompt, heard_joins }
@@ -50,6 +51,42 @@ test "the credits are those of putting the takes into use one at a time" (seed: 
   }
 
   expect credits(joins, listed, originals, today) == expected
+}
+
+// Follows the owner's rule forward, from takes that were saved with no order, if there are any.
+test "after every change, a fixed join is with the clip that last stopped it jarring" (
+  seed: u32,
+  old_changes: u32?,
+  changes: u32,
+) {
+  (prompts, originals) = small_script(seed)
+  joins = model.joins_of(prompts).map(it => it.join)
+  listed = model.listing(:retake, prompts, originals).steps.map(step => step.clip)
+  var logbook = Logbook { clips: old_changes.map(it => small_logbook(it).clips) else Map() }
+  var mix = copy originals, stopped_by = Map<Join, ClipId>()
+  for clip in listed + List.filled_by(7, clip => ClipId(clip)) {
+    for join in joins.filter(it => it.has(clip) and jars(it, mix)) { stopped_by[join] = clip }
+    mix.sounds[clip] = logbook.today(originals).sounds[clip]
+  }
+
+  var rng = random.new(changes)
+  for _ in 0..40 {
+    clip = rng.below(7)
+    for join in joins.filter(it => it.has(clip) and jars(it, mix)) { stopped_by[join] = clip }
+    _ = logbook.apply(clip, small_change(edit rng))
+    mix = logbook.today(originals)
+
+    var expected = List.filled(7, 0)
+    for join in joins.filter(it => jars(it, originals) and not jars(it, mix)) {
+      owner = stopped_by[join]
+      (was, now) = (originals.sounds[owner], mix.sounds[owner])
+      expected[
+        if (was.pitch, was.speed) == (now.pitch, now.speed) { join.other(owner) } else { owner }
+      ] += 1
+    }
+
+    expect credits(joins, listed, originals, mix) == expected
+  }
 }
 
 fn check_promises(prompts: [Prompt], originals: Mix) {
