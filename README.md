@@ -115,24 +115,22 @@ rules must always hold:
 
 In Recorded, a clip that's on a later take shows how many of the originals' jarring joins that take
 has fixed, at the current limits. Joins that it opened aren't subtracted. A clip on take 1 shows no
-figure. Three rules must always hold:
+figure. Four rules must always hold:
 
 1. Each fixed join is credited to just one take, so the figures add up to the count above them.
-2. A preview, a selection or a sign-off never changes the figures.
-3. They depend only on the takes in use and the limits, so every tab and reload shows the same.
+2. While it's in use, a take with a new pitch or speed keeps each join that it fixed, until that join
+   jars again.
+3. A preview, a selection, a sign-off or deleting a take never changes the figures.
+4. They depend only on what's saved and the limits, so every tab and reload shows the same.
 
-**Open question: who gets a join with a later take on both sides?** The ticket doesn't say, the brief
-forbids crediting both, and saved takes don't say when they were logged. For now:
-
-- **If just one of the two takes would fix it alone,** beside the other clip's original, it's that
-  take's.
-- **Otherwise it goes as if the takes were made in the order of the originals' retake list,** at the
-  current limits and with no sign-offs. That's to the earlier take if either would do, and to the
-  later if it needs both. Clips that aren't on that list come last, in the order they were recorded.
-- **So retakes that are logged in order, as aimed, show what that list promised,** less any joins
-  that an earlier retake opened: "snowflakes" promises 9 and shows 7. Out of order, logging one take
-  can change a neighbor's figure. "polar bear" at 0, 0, 0 shows 8, and 9 once "Show me the" is
-  retaken too, since the join between them needs both.
+- **A fixed join belongs to the clip whose save or switch last stopped it jarring.** Saves and
+  switches are judged in the order they were made, at the current limits.
+- **While that clip has its original pitch and speed,** as on take 1, the join goes to the other clip.
+- **Takes that were saved before the page kept their order count as made first,** in the order of the
+  originals' retake list, at the current limits and with no sign-offs. Clips that aren't on that list
+  come last, in the order they were recorded.
+- **Retakes that are logged in order, as aimed, show what that list promised,** less any joins that
+  an earlier retake opened: "snowflakes" promises 9 and shows 7.
 
 ### The sheets
 
@@ -227,12 +225,14 @@ to them are only tested, so nothing proves that a logged take or a sign-off is k
 - A join is credited just when it jarred among the originals and doesn't today, and then to exactly
   one of its two clips. So the clips' figures add up to the count of fixed joins.
 - A clip that has its original pitch and speed, as one on take 1 does, is credited with nothing.
-- If just one of a join's two takes would fix it alone, that one is credited. Otherwise it's the
-  earlier if either would do, and the later if it needs both.
+- A fixed join goes to the clip whose save or switch last stopped it jarring, or to the other clip
+  while that one has its original pitch and speed.
+- If it hasn't jarred since before the first save or switch on record, it's judged by the takes that
+  were in use then. If just one would have fixed it alone, that one did. Otherwise it's the earlier
+  on the list if either would do, and the later if it needs both.
 
-"Earlier" means higher on the originals' retake list, and not logged first. So when takes are logged
-in another order, the credit may not go to the take that fixed the join (REVIEWS.md, bug 1). That
-the page uses that list's order, and that retakes made in it show what it promised, is only tested.
+That the page uses the originals' retake list for that, and that retakes made in its order show what
+it promised, is only tested.
 
 **The prompt to check a row in** (checks.stet)
 

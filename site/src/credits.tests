@@ -10,9 +10,9 @@ fn at_pitches(first: Int, second: Int) -> Mix {
   Mix { sounds: [Sound { pitch: first }, Sound { pitch: second }], limits: Limits {} }
 }
 
-// Two clips start 3 semitones apart, which is twice the limit.
+// Two clips start 3 semitones apart, which is twice the limit. Their takes have no saved order.
 fn credits_at(first: Int, second: Int, listed: [ClipId]) -> List<Int> {
-  credits([Join { first: 0, second: 1 }], listed, at_pitches(0, 30), at_pitches(first, second))
+  credits([Join { first: 0, second: 1 }], [], listed, at_pitches(0, 30), at_pitches(first, second))
 }
 
 test "a join goes to the only take that fixes it alone, wherever the list has it" {
@@ -31,12 +31,12 @@ test "it goes to the earlier take if either would do, and to the later if it nee
 
 test "a join that jars again is nobody's, though either take would have fixed it" {
   expect credits_at(30, 0, [0, 1]) == [0, 0]
-  expect credits([], [], at_pitches(0, 30), at_pitches(15, 15)) == [0, 0]
+  expect credits([], [], [], at_pitches(0, 30), at_pitches(15, 15)) == [0, 0]
 }
 
 fn jars(join: Join, mix: Mix) -> Bool { model.verdict([join.first, join.second], mix) == :jarring }
 
-test "the credits are those of putting the takes into use one at a time" (seed: u32, changes: u32) {
+test "takes with no saved order count as made in the list's order" (seed: u32, changes: u32) {
   (prompts, originals) = small_script(seed)
   joins = model.joins_of(prompts).map(it => it.join)
   today = small_logbook(changes).today(originals)
@@ -50,7 +50,7 @@ test "the credits are those of putting the takes into use one at a time" (seed: 
     waiting.retain(join => jars(join, mix))
   }
 
-  expect credits(joins, listed, originals, today) == expected
+  expect credits(joins, [], listed, originals, today) == expected
 }
 
 // Follows the owner's rule forward, from takes that were saved with no order, if there are any.
@@ -85,7 +85,7 @@ test "after every change, a fixed join is with the clip that last stopped it jar
       ] += 1
     }
 
-    expect credits(joins, listed, originals, mix) == expected
+    expect credits(joins, logbook.swaps, listed, originals, mix) == expected
   }
 }
 
@@ -93,9 +93,13 @@ fn check_promises(prompts: [Prompt], originals: Mix) {
   whole = Plan(:retake, heard_joins(prompts), originals)
   listed = whole.steps.map(step => step.clip)
   var promised = List.filled(originals.sounds.size, 0)
+  var logbook = Logbook {}
   for turn, step in whole.steps {
+    expect logbook.apply(step.clip, :log(step.aim))
     promised[step.clip] = step.fixes.count(join => originals.judge(join) == :jarring)
-    expect credits(whole.joins, listed, originals, whole.stages[turn + 1]) == promised
+    expect credits(whole.joins, logbook.swaps, listed, originals, whole.stages[turn + 1])
+      == promised
+    expect credits(whole.joins, [], listed, originals, whole.stages[turn + 1]) == promised
   }
 }
 

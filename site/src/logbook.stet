@@ -6,11 +6,19 @@ import ./plan {
 }
 import ./prompts { ClipId, Join, Mix }
 import ./ranking { has_clash, may_retake }
+import ./sound { Sound }
 import ./steps { History, Step }
 import ./takes { Change, Takes }
 
-// A clip that isn't here has only its original, and isn't signed off.
-pub data Logbook { clips: Map<ClipId, Takes> = Map() }
+// A save or a switch, which put another of a clip's takes into use. `replaced` is how the clip
+// sounded until then, or none for its original. It isn't a take's number, since that take may be
+// deleted.
+pub data Swap { clip: ClipId, replaced: Sound? }
+pub Swap is Json
+
+// A clip that isn't in `clips` has only its original, and isn't signed off. The swaps are in the
+// order they were made, and takes that an earlier version of the page saved have none.
+pub data Logbook { clips: Map<ClipId, Takes> = Map(), swaps: List<Swap> = [] }
 pub Logbook is Json
 
 pub fn Logbook.takes_of(self, clip: ClipId) -> Takes { @clips.get(clip) else Takes() }
@@ -26,7 +34,16 @@ pub fn Logbook.apply(edit self, clip: ClipId, change: Change) -> Bool {
     other == clip or @takes_of(other) == (old self).takes_of(other)
   }
 
-  @clips.get_or_insert(clip, Takes()).apply(change)
+  claim if result and change is :log(_) | :use(_) {
+    @swaps == old @swaps + [Swap { clip, replaced: (old self).takes_of(clip).logged_sound_in_use() }]
+  } else {
+    @swaps == old @swaps
+  }
+
+  replaced = @takes_of(clip).logged_sound_in_use()
+  if not @clips.get_or_insert(clip, Takes()).apply(change) { return false }
+  if change is :log(_) | :use(_) { @swaps.push(Swap { clip, replaced }) }
+  true
 }
 
 // How the clips sound with their takes in use.

@@ -165,7 +165,7 @@ test "a join between two takes counts once, whichever tab logs or signs off whic
   takes = [("Show me the", "+0.2", "+0.3", "+1"), ("polar bear", "0", "0", "0")]
   first = each(0, 1)
   tabs = [open_recorded(), open_recorded()]
-  both = "polar bear, 9 joins fixed, Show me the, 23 joins fixed"
+  both = "polar bear, {9 - first} joins fixed, Show me the, {23 + first} joins fixed"
   for at in [first, 1 - first] {
     (words, loudness, pitch, speed) = takes[at]
     log_take(tabs[at], words, loudness, pitch, speed)

@@ -47,9 +47,9 @@ pub live today = @retakes.stages[0]
 live leftovers = @retakes.leftovers()
 pub live retakes_done: Size = min(@asked_for.retakes, @retakes.steps.size)
 
-// How many of the originals' jarring joins each clip's take in use has fixed. This goes by the
-// originals' retake list, since a sign-off changes today's.
-pub live joins_fixed = credits(@retakes.joins, @listed_at_first, @originals, @today)
+// How many of the originals' jarring joins each clip's take in use has fixed. Takes with no
+// saved order go by the originals' retake list, since a sign-off changes today's.
+pub live joins_fixed = credits(@retakes.joins, @logbook.swaps, @listed_at_first, @originals, @today)
 live listed_at_first = Plan(:retake, @heard, @originals).steps.map(step => step.clip)
 
 // How many retakes the sheets are for.

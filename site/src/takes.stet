@@ -41,6 +41,13 @@ pub fn Takes.sound_in_use(self, original: Sound) -> Sound {
   found.sound
 }
 
+// This is none on take 1.
+pub fn Takes.logged_sound_in_use(self) -> Sound? {
+  claim every original: Sound { (result else original) == @sound_in_use(original) }
+
+  @logged.first_where(it => it.number == @in_use)?.sound
+}
+
 // One above the highest.
 pub fn Takes.next_number(self) -> Size {
   claim result > 1 and every it in @logged { it.number < result }
