@@ -1,7 +1,7 @@
 // Takes and sign-offs through reloads, other tabs and other libraries.
 import test_tabs { BrowserTab, css, open_tab }
 import ./take_form { enter, entries, figures, open_takes }
-import ./takes_dialog { press_for, take_rows }
+import ./takes_dialog { log_take, press_for, take_rows }
 
 with test_tabs
 
@@ -193,6 +193,44 @@ test "the page says so for as long as it can't save, and keeps the takes until i
   expect tab.count(css(".alert")) == 0
   tab.reload()
   expect recorded(tab) == ["lion", "snowflakes", "Show me the"]
+}
+
+test "a tab that couldn't save shows what another tab saves, and then saves again" {
+  set_time_limit(240s)
+  (first, second) = (open_tab("/"), open_tab("/"))
+  first.set_storage_full(true)
+  press_for(first, "Show me the", "Save take")
+  expect first.has_text(css(".alert"), "couldn’t save")
+
+  first.set_storage_full(false)
+  press_for(second, "seal", "Save take")
+  expect recorded(first) == ["seal", "Show me the"] and first.count(css(".alert")) == 1
+
+  for words in ["ten", "nine"] { press_for(first, words, "Save take") }
+  all: List<Text> = ["seal", "nine", "ten", "Show me the"]
+  for tab in [first, second] {
+    expect recorded(tab) == all and tab.count(css(".alert")) == 0
+    tab.reload()
+    expect recorded(tab) == all and tab.count(css(".alert")) == 0
+  }
+}
+
+test "a tab that couldn't save its limits follows another tab's, and then saves again" {
+  set_time_limit(120s)
+  is_heard = each(true, false)
+  tab = open_tab("/")
+  tab.click("Clash limits")
+  tab.set_storage_full(true)
+  tab.type("Pitch limit", "25")
+  expect figures(tab)[0] == "95"
+
+  tab.set_storage_full(false)
+  tab.store(:local, "settings", `{"limits":{"speed":30}}`, is_heard: is_heard)
+  expect figures(tab)[0] == if is_heard { "94" } else { "95" }
+  tab.type("Loudness limit", "40")
+  tab.reload()
+  tab.click("Clash limits")
+  expect ["Loudness", "Pitch", "Speed"].map(it => tab.value("{it} limit")) == ["40", "15", "30"]
 }
 
 test "saved takes that can't be read are reported, and cost neither the page nor its settings" {
