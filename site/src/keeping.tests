@@ -1,4 +1,5 @@
 // Takes and sign-offs through reloads, other tabs and other libraries.
+import random
 import test_tabs { BrowserTab, css, open_tab }
 import ./take_form { enter, entries, figures, open_takes }
 import ./takes_dialog { log_take, press_for, take_rows }
@@ -231,6 +232,46 @@ test "a tab that couldn't save its limits follows another tab's, and then saves 
   tab.reload()
   tab.click("Clash limits")
   expect ["Loudness", "Pitch", "Speed"].map(it => tab.value("{it} limit")) == ["40", "15", "30"]
+}
+
+// Each take is known by its speed.
+fn is_saved(tab: BrowserTab, speed: Int) -> Bool {
+  tab.stored(:unsent, "takes")?.contains("\"speed\":{speed}}") == true
+}
+
+fn warns_about(tab: BrowserTab, speed: Int) -> Bool {
+  is_shown = take_rows(tab).any(row => row.contains(" +{speed} "))
+  if is_shown {
+    return tab.count(css(".takes-dialog .alert"), showing: "couldn’t save") == 1
+  }
+
+  tab.screen().lines().any(line => line.contains("+{speed} wpm") and line.contains("lost"))
+}
+
+test "whenever storage fills, a save with room works, and every take is saved or warned about" {
+  set_time_limit(240s)
+  var rng = random.new(each(1..=3))
+  tabs = ["lion", "lion", "seal"].map(words => {
+    tab = open_tab("/")
+    open_takes(tab, words)
+    tab
+  })
+
+  var logged = List<(BrowserTab, Int)>()
+  for speed in 31..=40 {
+    (tab, is_full) = (tabs[rng.below(3)], rng.below(2) == 0)
+    tab.set_storage_full(is_full)
+    tab.type("Speed (wpm)", "{speed}")
+    tab.click("Save take")
+    tab.click("Log another take")
+    tab.set_storage_full(false)
+    expect is_saved(tab, speed) == not is_full and (tab.count(css(".alert")) > 0) == is_full
+
+    logged.push((tab, speed))
+    for (where_from, it) in logged {
+      expect is_saved(where_from, it) or warns_about(where_from, it)
+    }
+  }
 }
 
 test "saved takes that can't be read are reported, and cost neither the page nor its settings" {
