@@ -105,8 +105,13 @@ rules must always hold:
 - **A tab that slept through another's change** logs its take after the ones that it missed. It won't
   switch, delete, sign off or withdraw until it has shown them. The browser has no lock, so two
   presses in two tabs within a few milliseconds could lose one. Only a press saves takes.
-- **If the browser can't save,** the page says so until it can. The unsaved takes stay in that tab
-  and go in with its next save, unless another tab saves first.
+- **A take that's logged is saved, or the page says that it isn't.** If the browser can't save, the
+  warning stays until that tab's next save with room, which takes its unsaved changes in too.
+  Meanwhile the tab shows them together with what other tabs save. They count from when they were
+  made, by the device's clock, so one may take a join that another tab had shown as a later take's.
+- **An unsaved change is lost if another tab changes the same clip first.** A notice names it, with a
+  take's measurements, and stays until it's dismissed.
+- **Limits or a library that couldn't be saved** last until another tab saves its own.
 - **Invent new recordings asks first** if the library has takes or sign-offs. Undo brings them back,
   and once it has gone, nothing on the page leads back to them. The question goes if another tab
   changes the library.

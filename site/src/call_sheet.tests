@@ -113,7 +113,7 @@ test "a studio that starts each row from the take that it names ends up with no 
     expect row[9..] == ["{logbook.takes_of(clip).in_use}"]
     var sound = logbook.today(originals).sounds[clip]
     carry_out(edit sound, row[3..6].join(", "))
-    expect logbook.apply(clip, :log(sound))
+    expect logbook.apply(clip, :log(sound), Moment.epoch())
   }
 
   var mix = logbook.today(originals)

@@ -73,7 +73,7 @@ test "after every change, a fixed join is with the clip that last stopped it jar
   for _ in 0..40 {
     clip = rng.below(7)
     for join in joins.filter(it => it.has(clip) and jars(it, mix)) { stopped_by[join] = clip }
-    _ = logbook.apply(clip, small_change(edit rng))
+    _ = logbook.apply(clip, small_change(edit rng), Moment.epoch())
     mix = logbook.today(originals)
 
     var expected = List.filled(7, 0)
@@ -95,7 +95,7 @@ fn check_promises(prompts: [Prompt], originals: Mix) {
   var promised = List.filled(originals.sounds.size, 0)
   var logbook = Logbook {}
   for turn, step in whole.steps {
-    expect logbook.apply(step.clip, :log(step.aim))
+    expect logbook.apply(step.clip, :log(step.aim), Moment.epoch())
     promised[step.clip] = step.fixes.count(join => originals.judge(join) == :jarring)
     expect credits(whole.joins, logbook.swaps, listed, originals, whole.stages[turn + 1])
       == promised

@@ -1,6 +1,6 @@
 // Takes and sign-offs through reloads, other tabs and other libraries.
 import random
-import test_tabs { BrowserTab, css, open_tab }
+import test_tabs { BrowserTab, css, open_tab, wait }
 import ./take_form { enter, entries, figures, open_takes }
 import ./takes_dialog { log_take, press_for, take_rows }
 
@@ -208,11 +208,47 @@ test "a tab that couldn't save shows what another tab saves, and then saves agai
   expect recorded(first) == ["seal", "Show me the"] and first.count(css(".alert")) == 1
 
   for words in ["ten", "nine"] { press_for(first, words, "Save take") }
-  all: List<Text> = ["seal", "nine", "ten", "Show me the"]
+  all: List<Text> = ["seal", "Show me the", "nine", "ten"]
   for tab in [first, second] {
     expect recorded(tab) == all and tab.count(css(".alert")) == 0
     tab.reload()
     expect recorded(tab) == all and tab.count(css(".alert")) == 0
+  }
+}
+
+test "an unsaved take is lost if another tab changes its clip, and a lasting notice says so" {
+  set_time_limit(120s)
+  is_heard = each(true, false)
+  tab = open_tab("/")
+  tab.set_storage_full(true)
+  log_take(tab, "lion", "+0.5", "0", "+14")
+  press_for(tab, "seal", "Save take")
+  tab.set_storage_full(false)
+  tab.store(:unsent, "takes", lion_signed_off, is_heard: is_heard)
+  notice = "Your take of “lion” at +0.5 dB, 0 semitones, +14 wpm was lost. "
+    + "Another tab changed that clip before it could be saved."
+  expect tab.is_visible(notice) == is_heard
+
+  press_for(tab, "ten", "Save take")
+  wait(1m)
+  expect tab.is_visible(notice) and tab.count(css(".alert")) == 0
+  tab.reload()
+  expect recorded(tab) == ["lion", "seal", "ten"]
+  expect tab.texts(css(".recorded .about"))[0].starts_with("lion Take 1")
+}
+
+test "a take that's saved late keeps the join that it fixed first" {
+  set_time_limit(120s)
+  (first, second) = (open_tab("/"), open_tab("/"))
+  first.set_storage_full(true)
+  log_take(first, "lion", "0", "0", "+14")
+  first.set_storage_full(false)
+  wait(1s)
+  press_for(second, "Show me the", "Save take")
+  press_for(first, "snowflakes", "Sign off")
+  for tab in [first, second] {
+    expect recorded(tab) == ["lion", "snowflakes", "Show me the"]
+    expect tab.texts(css(".recorded .credit")) == ["1 join fixed", "22 joins fixed"]
   }
 }
 
@@ -245,8 +281,10 @@ fn warns_about(tab: BrowserTab, speed: Int) -> Bool {
     return tab.count(css(".takes-dialog .alert"), showing: "couldn’t save") == 1
   }
 
-  tab.screen().lines().any(line => line.contains("+{speed} wpm") and line.contains("lost"))
+  says_lost(tab, speed)
 }
+
+fn says_lost(tab: BrowserTab, speed: Int) -> Bool { tab.screen().contains("+{speed} wpm was lost") }
 
 test "whenever storage fills, a save with room works, and every take is saved or warned about" {
   set_time_limit(240s)
@@ -269,7 +307,11 @@ test "whenever storage fills, a save with room works, and every take is saved or
 
     logged.push((tab, speed))
     for (where_from, it) in logged {
-      expect is_saved(where_from, it) or warns_about(where_from, it)
+      expect if is_saved(where_from, it) {
+        not says_lost(where_from, it)
+      } else {
+        warns_about(where_from, it)
+      }
     }
   }
 }
@@ -281,4 +323,8 @@ test "saved takes that can't be read are reported, and cost neither the page nor
   tab.store(:unsent, "takes", lion_with(10, `"in_use":3`))
   tab.reload()
   expect figures(tab)[0] == "95" and tab.has_text(css(".alert"), "couldn’t be read")
+
+  // The next save sets that text aside.
+  press_for(tab, "seal", "Sign off")
+  expect tab.stored(:unsent, "takes.unread") == lion_with(10, `"in_use":3`)
 }

@@ -13,7 +13,7 @@ import ./takes { Change, Takes }
 // A save or a switch, which put another of a clip's takes into use. `replaced` is how the clip
 // sounded until then, or none for its original. It isn't a take's number, since that take may be
 // deleted.
-pub data Swap { clip: ClipId, replaced: Sound? }
+pub data Swap { clip: ClipId, replaced: Sound?, made_at: Moment }
 pub Swap is Json
 
 // A clip that isn't in `clips` has only its original, and isn't signed off. The swaps are in the
@@ -28,21 +28,35 @@ pub fn Logbook.without_sign_offs(take self) -> Logbook {
   self
 }
 
-// Returns false if the change isn't allowed.
-pub fn Logbook.apply(edit self, clip: ClipId, change: Change) -> Bool {
-  claim every other: ClipId {
-    other == clip or @takes_of(other) == (old self).takes_of(other)
-  }
+// The time to give a new change, so that it comes last even if the clock has been put back.
+pub fn Logbook.time_of_next(self, now: Moment) -> Moment {
+  claim every swap in @swaps { swap.made_at <= result }
 
+  (@swaps.map(swap => swap.made_at) + [now]).max() else panic("there's at least one")
+}
+
+// Returns false if the change isn't allowed. One that's saved late goes before the swaps that other
+// clips have had since it was made.
+pub fn Logbook.apply(edit self, clip: ClipId, change: Change, made_at: Moment) -> Bool {
+  spec before = old self
+  claim every other: ClipId { other == clip or @takes_of(other) == before.takes_of(other) }
+
+  // Every save and switch is put on record, and nothing else changes that record.
   claim if result and change is :log(_) | :use(_) {
-    @swaps == old @swaps + [Swap { clip, replaced: (old self).takes_of(clip).logged_sound_in_use() }]
+    swap = Swap { clip, replaced: before.takes_of(clip).logged_sound_in_use(), made_at }
+    if every it in before.swaps { it.made_at <= made_at } { @swaps == before.swaps + [swap] }
   } else {
-    @swaps == old @swaps
+    @swaps == before.swaps
   }
 
   replaced = @takes_of(clip).logged_sound_in_use()
   if not @clips.get_or_insert(clip, Takes()).apply(change) { return false }
-  if change is :log(_) | :use(_) { @swaps.push(Swap { clip, replaced }) }
+
+  if change is :log(_) | :use(_) {
+    previous = @swaps.find_last_where(it => it.made_at <= made_at or it.clip == clip)
+    @swaps.insert((previous else -1) + 1, Swap { clip, replaced, made_at })
+  }
+
   true
 }
 

@@ -20,7 +20,7 @@ pub fn small_logbook(seed: u32) -> Logbook {
   var rng = random.new(seed), logbook = Logbook {}
   for _ in 0..rng.below(20) {
     change = small_change(edit rng)
-    _ = logbook.apply(rng.below(7), change)
+    _ = logbook.apply(rng.below(7), change, Moment.epoch())
   }
 
   logbook
@@ -57,7 +57,8 @@ fn check_every_stop(prompts: [Prompt], originals: Mix) {
   var logbook = Logbook {}
   whole = logbook.retakes(heard, originals)
   for turn, step in whole.steps {
-    expect logbook.apply(step.clip, :log(step.aim)) and logbook.apply(step.clip, :sign_off)
+    expect logbook.apply(step.clip, :log(step.aim), Moment.epoch())
+      and logbook.apply(step.clip, :sign_off, Moment.epoch())
     rest = logbook.retakes(heard, originals)
     expect rest.steps == whole.steps[turn + 1..] and rest.leftovers() == whole.leftovers()
   }
@@ -79,7 +80,8 @@ test "back on take 1 with nothing signed off, the list is as it was" (seed: u32,
   heard = heard_joins(prompts)
   var logbook = small_logbook(changes)
   for clip in 0..7 {
-    expect logbook.apply(clip, :withdraw) and logbook.apply(clip, :use(1))
+    expect logbook.apply(clip, :withdraw, Moment.epoch())
+      and logbook.apply(clip, :use(1), Moment.epoch())
   }
 
   (now, before) = (logbook.retakes(heard, originals), Plan(:retake, heard, originals))

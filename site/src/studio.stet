@@ -11,6 +11,8 @@ import ./sound { Limits, Measure }
 import ./steps { Remedy }
 import ./takes { Change }
 import ./tally { Tally }
+import ./unsaved { Unsaved, merge }
+import ./wording
 
 data Settings { seed: u32 = 6, limits: Limits = Limits {} }
 Settings is Json
@@ -23,19 +25,32 @@ type Preview { retakes: Size = 0, is_leveled: Bool = false }
 
 var asked_for = Preview {}
 
-live settings = storage.slot("settings", Settings {})
+// Once a slot's save has failed, it ignores other tabs, and its `change` fails until a reload if
+// one of them has saved. So each key has one slot that only reads and one that only sets, and what
+// couldn't be saved waits in a var.
+live saved_settings =
+  storage.slot("settings", Settings {}, on.outside_change: @unsaved_settings = none)
+
+live settings_writer = storage.slot("settings", Settings {})
+var unsaved_settings: Settings? = none
+live settings = @unsaved_settings else @saved_settings.value
 
 // These are kept apart from the settings, so that no change to those can cost a take.
-live logbooks = storage.slot("takes", Logbooks {}, area: :unsent, shows_notice: false)
+live saved_takes =
+  storage.slot("takes", Logbooks {}, area: :unsent, on.outside_change: report_losses())
 
-pub live are_takes_unsaved = @logbooks.has_failed
-pub live are_takes_unreadable = @logbooks.is_unreadable
+live takes_writer = storage.slot("takes", Logbooks {}, area: :unsent, shows_notice: false)
+var unsaved_takes = List<Unsaved>()
+live merged = merge(@saved_takes.value.by_seed, @unsaved_takes)
 
-pub live seed = @settings.value.seed
-pub live limits = @settings.value.limits
+pub live are_takes_unsaved = not @unsaved_takes.is_empty()
+pub live are_takes_unreadable = @saved_takes.is_unreadable
+
+pub live seed = @settings.seed
+pub live limits = @settings.limits
 pub live library = invent(@seed)
 pub live heard = heard_joins(@library.prompts)
-pub live logbook = @logbooks.value.by_seed.get(@seed) else Logbook {}
+pub live logbook = @merged.logbook(@seed)
 
 pub live recorded = List
   .filled_by(@library.clips.size, clip => ClipId(clip))
@@ -90,21 +105,37 @@ task forget_steps_that_left_the_lists {
 
 // A tab that was frozen may not have heard what the others saved.
 pub fn catch_up() {
-  @settings.read_again()
-  @logbooks.read_again()
+  @saved_settings.read_again()
+  @saved_takes.read_again()
+}
+
+fn report_losses() {
+  for it in @merged.lost {
+    notice = wording.loss(it.change, @library.clips[it.clip].text)
+    toasts.show(notice, kind: :error, duration: 0s)
+  }
+
+  @unsaved_takes = @merged.kept
+}
+
+fn change_settings(make_change: fn(edit Settings)) {
+  @saved_settings.read_again()
+  var changed = copy @settings
+  make_change(edit changed)
+  @settings_writer.set(changed)
+  @saved_settings.read_again()
+  @unsaved_settings = if @settings_writer.has_failed { changed } else { none }
 }
 
 // Returns the new library's seed. This and its undoing go by what's saved, since a tab that was
 // frozen may not have heard of another's library.
 pub fn invent_library() -> u32 {
-  @settings.change(it => {
-    it.seed = it.seed +% 1
-    it.seed
-  })
+  change_settings(it => it.seed = it.seed +% 1)
+  @seed
 }
 
 pub fn undo_library(invented: u32) {
-  @settings.change(it => {
+  change_settings(it => {
     if it.seed == invented { it.seed = invented -% 1 }
   })
 }
@@ -112,27 +143,38 @@ pub fn undo_library(invented: u32) {
 // Changes what's saved for the library with this seed, whichever is open by now. Returns false, and
 // says why, if another tab's change is in the way.
 pub fn change_takes(seed: u32, clip: ClipId, change: Change) -> Bool {
-  seen = @logbook.takes_of(clip)
-  is_done = @logbooks.change(it => {
-    edit saved = it.by_seed.get_or_insert(seed, Logbook {})
+  seen = copy @logbook.takes_of(clip)
+  @saved_takes.read_again()
+  report_losses()
+  latest = @merged.logbook(seed)
+  before = latest.takes_of(clip)
 
-    // A new take goes after any that this tab missed. The other changes are about the takes that it
-    // showed, and a number may mean another take by now.
-    (change is :log(_) or saved.takes_of(clip) == seen) and saved.apply(clip, change)
-  })
-
-  if not is_done {
+  // A new take goes after any that this tab missed. The other changes are about the takes that it
+  // showed, and a number may mean another take by now.
+  if not ((change is :log(_) or before == seen) and before.allows(change)) {
     toasts.show("Another tab changed this clip’s takes first, so that wasn’t done.", kind: :warning)
+    return false
   }
 
-  is_done
+  @unsaved_takes.push(Unsaved {
+    seed,
+    clip,
+    change,
+    before,
+    made_at: latest.time_of_next(Clock.now()),
+  })
+
+  @takes_writer.set(Logbooks { by_seed: @merged.by_seed })
+  if not @takes_writer.has_failed { @unsaved_takes.clear() }
+  @saved_takes.read_again()
+  true
 }
 
 pub fn set_limit(measure: Measure, limit: Size) {
-  @settings.change(it => it.limits.set(measure, limit))
+  change_settings(it => it.limits.set(measure, limit))
 }
 
-pub fn reset_limits() { @settings.change(it => it.limits = Limits {}) }
+pub fn reset_limits() { change_settings(it => it.limits = Limits {}) }
 
 pub fn preview_retakes(count: Size) { @asked_for.retakes = count }
 

@@ -4,7 +4,7 @@ import ./plan { Plan }
 import ./prompts { Join, Mix }
 import ./sound { Measure, Sound, Verdict, house_voice }
 import ./steps { Remedy }
-import ./takes { Takes }
+import ./takes { Change, Takes }
 import ./tally { Progress }
 
 // Rounding never turns a few into none, or most into all.
@@ -49,6 +49,19 @@ pub fn measurements(sound: Sound) -> Text {
 pub fn take_note(takes: Takes) -> Text {
   if takes.is_signed_off { return ", signed off on take {takes.in_use}" }
   if takes.in_use == 1 { "" } else { ", on take {takes.in_use}" }
+}
+
+// Has a lost take's measurements, so that it can be logged again.
+pub fn loss(lost: Change, words: Str) -> Text {
+  what = match lost {
+    :log(sound) => "Your take of “{words}” at {measurements(sound)}"
+    :use(number) => "Your switch of “{words}” to take {number}"
+    :delete(number) => "Your deletion of take {number} of “{words}”"
+    :sign_off => "Your sign-off of “{words}”"
+    :withdraw => "Your withdrawal of the sign-off of “{words}”"
+  }
+
+  "{what} was lost. Another tab changed that clip before it could be saved."
 }
 
 // Names each jump at a join that's over its limit.
