@@ -1,6 +1,7 @@
 // Sign off does what was meant: it asks about a take that wasn't saved, and acts once for each
 // press.
-import test_tabs { BrowserTab, css, open_tab }
+import random
+import test_tabs { BrowserTab, css, open_tab, wait }
 import ./take_form { enter, entries, open_takes }
 
 with test_tabs
@@ -37,4 +38,83 @@ test "a double click near the bottom of Sign off signs off" {
   tab.point_at("Sign off", box.width / 2.0, box.height - 3.0)
   tab.double_click("Sign off")
   expect tab.is_visible("Signed off on take 2.")
+}
+
+test "whatever came before, Sign off asks just when there's unsaved typing, and names its take" {
+  set_time_limit(240s)
+  var rng = random.new(each(1, 2)), is_typed = false, in_use = 1, highest = 1
+  tab = open_tab("/")
+  open_takes(tab, "polar bear")
+  for _ in 0..10 {
+    match rng.below(6) {
+      0 => {
+        tab.click("Close")
+        tab.click("Takes and sign-off")
+        is_typed = false
+      }
+      1 => {
+        tab.click("Save take")
+        tab.click("Log another take")
+        highest += 1
+        in_use = highest
+        is_typed = false
+      }
+      2 if in_use != 1 => {
+        tab.click("Use take 1")
+        in_use = 1
+      }
+      else => {
+        field = ["Loudness (dB)", "Pitch (semitones)", "Speed (wpm)"][rng.below(3)]
+        tab.type(field, "{rng.between(1, 4)}")
+        is_typed = true
+      }
+    }
+
+    typed = entries(tab)
+    tab.click("Sign off")
+    expect is_asking(tab) == is_typed and is_signed_off(tab) == not is_typed
+    if is_typed {
+      expect tab.is_visible("Sign off take {in_use}?")
+      tab.click(if rng.below(2) == 0 { "Cancel" } else { "Sign off take {in_use}" })
+    }
+
+    if is_signed_off(tab) {
+      expect tab.is_visible("Signed off on take {in_use}.")
+      tab.click("Withdraw sign-off")
+    }
+
+    expect entries(tab) == typed
+  }
+}
+
+// The finger comes down at the same place in the window, whatever has moved there.
+fn press_twice(tab: BrowserTab, button: Str, across: F64, down: F64, is_touch: Bool) {
+  (box, page) = (tab.bounding_box(button), tab.bounding_box(css("html")))
+  (x, y) = (box.width * across, box.height * down)
+  if is_touch {
+    for _ in 0..2 {
+      tab.finger_down(css("html"), box.x + x - page.x, box.y + y - page.y)
+      tab.finger_up()
+    }
+  } else {
+    tab.point_at(button, x, y)
+    tab.double_click(button)
+  }
+
+  wait(1s)
+}
+
+test "a double click or tap anywhere on Sign off, or on Withdraw sign-off, acts once" {
+  set_time_limit(240s)
+  (width, is_touch) = each((1280, false), (820, true), (360, true))
+  tab = open_tab("/")
+  tab.resize(width, 900)
+  open_takes(tab, "Show me the")
+  tab.click("Save take")
+  for (across, down) in [(0.1, 0.1), (0.9, 0.1), (0.5, 0.5), (0.1, 0.9), (0.9, 0.9)] {
+    press_twice(tab, "Sign off", across, down, is_touch)
+    expect tab.is_visible("Signed off on take 2.")
+    press_twice(tab, "Withdraw sign-off", across, down, is_touch)
+    expect tab.is_visible("Sign off") and tab.is_visible("Take 2 is now in use.")
+  }
 }
