@@ -92,6 +92,10 @@ rules must always hold:
   words a minute. It may begin with +, - or −. Spaces around it, ".5" and "1.50" are fine too.
 - **Any clip can be signed off,** and until that's withdrawn its takes can't be added to, switched or
   deleted. Its neighbors may still be retaken, and it may still get a level adjustment.
+- **Sign off asks first if the form has been typed in and not saved,** even back to what it started
+  at, and names the take that it would sign off. Either answer keeps the typing. The question goes if
+  another tab changes the clip's takes or the library.
+- **A double click or tap on Sign off, or on Withdraw sign-off, acts once.**
 - **A leftover says which of its clips are signed off.** If any clip is, the leftovers also say how
   many there would be with the same takes and no sign-offs. With no leftovers, it says nothing.
 - **Saving or switching a take, or changing a sign-off, ends the preview,** in every tab. Deleting a

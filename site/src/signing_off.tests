@@ -30,6 +30,35 @@ test "Sign off asks about a form that was changed, and declining keeps what was 
   expect tab.is_visible("Signed off on take 1.") and not is_asking(tab)
 }
 
+test "a yes signs off the take that it named, and no other" {
+  set_time_limit(120s)
+  is_heard = each(true, false)
+  tab = open_tab("/")
+  open_takes(tab, "lion")
+  _ = enter(tab, "1", "0", "0")
+  tab.double_click("Sign off")
+  expect is_asking(tab) and not is_signed_off(tab)
+
+  take_2 = `{"by_seed":[[6,{"clips":[[2,{"logged":[{"number":2,"sound":{}}],"in_use":2}]]}]]}`
+  tab.store(:unsent, "takes", take_2, is_heard: is_heard)
+  expect is_asking(tab) == not is_heard
+  if not is_heard { tab.click("Sign off take 1") }
+  expect not is_signed_off(tab) and entries(tab) == ["1", "0", "0"]
+
+  tab.click("Sign off")
+  tab.press_in("Sign off take 2", "enter")
+  expect tab.is_visible("Signed off on take 2.") and tab.is_focused("Withdraw sign-off")
+}
+
+test "the question goes with its library" {
+  tab = open_tab("/")
+  open_takes(tab, "lion")
+  _ = enter(tab, "1", "0", "0")
+  tab.click("Sign off")
+  tab.store(:local, "settings", `{"seed":7}`)
+  expect tab.count(css("dialog[open]")) == 0
+}
+
 test "a double click near the bottom of Sign off signs off" {
   tab = open_tab("/")
   open_takes(tab, "Show me the")
@@ -89,11 +118,12 @@ test "whatever came before, Sign off asks just when there's unsaved typing, and 
 
 // The finger comes down at the same place in the window, whatever has moved there.
 fn press_twice(tab: BrowserTab, button: Str, across: F64, down: F64, is_touch: Bool) {
-  (box, page) = (tab.bounding_box(button), tab.bounding_box(css("html")))
+  box = tab.bounding_box(button)
   (x, y) = (box.width * across, box.height * down)
   if is_touch {
     for _ in 0..2 {
-      tab.finger_down(css("html"), box.x + x - page.x, box.y + y - page.y)
+      frame = tab.bounding_box(css(".takes-dialog"))
+      tab.finger_down(css(".takes-dialog"), box.x + x - frame.x, box.y + y - frame.y)
       tab.finger_up()
     }
   } else {

@@ -6,9 +6,8 @@ import ./steps { try_take }
 import ./studio
 import ./wording { allowed_values }
 
-pub view TakeForm(seed: u32, clip: ClipId) {
-  // The fields follow the clip's aim until one of them is changed.
-  var typed: List<Text>? = none
+// `typed` is none, and the fields follow the clip's aim, until one of them is changed.
+pub view TakeForm(seed: u32, clip: ClipId, edit typed: List<Text>?) {
   var is_saved = false
 
   live takes = studio.logbook.takes_of(clip)

@@ -21,7 +21,10 @@ pub fn open(clip: ClipId) {
   if not studio.logbook.takes_of(clip).is_signed_off { Window.focus("take-loudness") }
 }
 
-fn close() { @opened = none }
+fn close() {
+  @opened = none
+  ask_to_sign_off.stop()
+}
 
 task close_with_its_library {
   run while @opened is some(it) and it.seed != studio.seed
@@ -48,28 +51,62 @@ pub view TakesDialog() {
     </header>
     <SavingAlert/>
     <TakeTable seed={seed} clip={clip}/>
-    <SignOff seed={seed} clip={clip}/>
-    <TakeForm seed={seed} clip={clip}/>
+    <SignOffAndForm seed={seed} clip={clip}/>
   </dialog.Dialog>
 }
 
-view SignOff(seed: u32, clip: ClipId) {
-  takes = studio.logbook.takes_of(clip)
-  (change, label) = if takes.is_signed_off {
-    (Change.withdraw, "Withdraw sign-off")
-  } else {
-    (Change.sign_off, "Sign off")
+view SignOffAndForm(seed: u32, clip: ClipId) {
+  var typed: List<Text>? = none
+
+  <SignOff seed={seed} clip={clip} has_unsaved_typing={@typed is not none}/>
+  <TakeForm seed={seed} clip={clip} typed={edit @typed}/>
+}
+
+view SignOff(seed: u32, clip: ClipId, has_unsaved_typing: Bool) {
+  live takes = studio.logbook.takes_of(clip)
+
+  // A yes wouldn't be about a take that another tab has put into use since.
+  task withdraw_question {
+    restart on @takes
+
+    ask_to_sign_off.stop()
   }
 
-  <div class="sign-off">
+  fn sign_off() {
+    if has_unsaved_typing { return ask_to_sign_off(seed, clip) }
+    press(seed, clip, :sign_off)
+  }
+
+  // There are two buttons, since Stet drops the rest of a double press that lands on a new control.
+  <div class="sign-off" tabindex="-1">
     <p role="status">
-      if takes.is_signed_off {
-        <b>"Signed off on take {takes.in_use}."</b>
+      if @takes.is_signed_off {
+        <b>"Signed off on take {@takes.in_use}."</b>
         " Until you withdraw that, its takes can’t be added to, switched or deleted."
       } else {
-        "Happy with take {takes.in_use}? Sign it off, and the retake list leaves this clip alone."
+        "Happy with take {@takes.in_use}? Sign it off, and the retake list leaves this clip alone."
       }
     </p>
-    <button on.click={_ = studio.change_takes(seed, clip, change)}>{label}</button>
+    if @takes.is_signed_off {
+      <button id="sign-off" on.click={press(seed, clip, :withdraw)}>"Withdraw sign-off"</button>
+    } else {
+      <button id="sign-off" on.click={sign_off()}>"Sign off"</button>
+    }
   </div>
+}
+
+fn press(seed: u32, clip: ClipId, change: Change) {
+  _ = studio.change_takes(seed, clip, change)
+  Window.focus("sign-off")
+}
+
+action ask_to_sign_off(seed: u32, clip: ClipId) {
+  skip if running
+
+  number = studio.logbook.takes_of(clip).in_use
+  detail = "The measurements that you typed aren’t saved, so they wouldn’t be signed off. "
+    + "To sign those off, press Save take first."
+  if await dialog.confirm("Sign off take {number}?", detail, accept: "Sign off take {number}") {
+    press(seed, clip, :sign_off)
+  }
 }
