@@ -62,3 +62,14 @@ test "a close-up names a later take in place of its date, and of the months apar
   expect tab.texts(css(".stories p"))[1]
     == "“You found the” is on take 3, and “seal” is on take 2. There’s nothing to fix."
 }
+
+test "a close-up marks a previewed clip, and says that the preview fixed its join" {
+  tab = open_tab("/")
+  tab.type("Retakes to preview", "17")
+  open_prompt(tab, "Hooray! You found the seal")
+  expect tab.texts(css(".takes small"))[1..] == ["Launch, Feb 11, 2025", "Snow, previewed"]
+  expect tab.texts(css(".stories p")) == [
+    "Recorded 4 months apart. There’s nothing to fix.",
+    "“seal” is previewed. The preview fixed it.",
+  ]
+}

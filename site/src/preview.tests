@@ -1,4 +1,5 @@
 import test_tabs { BrowserTab, css, open_tab }
+import ./takes_dialog { log_take, press_for }
 
 with test_tabs
 
@@ -49,4 +50,21 @@ test "the level list follows the retakes, and the two together make every prompt
   tab.click("Preview these adjustments")
   expect tab.is_visible("Previewing 17 retakes and 15 level adjustments")
   expect figures(tab) == "0 | 0 | 0 | 0" and tab.texts(css(".example")) == ["None"]
+}
+
+test "a previewed sound's reading says so, and doesn't name the take that it started from" {
+  set_time_limit(120s)
+  tab = open_tab("/")
+  log_take(tab, "polar bear", "+5.0", "0", "0")
+  press_for(tab, "polar bear", "Sign off")
+  tab.click(css("[role=tab]", showing: "Level adjustments"))
+  tab.click("Preview these adjustments")
+  dot = css(`.chart-loudness [data-tip^="“polar bear”"]`)
+  expect tab.texts(css(".readings")) == ["“polar bear” +0.2 dB, 0 semitones, 0 wpm, in the preview"]
+  expect tab.attribute(dot, "data-tip") == "“polar bear” +0.2 dB, in the preview"
+
+  tab.click("Back to today")
+  expect tab.texts(css(".readings"))
+    == ["“polar bear” +5.0 dB, 0 semitones, 0 wpm, signed off on take 2"]
+  expect tab.attribute(dot, "data-tip") == "“polar bear” +5.0 dB, signed off on take 2"
 }
