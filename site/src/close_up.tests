@@ -3,7 +3,7 @@ import ./takes_dialog { log_take, press_for }
 
 with test_tabs
 
-fn open_prompt(tab: BrowserTab, sentence: Str) {
+pub fn open_prompt(tab: BrowserTab, sentence: Str) {
   tab.type("Search prompts", sentence)
   tab.click(sentence)
 }
