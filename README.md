@@ -58,6 +58,9 @@ by more than its limit, and *uneven* if only the loudness does.
   Adjustments are ranked as retakes are, and go on until no join is uneven. So one may open a join
   with a clip that was fine, or fix nothing until a later one is made.
 - **The level list on the page follows the preview,** which starts at no retakes.
+- **A sound that the preview has changed says so,** in its clip's reading, on all three of its dots and
+  in the close-up, in place of any take's number or date. The dots keep their ring and square. In the
+  close-up, a join that clashes today and is smooth in the preview says that the preview fixed it.
 - **Some jarring joins may be left over.** They follow the retakes, on the page and on a sheet of
   the whole list, and their clips are never drawn as ones to keep. On the page, one that a retake
   opens names that retake. At the usual limits, 2 of the first 100 libraries have some.

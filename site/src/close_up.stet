@@ -36,13 +36,15 @@ pub view CloseUp(prompt: Prompt, on.close) {
 
 view Take(clip: ClipId) {
   session = studio.library.session_of(clip)
-  number = studio.logbook.takes_of(clip).in_use
+  source = match studio.takes_shown(clip)?.in_use {
+    none => "previewed"
+    some(1) => locale.date(session.date)
+    some(number) => "take {number}"
+  }
 
   <div>
     <b>{studio.library.clips[clip].text}</b>
-    <small>
-      " {session.name}, {if number == 1 { locale.date(session.date) } else { "take {number}" }}"
-    </small>
+    <small>" {session.name}, {source}"</small>
   </div>
 }
 
@@ -86,15 +88,19 @@ view Story(join: Join) {
   <li>
     <Sentence clips={[join.first, join.second]}/>
     <span class="verdict is-{verdict.name}">{verdict_label(verdict)}</span>
-    <p>"{later_takes(join) else time_apart(join)} {cure(join)}"</p>
+    <p>"{later_sounds(join) else time_apart(join)} {cure(join)}"</p>
   </li>
 }
 
-// A later take wasn't recorded on its session's date.
-fn later_takes(join: Join) -> Text? {
+// Neither a later take nor a previewed sound was recorded on its session's date.
+fn later_sounds(join: Join) -> Text? {
   named = [join.first, join.second].filter_map(clip => {
-    number = studio.logbook.takes_of(clip).in_use
-    if number == 1 { none } else { "“{studio.library.clips[clip].text}” is on take {number}" }
+    words = studio.library.clips[clip].text
+    match studio.takes_shown(clip)?.in_use {
+      none => "“{words}” is previewed"
+      some(1) => none
+      some(number) => "“{words}” is on take {number}"
+    }
   })
 
   if named.is_empty() { none } else { "{named.join(", and ")}." }
@@ -109,6 +115,7 @@ fn time_apart(join: Join) -> Text {
 
 fn cure(join: Join) -> Text {
   (plan, name) = match studio.mix.judge(join) {
+    :smooth if studio.today.judge(join) != :smooth => return "The preview fixed it."
     :smooth => return "There’s nothing to fix."
     :jarring => (studio.retakes, "Retake")
     :uneven => (studio.levels, "Level adjustment")

@@ -41,7 +41,7 @@ test "a close-up follows the preview" {
   open_prompt(tab, "Well done! You found the seal")
   expect tab.texts(css(".stories p")) == [
     "Recorded on the same day. There’s nothing to fix.",
-    "Recorded 19 months apart. There’s nothing to fix.",
+    "“seal” is previewed. The preview fixed it.",
   ]
 }
 

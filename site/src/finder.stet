@@ -50,6 +50,6 @@ fn clips_saying(typed: Str) -> List<ClipId> {
 }
 
 fn readings(clip: ClipId) -> Text {
-  note = take_note(studio.logbook.takes_of(clip))
+  note = take_note(studio.takes_shown(clip))
   "“{studio.library.clips[clip].text}” {measurements(studio.mix.sounds[clip])}{note}"
 }

@@ -42,8 +42,11 @@ test "every clip can be picked by its words, and then reads as its three dots do
       tip.replace(name, "")
     })
 
+    // Each tip of a previewed clip has this note, and its reading has it once.
+    note = if clip.text is "Show me the" | "polar bear" { ", in the preview" } else { "" }
+    values = tips.map(tip => Text(tip.strip_suffix(note) else panic("every tip has the note")))
     pick(tab, clip.text)
-    expect tab.texts(css(".readings")) == [name + tips.join(", ")]
+    expect tab.texts(css(".readings")) == [name + values.join(", ") + note]
   }
 }
 

@@ -116,7 +116,7 @@ view Dot(clip: ClipId, measure: Measure) {
     cx="{across(clip, measure)}%"
     cy={@heights[clip]}
     r={radius}
-    data-tip="“{studio.library.clips[clip].text}” {reading}{take_note(takes)}"
+    data-tip="“{studio.library.clips[clip].text}” {reading}{take_note(studio.takes_shown(clip))}"
     on.pointerdown={pointer.press_dot(clip)}
   />
 }

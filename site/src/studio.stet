@@ -9,7 +9,7 @@ import ./plan { Plan }
 import ./prompts { ClipId, heard_joins }
 import ./sound { Limits, Measure }
 import ./steps { Remedy }
-import ./takes { Change }
+import ./takes { Change, Takes }
 import ./tally { Tally }
 import ./unsaved { Unsaved, merge }
 import ./wording
@@ -80,6 +80,11 @@ pub live levels_done: Size = if @asked_for.is_leveled { @levels.steps.size } els
 
 // How the clips sound in the preview. Every figure, chart and prompt is drawn from this.
 pub live mix = @levels.stages[@levels_done]
+
+// The takes that a clip's sound in `mix` comes from, or none if the preview has changed it.
+pub fn takes_shown(clip: ClipId) -> Takes? {
+  if @mix.sounds[clip] == @today.sounds[clip] { @logbook.takes_of(clip) } else { none }
+}
 
 // The prompts that jar today, then after one retake, and so on.
 pub live still_jarring = @retakes.stages.map(stage => Tally(@library.prompts, stage).jarring)

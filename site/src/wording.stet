@@ -46,7 +46,9 @@ pub fn measurements(sound: Sound) -> Text {
 }
 
 // What follows a clip's measurements, which is nothing for an original that isn't signed off.
-pub fn take_note(takes: Takes) -> Text {
+// `shown` is none if they're the preview's.
+pub fn take_note(shown: Takes?) -> Text {
+  takes = shown else return ", in the preview"
   if takes.is_signed_off { return ", signed off on take {takes.in_use}" }
   if takes.in_use == 1 { "" } else { ", on take {takes.in_use}" }
 }
