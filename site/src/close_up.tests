@@ -73,3 +73,12 @@ test "a close-up marks a previewed clip, and says that the preview fixed its joi
     "“seal” is previewed. The preview fixed it.",
   ]
 }
+
+test "a close-up says when a retake would leave a join uneven" {
+  tab = open_tab("/")
+  open_prompt(tab, "Can you count ten shells")
+  expect tab.texts(css(".stories p")) == [
+    "Recorded 17 months apart. Retake 8, of “ten”, fixes it.",
+    "Recorded 8 months apart. Retake 8, of “ten”, stops it jarring but leaves it uneven.",
+  ]
+}
