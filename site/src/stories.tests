@@ -14,7 +14,14 @@ import ./sound { Limits, Sound }
 with test_tabs
 
 // `mix` is how the clips sound in the preview.
-data Shown { library: Library, retaken: List<ClipId>, retakes: Listing, today: Mix, mix: Mix }
+data Shown {
+  library: Library,
+  retaken: List<ClipId>,
+  retakes: Listing,
+  previewed: Size,
+  today: Mix,
+  mix: Mix,
+}
 
 fn Shown.is_previewed(self, clip: ClipId) -> Bool { @mix.sounds[clip] != @today.sounds[clip] }
 
@@ -39,7 +46,7 @@ fn show(tab: BrowserTab, seed: Int, previewed: Size, is_leveled: Bool, edit rng:
     mix = model.listing(:level, library.prompts, mix).stages.last() else panic("it has a start")
   }
 
-  Shown { library, retaken, retakes, today, mix }
+  Shown { library, retaken, retakes, previewed, today, mix }
 }
 
 fn check_tip(tip: Str, clip: ClipId, shown: Shown) {
@@ -62,6 +69,20 @@ fn check_story(story: Str, join: Join, shown: Shown) {
   (today, now) = (model.verdict(clips, shown.today), model.verdict(clips, shown.mix))
   expect story.ends_with("The preview fixed it.") == (now == :smooth and today != :smooth)
   expect story.ends_with("There’s nothing to fix.") == (now == :smooth and today == :smooth)
+  if now != :jarring { return }
+
+  // The first retake after which it doesn't jar is the one to name.
+  for turn, step in shown.retakes.steps {
+    after = model.verdict(clips, shown.retakes.stages[turn + 1])
+    if turn < shown.previewed or after == :jarring { continue }
+    promise = if after == :smooth { "fixes it" } else { "stops it jarring but leaves it uneven" }
+    expect story.ends_with(
+      "Retake {turn + 1}, of “{shown.library.clips[step.clip].text}”, {promise}."
+    )
+    return
+  }
+
+  expect story.ends_with("It’s left over at the end of the list.")
 }
 
 test "each tip and close-up says just where its sounds come from, and what fixes each join" {
