@@ -44,8 +44,9 @@ by more than its limit, and *uneven* if only the loudness does.
 - **What a retake sounds like.** It matches either the *house voice*, which the first session set,
   or the median of the clips that it plays beside. A join counts as fixed only if it's then within
   the pitch and speed limits. Until a take is logged, the list supposes that the actor hits the aim.
-- **A retake takes its aim's loudness.** That can make a smooth join uneven, which the level
-  adjustments then fix.
+- **A retake takes its aim's loudness.** That can make a smooth join uneven, or leave uneven one that
+  it stops jarring, and the level adjustments then fix those. The second kind counts as fixed, and
+  its close-up says that it's left uneven.
 - **A good clip may be retaken to match its neighbors,** if that fixes the most joins or wins a tie.
 - **A retake can open a jarring join** with a clip that drifted along with it, and the list says
   when. That's allowed only if it fixes more than it opens, and the list may still retake the other

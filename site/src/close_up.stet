@@ -123,5 +123,11 @@ fn cure(join: Join) -> Text {
 
   turn = plan.steps.find_where(step => step.fixes.has(join))
     else return "It’s left over at the end of the list."
-  "{name} {turn + 1}, of “{studio.library.clips[plan.steps[turn].clip].text}”, fixes it."
+  effect = if plan.stages[turn + 1].judge(join) == :uneven {
+    "stops it jarring but leaves it uneven"
+  } else {
+    "fixes it"
+  }
+
+  "{name} {turn + 1}, of “{studio.library.clips[plan.steps[turn].clip].text}”, {effect}."
 }
