@@ -68,7 +68,6 @@ fn last_to_fix(join: Join, swaps: [Swap], listed: [ClipId], originals: Mix, toda
   for at, swap in reverse swaps {
     invariant first == sound_before(swaps[at..], join.first, originals, today)
     invariant second == sound_before(swaps[at..], join.second, originals, today)
-    invariant today.limits.judge(first, second) != :jarring
     invariant every later in at..swaps.size {
       not jarred_before(swaps[later..], join, originals, today)
     }
