@@ -111,8 +111,7 @@ rules must always hold:
 - **Each library keeps its own takes and sign-offs,** and open tabs agree on them. A form closes when
   the library changes, and never saves into another.
 - **A tab that slept through another's change** logs its take after the ones that it missed. It won't
-  switch, delete, sign off or withdraw until it has shown them. The browser has no lock, so two
-  presses in two tabs within a few milliseconds could lose one. Only a press saves takes.
+  switch, delete, sign off or withdraw until it has shown them. Only a press saves takes.
 - **A take that's logged is saved, or the page says that it isn't.** If the browser can't save, the
   warning stays until that tab's next save with room, which takes its unsaved changes in too.
   Meanwhile the tab shows them together with what other tabs save. They count from when they were
@@ -120,9 +119,8 @@ rules must always hold:
 - **An unsaved change is lost if another tab changes the same clip first.** A notice names it, with a
   take's measurements, and stays until it's dismissed.
 - **Limits or a library that couldn't be saved** last until another tab saves its own.
-- **Invent new recordings asks first** if the library has takes or sign-offs. Undo brings them back,
-  and once it has gone, nothing on the page leads back to them. The question goes if another tab
-  changes the library.
+- **Invent new recordings asks first** if the library has takes or sign-offs. Undo brings them back.
+  The question goes if another tab changes the library.
 
 ### What each take fixed
 
@@ -165,6 +163,25 @@ no uneven join. Downloading never moves the preview, and each button says which 
 - **"Take", the last column,** is the take that a row's directions start from, and is blank in "Left
   over" and "Left out" rows. That's the take in use, unless a level sheet adjusts a clip that one of
   its retakes replaces first. Then it's the number that the retake will get when it's logged.
+
+## Limits
+
+- **There's no way back to an earlier library** once its Undo has gone, after about 10 seconds. Its
+  takes are still stored, but nothing on the page reaches them.
+- **The list tries only two aims,** so a leftover may have a fix that it didn't find. With
+  "snowflakes" signed off, "seven" isn't listed, though a take at 0, +0.4, 0 fixes 8 joins.
+- **Deleting a take doesn't ask, and has no Undo.**
+- **A crash may forget which library was open,** and the latest limits. The takes outlast it, and
+  come back when Invent new recordings reaches their library again.
+- **Two saves in two tabs within a few milliseconds can lose one, with no warning,** since the browser
+  has no lock.
+- **Logging a take makes a new list, which may undo a take that isn't signed off.** It can reopen that
+  take's joins and credit them to another retake, or call back a clip that was recorded as aimed. So
+  "never credited to another" holds within one list. Sign a take off to keep it.
+- **A fix is heard once for each join,** so twice in a prompt where both of a clip's joins are fixed.
+  "purple"'s is heard 17,974 times a week, in prompts that play 11,160 times. Ties go by that sum.
+- **Saved takes that can't be read can't be recovered from the page.** The next save clears the
+  warning, and sets the old text aside in the browser's storage.
 
 ## What's proved
 
@@ -211,7 +228,7 @@ adjustment. A *clash* is a jarring join on the retake list, and an uneven one on
 - Changing any takes' loudness, or the loudness limit, leaves the retakes' clips, order and credit
   as they were, and the pitch and speed that each aims for.
 
-**Takes and sign-offs** (takes.stet, logbook.stet, steps.stet, tally.stet, axis.stet)
+**Takes and sign-offs** (takes.stet, logbook.stet, unsaved.stet, steps.stet, tally.stet, axis.stet)
 
 These rules are proved for the takes that they're given. Looking up a clip's takes and saving changes
 to them are only tested, so nothing proves that a logged take or a sign-off is kept.
@@ -228,24 +245,30 @@ to them are only tested, so nothing proves that a logged take or a sign-off is k
 - Logging, switching and signing off never remove a take. One can be deleted just when it's neither
   in use nor take 1, and its clip isn't signed off.
 - A signed-off clip's takes can't be changed, and a change to one clip leaves the others alone.
+- When a tab's unsaved changes meet what's saved, each is counted as kept or as lost, and the takes of
+  other clips are left alone. Which are kept, and telling you of the lost ones, is only tested.
 - The form's counts of the jarring joins that a take would fix and open are exact. So are Recorded's
   counts of the originals' jarring joins, those that are fixed, and those that are new.
 - A measurement that's accepted fits its chart. That it's the number that was typed, and that every
   value on the chart is accepted, is only tested.
 
-**What each take fixed** (credits.stet)
+**What each take fixed** (credits.stet, logbook.stet)
 
 - A join is credited just when it jarred among the originals and doesn't today, and then to exactly
   one of its two clips. So the clips' figures add up to the count of fixed joins.
 - A clip that has its original pitch and speed, as one on take 1 does, is credited with nothing.
 - A fixed join goes to the clip whose save or switch last stopped it jarring, or to the other clip
   while that one has its original pitch and speed.
-- If it hasn't jarred since before the first save or switch on record, it's judged by the takes that
+- One more save or switch wins a join only by stopping it jarring. Otherwise the clip that fixed it
+  keeps it, for as long as that clip has a new pitch or speed and the join doesn't jar.
+- A new save or switch goes at the end of the record that this is worked out from. Deleting a take or
+  changing a sign-off leaves that record alone.
+- If a join hasn't jarred since before the first save or switch on record, it's judged by the takes that
   were in use then. If just one would have fixed it alone, that one did. Otherwise it's the earlier
   on the list if either would do, and the later if it needs both.
 
-That the page uses the originals' retake list for that, and that retakes made in its order show what
-it promised, is only tested.
+That the page uses the originals' retake list for that, that retakes made in its order show what it
+promised, and where a take that's saved late goes in the record, are only tested.
 
 **The prompt to check a row in** (checks.stet)
 
@@ -275,7 +298,8 @@ others would panic.
 - All that the page draws, its wording, the preview, the saved settings, Undo and the downloads.
   That includes the two sheets being for the same retakes, their "Take" column, and the count of
   leftovers with no sign-offs.
-- Saving takes and sign-offs, keeping tabs and libraries apart, and asking before Invent.
+- Saving takes and sign-offs, saving again after a failure, and keeping tabs and libraries apart.
+- Asking before Invent or Sign off, and that a double press acts once.
 - That Recorded's figures ignore previews, selections and sign-offs, and are the same in every tab.
 
 Most page tests use the library that the page opens with, and figures from the owner or a separate
@@ -283,7 +307,8 @@ program. model.tests is a slow, plain version of the rules. The planner is compa
 random libraries, with and without takes and sign-offs. So is the page for three other libraries:
 every row, leftover and downloaded line of both lists, and for one of them the headline, each
 session and a brush on each chart. Other tests carry out just what the directions and the sheets
-say, and check the sounds that result.
+say, and check the sounds that result. Drawn cases check the credit after each change to the takes,
+saves in three tabs with storage full at random, and what the tips and close-ups say in a preview.
 
 ## The code
 
@@ -291,7 +316,7 @@ It's all in site/src.
 
 | | Files |
 |-|-|
-| Rules | sound, prompts, median, group_levels, steps, plan, takes, logbook, credits, checks, tally, selection |
+| Rules | sound, prompts, median, group_levels, steps, plan, takes, logbook, unsaved, credits, checks, tally, selection |
 | Only for proofs | ranking, proofs/plan, proofs/loudness, proofs/resuming |
 | Invented data | script, library |
 | Words and scales | axis, wording, call_sheet |

@@ -259,7 +259,8 @@ test "a tab that couldn't save its limits follows another tab's, and then saves 
   tab.click("Clash limits")
   tab.set_storage_full(true)
   tab.type("Pitch limit", "25")
-  expect figures(tab)[0] == "95"
+  tab.type("Loudness limit", "20")
+  expect figures(tab)[0] == "95" and tab.value("Loudness limit") == "20"
 
   tab.set_storage_full(false)
   tab.store(:local, "settings", `{"limits":{"speed":30}}`, is_heard: is_heard)
