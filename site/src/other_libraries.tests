@@ -289,7 +289,7 @@ test "library 84 leaves 2 jarring joins over, and the retakes leave just those" 
 
   tab.click("I can see seven shells")
   expect tab.texts(css(".stories p"))[1]
-    == "Recorded 8 months apart. It’s left over at the end of the list."
+    == "“shells” is previewed. It’s left over at the end of the list."
 }
 
 test "library 64's leftovers are on its sheet, and their clips aren't marked to keep" {
