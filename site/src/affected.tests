@@ -1,13 +1,12 @@
-import test_tabs { BrowserTab, css, open_tab }
+import test_tabs { css, open_tab }
+import ./helpers/page { click_session, selection_reach }
 
 with test_tabs
 
-fn click_session(tab: BrowserTab, name: Str) { tab.click(css(".session", showing: name)) }
-
 test "the table begins with the jarring prompts that are heard most" {
   tab = open_tab("/")
-  expect tab.texts(css(".reach"))
-    == ["87 clips in 568 prompts, heard 388,243 times a week (100% of all plays)."]
+  expect selection_reach(tab)
+    == "87 clips in 568 prompts, heard 388,243 times a week (100% of all plays)."
   expect tab.texts(css("td .sentence"))[..3]
     == ["Where is the polar bear", "Show me the sheep", "Where is the seal"]
   expect tab.texts(css(".plays"))[..3] == ["4,769", "3,129", "3,104"]
@@ -17,8 +16,8 @@ test "the table begins with the jarring prompts that are heard most" {
 test "clicking a session shows its prompts, and clicking it again shows them all" {
   tab = open_tab("/")
   click_session(tab, "Snow")
-  expect tab.texts(css(".reach"))
-    == ["8 clips in 108 prompts, heard 75,686 times a week (19% of all plays)."]
+  expect selection_reach(tab)
+    == "8 clips in 108 prompts, heard 75,686 times a week (19% of all plays)."
   expect tab.texts(css(".share-legend li")) == [
     "Jarring 100 prompts, 62,767 plays",
     "Uneven 0 prompts, 0 plays",
@@ -72,5 +71,5 @@ test "clicking a session lets go of a clip from another one" {
   tab = open_tab("/")
   tab.click(css(".step", showing: "polar bear"))
   click_session(tab, "Bedtime")
-  expect tab.texts(css(".reach"))[0].starts_with("7 clips in 12 prompts")
+  expect selection_reach(tab).starts_with("7 clips in 12 prompts")
 }

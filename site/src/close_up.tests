@@ -1,12 +1,7 @@
-import test_tabs { BrowserTab, css, open_tab }
-import ./takes_dialog { log_take, press_for }
+import test_tabs { css, open_tab }
+import ./helpers/page { log_take, open_prompt, press_for }
 
 with test_tabs
-
-pub fn open_prompt(tab: BrowserTab, sentence: Str) {
-  tab.type("Search prompts", sentence)
-  tab.click(sentence)
-}
 
 test "a close-up gives every gap, and names the step that fixes each clash" {
   tab = open_tab("/")

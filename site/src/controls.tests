@@ -1,9 +1,8 @@
 import json { Json }
 import test_tabs { BrowserTab, css, open_tab }
+import ./helpers/page { jarring_joins, set_limit }
 
 with test_tabs
-
-fn jarring_joins(tab: BrowserTab) -> Text { tab.texts(css(".figures strong"))[0] }
 
 fn open_limits() -> BrowserTab {
   tab = open_tab("/")
@@ -141,11 +140,7 @@ test "whatever two tabs do, an Undo works just when it's for the latest change o
           may_undo = none
         }
       }
-      :change_limit => {
-        tab.click("Clash limits")
-        tab.type("Pitch limit", "25")
-        tab.press("escape")
-      }
+      :change_limit => set_limit(tab, "Pitch", 25)
     }
 
     expect saved_library(tab) == library

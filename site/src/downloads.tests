@@ -1,31 +1,8 @@
-// Reads the sheets as they leave the page.
-import csv
-import test_tabs { BrowserTab, css, open_tab }
-import ./other_libraries { Scene, open_scene }
-import ./takes_dialog { log_take, press_for }
+import test_tabs { open_tab }
+import ./helpers/page { Scene, jarring_joins, log_take, open_scene, press_for, show_levels }
+import ./helpers/sheets { cells_under, download, offers }
 
 with test_tabs
-
-// The labels of the download buttons that are showing.
-pub fn offers(tab: BrowserTab) -> List<Text> { tab.texts(css("button", showing: "Download")) }
-
-// Takes one of the offers, and gives each row's cells by their headings.
-pub fn download(tab: BrowserTab, offer: Size = 0) -> List<Map<Text, Text>> {
-  tab.click(offers(tab)[offer])
-  file = tab.downloads().last() else panic("nothing was downloaded")
-  rows = csv.rows(file.text(), ',')
-  rows[1..].map(row => {
-    var cells = Map<Text, Text>()
-    for column, heading in rows[0] { cells[heading] = row[column] }
-    cells
-  })
-}
-
-fn show_levels(tab: BrowserTab) { tab.click(css("[role=tab]", showing: "Level adjustments")) }
-
-fn cells_under(heading: Str, sheet: [Map<Text, Text>]) -> List<Text> {
-  sheet.map(row => row[heading])
-}
 
 fn ranks(count: Size) -> List<Text> { List.filled_by(count, turn => "{turn + 1}") }
 
@@ -48,7 +25,7 @@ test "with no preview, the sheets are for all the retakes, and a second level sh
 
   expect retake_offers == ["Download 17 retakes"]
   expect offers(tab) == ["Download for after all 17 retakes", "Download for no retakes"]
-  expect tab.texts(css(".figures strong"))[0] == "134" and not tab.is_visible("Back to today")
+  expect jarring_joins(tab) == "134" and not tab.is_visible("Back to today")
 }
 
 test "with 5 retakes previewed, both sheets are for just those" {
@@ -124,7 +101,7 @@ test "a signed-off take that's too loud is adjusted, and never retaken" {
   log_take(tab, "polar bear", "+5.0", "0", "0")
   press_for(tab, "polar bear", "Sign off")
   clips = cells_under("Clip", download(tab))
-  expect tab.texts(css(".figures strong"))[0] == "126"
+  expect jarring_joins(tab) == "126"
   expect clips.size == 16 and not clips.has("polar bear")
 
   show_levels(tab)

@@ -1,15 +1,11 @@
 // Takes and sign-offs through reloads, other tabs and other libraries.
 import random
 import test_tabs { BrowserTab, css, open_tab, wait }
-import ./take_form { enter, entries, figures, open_takes }
-import ./takes_dialog { log_take, press_for, take_rows }
+import ./helpers/page {
+  enter, entries, jarring_joins, log_take, open_takes, press_for, recorded_clips, take_rows,
+}
 
 with test_tabs
-
-fn recorded(tab: BrowserTab) -> List<Text> {
-  tab.click("Recorded")
-  tab.texts(css(".recorded .words"))
-}
 
 const question = "Leave these recordings?"
 
@@ -20,24 +16,30 @@ test "two tabs share their takes and sign-offs, and Invent asks before leaving t
   press_for(tabs[1], "snowflakes", "Sign off")
   both: List<Text> = ["snowflakes", "Show me the"]
   for tab in tabs {
-    expect figures(tab)[0] == "111" and recorded(tab) == both
+    expect jarring_joins(tab) == "111" and recorded_clips(tab) == both
     tab.reload()
-    expect figures(tab)[0] == "111" and recorded(tab) == both
+    expect jarring_joins(tab) == "111" and recorded_clips(tab) == both
   }
 
   tabs[0].click("Invent new recordings")
   expect tabs[0].is_visible(question)
   tabs[0].click("Cancel")
   expect not tabs[0].is_visible("Undo")
-  for tab in tabs { expect figures(tab)[0] == "111" and recorded(tab) == both }
+  for tab in tabs {
+    expect jarring_joins(tab) == "111" and recorded_clips(tab) == both
+  }
 
   tabs[0].click("Invent new recordings")
   tabs[0].click("Invent")
-  for tab in tabs { expect figures(tab)[0] == "219" and recorded(tab).is_empty() }
+  for tab in tabs {
+    expect jarring_joins(tab) == "219" and recorded_clips(tab).is_empty()
+  }
 
   tabs[0].click("Undo")
   for tab in tabs {
-    expect figures(tab)[0] == "111" and recorded(tab) == both and tab.is_visible("Signed off")
+    expect jarring_joins(tab) == "111"
+      and recorded_clips(tab) == both
+      and tab.is_visible("Signed off")
   }
 }
 
@@ -49,10 +51,10 @@ test "each library keeps its own, and declining leaves the last Undo" {
   tab.click("Invent new recordings")
   tab.press("escape")
   tab.click("Undo")
-  expect figures(tab)[0] == "134" and recorded(tab).is_empty()
+  expect jarring_joins(tab) == "134" and recorded_clips(tab).is_empty()
 
   tab.click("Invent new recordings")
-  expect figures(tab)[0] == "219" and recorded(tab) == ["lion"]
+  expect jarring_joins(tab) == "219" and recorded_clips(tab) == ["lion"]
 }
 
 test "Invent doesn't ask once the last take is deleted" {
@@ -63,7 +65,7 @@ test "Invent doesn't ask once the last take is deleted" {
     tab.click(button)
   }
 
-  expect figures(tab)[0] == "219"
+  expect jarring_joins(tab) == "219"
 }
 
 // This is also the layout that people's browsers hold.
@@ -73,7 +75,7 @@ test "Invent asks about a sign-off that this tab hadn't heard of" {
   tab = open_tab("/")
   tab.store(:unsent, "takes", lion_signed_off, is_heard: false)
   tab.click("Invent new recordings")
-  expect tab.is_visible(question) and figures(tab)[0] == "134"
+  expect tab.is_visible(question) and jarring_joins(tab) == "134"
 }
 
 test "a yes for one library doesn't leave the one that another tab has opened since" {
@@ -84,7 +86,7 @@ test "a yes for one library doesn't leave the one that another tab has opened si
   tab.store(:local, "settings", `{"seed":7}`, is_heard: is_heard)
   expect tab.is_visible(question) == not is_heard
   if not is_heard { tab.click("Invent") }
-  expect figures(tab)[0] == "219"
+  expect jarring_joins(tab) == "219"
 }
 
 test "two tabs that fill in the same clip's form each get a take, and neither loses its typing" {
@@ -143,13 +145,13 @@ test "another tab's take ends this one's preview, and takes outlast a change of 
   (first, second) = (open_tab("/"), open_tab("/"))
   first.type("Retakes to preview", "5")
   press_for(second, "Show me the", "Save take")
-  expect figures(first)[0] == "111" and not first.is_visible("Back to today")
+  expect jarring_joins(first) == "111" and not first.is_visible("Back to today")
 
   first.click("Clash limits")
   first.type("Pitch limit", "25")
   first.click("Use the usual limits")
   second.reload()
-  expect figures(second)[0] == "111"
+  expect jarring_joins(second) == "111"
 }
 
 test "a form closes when its library does, and stays closed when that comes back" {
@@ -160,7 +162,7 @@ test "a form closes when its library does, and stays closed when that comes back
   expect not first.is_visible("Save take")
   expect first.is_visible("The recordings have changed, so the takes of the old ones were closed.")
   second.click("Undo")
-  expect not first.is_visible("Save take") and recorded(first).is_empty()
+  expect not first.is_visible("Save take") and recorded_clips(first).is_empty()
 }
 
 test "a form in a tab that missed a change of library saves into its own" {
@@ -169,9 +171,9 @@ test "a form in a tab that missed a change of library saves into its own" {
   tab.store(:local, "settings", `{"seed":7}`, is_heard: false)
   tab.click("Save take")
   tab.reload()
-  expect figures(tab)[0] == "219" and recorded(tab).is_empty()
+  expect jarring_joins(tab) == "219" and recorded_clips(tab).is_empty()
   tab.store(:local, "settings", `{"seed":6}`)
-  expect figures(tab)[0] == "111"
+  expect jarring_joins(tab) == "111"
 }
 
 test "the page says so for as long as it can't save, and keeps the takes until it can" {
@@ -193,7 +195,7 @@ test "the page says so for as long as it can't save, and keeps the takes until i
   press_for(tab, "lion", "Sign off")
   expect tab.count(css(".alert")) == 0
   tab.reload()
-  expect recorded(tab) == ["lion", "snowflakes", "Show me the"]
+  expect recorded_clips(tab) == ["lion", "snowflakes", "Show me the"]
 }
 
 test "a tab that couldn't save shows what another tab saves, and then saves again" {
@@ -205,14 +207,14 @@ test "a tab that couldn't save shows what another tab saves, and then saves agai
 
   first.set_storage_full(false)
   press_for(second, "seal", "Save take")
-  expect recorded(first) == ["seal", "Show me the"] and first.count(css(".alert")) == 1
+  expect recorded_clips(first) == ["seal", "Show me the"] and first.count(css(".alert")) == 1
 
   for words in ["ten", "nine"] { press_for(first, words, "Save take") }
   all: List<Text> = ["seal", "Show me the", "nine", "ten"]
   for tab in [first, second] {
-    expect recorded(tab) == all and tab.count(css(".alert")) == 0
+    expect recorded_clips(tab) == all and tab.count(css(".alert")) == 0
     tab.reload()
-    expect recorded(tab) == all and tab.count(css(".alert")) == 0
+    expect recorded_clips(tab) == all and tab.count(css(".alert")) == 0
   }
 }
 
@@ -233,7 +235,7 @@ test "an unsaved take is lost if another tab changes its clip, and a lasting not
   wait(1m)
   expect tab.is_visible(notice) and tab.count(css(".alert")) == 0
   tab.reload()
-  expect recorded(tab) == ["lion", "seal", "ten"]
+  expect recorded_clips(tab) == ["lion", "seal", "ten"]
   expect tab.texts(css(".recorded .about"))[0].starts_with("lion Take 1")
 }
 
@@ -247,7 +249,7 @@ test "a take that's saved late keeps the join that it fixed first" {
   press_for(second, "Show me the", "Save take")
   press_for(first, "snowflakes", "Sign off")
   for tab in [first, second] {
-    expect recorded(tab) == ["lion", "snowflakes", "Show me the"]
+    expect recorded_clips(tab) == ["lion", "snowflakes", "Show me the"]
     expect tab.texts(css(".recorded .credit")) == ["1 join fixed", "22 joins fixed"]
   }
 }
@@ -260,11 +262,11 @@ test "a tab that couldn't save its limits follows another tab's, and then saves 
   tab.set_storage_full(true)
   tab.type("Pitch limit", "25")
   tab.type("Loudness limit", "20")
-  expect figures(tab)[0] == "95" and tab.value("Loudness limit") == "20"
+  expect jarring_joins(tab) == "95" and tab.value("Loudness limit") == "20"
 
   tab.set_storage_full(false)
   tab.store(:local, "settings", `{"limits":{"speed":30}}`, is_heard: is_heard)
-  expect figures(tab)[0] == if is_heard { "94" } else { "95" }
+  expect jarring_joins(tab) == if is_heard { "94" } else { "95" }
   tab.type("Loudness limit", "40")
   tab.reload()
   tab.click("Clash limits")
@@ -323,7 +325,7 @@ test "saved takes that can't be read are reported, and cost neither the page nor
   expect tab.count(css(".alert")) == 0
   tab.store(:unsent, "takes", lion_with(10, `"in_use":3`))
   tab.reload()
-  expect figures(tab)[0] == "95" and tab.has_text(css(".alert"), "couldn’t be read")
+  expect jarring_joins(tab) == "95" and tab.has_text(css(".alert"), "couldn’t be read")
 
   // The next save sets that text aside.
   press_for(tab, "seal", "Sign off")

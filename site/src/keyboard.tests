@@ -1,24 +1,20 @@
 // What a mouse can do or find out, the keyboard can too.
 import test_tabs { BrowserTab, css, open_tab, wait }
+import ./helpers/page { pick_clip, selection_title }
 import ./library { invent }
 
 with test_tabs
 
-fn pick(tab: BrowserTab, words: Str) {
-  tab.type("Find a clip", words)
-  tab.press("enter")
-}
-
 test "typing a clip's words picks it, and gives its measurements" {
   tab = open_tab("/")
-  pick(tab, " PENG")
+  pick_clip(tab, " PENG")
   expect tab.is_visible("Prompts with “penguin”")
   expect tab.texts(css(".readings")) == ["“penguin” +2.5 dB, +2.3 semitones, +12 wpm"]
 
   // It follows four questions, "You found the" and "Does the", and comes before four habits.
   expect tab.count(css(".chart-pitch .tie")) == 10
 
-  pick(tab, "unicorn")
+  pick_clip(tab, "unicorn")
   expect tab.is_visible("Prompts with “penguin”")
 }
 
@@ -45,7 +41,7 @@ test "every clip can be picked by its words, and then reads as its three dots do
     // Each tip of a previewed clip has this note, and its reading has it once.
     note = if clip.text is "Show me the" | "polar bear" { ", in the preview" } else { "" }
     values = tips.map(tip => Text(tip.strip_suffix(note) else panic("every tip has the note")))
-    pick(tab, clip.text)
+    pick_clip(tab, clip.text)
     expect tab.texts(css(".readings")) == [name + values.join(", ") + note]
   }
 }
@@ -73,7 +69,7 @@ test "a brush's thumbs give a screen reader their values with their units" {
 
 // Each brush is spoken as the selection's title writes it, or as its whole axis if it isn't there.
 fn check_thumbs(tab: BrowserTab) {
-  title = tab.texts(css("#affected-title"))[0]
+  title = selection_title(tab)
   for (chart, reach, unit) in [
     ("Loudness", "8.0", " dB"), ("Pitch", "4.0", " semitones"), ("Speed", "50", " wpm"),
   ] {

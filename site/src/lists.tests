@@ -1,13 +1,15 @@
-import csv
-import test_tabs { BrowserTab, css, open_tab }
-import ./other_libraries { Scene, open_scene }
-import ./takes_dialog { log_take, press_for }
+import test_tabs { css, open_tab }
+import ./helpers/page {
+  Scene, click_session, jarring_joins, listed_clips, log_take, open_scene, press_for, progress,
+  selection_reach, set_limit,
+}
+import ./helpers/sheets { download_lines, download_rows }
 
 with test_tabs
 
 test "the retake list gives each clip its rank, its credit and its direction" {
   tab = open_tab("/")
-  expect tab.texts(css(".step .words")).join(", ")
+  expect listed_clips(tab).join(", ")
     == "Show me the, polar bear, seal, puffin, penguin, reindeer, walrus, ten, seven, nine, "
       + "eight, snowflakes, white, diamond, W, F, R"
 
@@ -25,7 +27,7 @@ test "the retake list gives each clip its rank, its credit and its direction" {
 test "clashes in loudness alone have a list of their own" {
   tab = open_tab("/")
   tab.click("Level adjustments (16)")
-  expect tab.texts(css(".step .words"))[..2] == ["Can you spot the", "have a tail?"]
+  expect listed_clips(tab)[..2] == ["Can you spot the", "have a tail?"]
   expect tab.texts(css(".direction"))[..2] == ["Make it 4.8 dB louder", "Make it 5.0 dB quieter"]
   expect tab.texts(css(".effect"))[0] == "Ocean session · the fix is heard 13,422 times a week"
   expect tab.texts(css(".credit b")).join(" ") == "16 14 14 13 13 13 9 8 8 8 8 4 2 2 2 1"
@@ -33,36 +35,31 @@ test "clashes in loudness alone have a list of their own" {
 
 test "clicking a retake shows its prompts, whatever was selected, and a second click lets it go" {
   tab = open_tab("/")
-  tab.click(css(".session", showing: "Bedtime"))
+  click_session(tab, "Bedtime")
   tab.click(css(".step", showing: "polar bear"))
-  expect tab.texts(css(".reach"))
-    == ["1 clip in 11 prompts, heard 17,389 times a week (4% of all plays)."]
+  expect selection_reach(tab)
+    == "1 clip in 11 prompts, heard 17,389 times a week (4% of all plays)."
   tab.click(css(".step", showing: "polar bear"))
   expect tab.is_visible("All prompts")
 }
 
 test "each list downloads as a spreadsheet" {
   tab = open_tab("/")
-  tab.click("Download 17 retakes")
+  retakes = download_lines(tab, "Download 17 retakes")
   tab.click("Level adjustments (16)")
-  tab.click("Download for no retakes")
-  files = tab.downloads()
-  expect files.map(file => file.name) == ["retake-list.csv", "level-list.csv"]
+  levels = download_lines(tab, "Download for no retakes")
+  expect tab.downloads().map(file => file.name) == ["retake-list.csv", "level-list.csv"]
 
-  retakes = csv.rows(files[0].text(), ',').map(row => row.join("|"))
   expect retakes.size == 18
   expect retakes[2]
     == "2|polar bear|Snow|1.5 dB quieter|2.2 semitones lower|10 wpm slower|9|0|Where is the polar bear|1"
-
-  levels = csv.rows(files[1].text(), ',').map(row => row.join("|"))
   expect levels[1].starts_with("1|Can you spot the|Ocean|4.8 dB louder|same pitch|same speed|16|5|")
 }
 
 test "the level list says which retakes it's for, and so does its sheet" {
   tab = open_tab("/")
   tab.click("Level adjustments (16)")
-  tab.click("Download for no retakes")
-  rows = csv.rows(tab.downloads()[0].text(), ',')
+  rows = download_rows(tab, "Download for no retakes")
   expect rows[0][9..] == ["Retakes made first", "Take"] and rows[1][9..] == ["0", "1"]
   expect tab.texts(css(".preview small")) == [
     "They’re for the clips as they sound today. Retakes change them, so first preview those that you’ll record.",
@@ -91,11 +88,9 @@ test "the count with no sign-offs shows with any sign-off, and goes by the takes
 
   log_take(tab, "red", "0", "0", "0")
   expect tab.count(css(".leftovers")) == 0
-  for words in tab.texts(css(".step .words"))[..3] { press_for(tab, words, "Sign off") }
+  for words in listed_clips(tab)[..3] { press_for(tab, words, "Sign off") }
   expect tab.is_visible("With no sign-offs, there would be none.")
 }
-
-pub fn progress(tab: BrowserTab) -> Text { tab.texts(css(".progress"))[0] }
 
 test "Recorded says how to begin, and then lists each clip with a take or a sign-off" {
   set_time_limit(120s)
@@ -134,10 +129,8 @@ test "progress counts new joins too, at the current limits, and never counts a p
     == "0 of the originals’ 134 jarring joins are fixed, and 9 of today’s are new."
 
   tab.click("Back to today")
-  tab.click("Clash limits")
-  tab.type("Pitch limit", "25")
-  tab.press("escape")
-  opened = (tab.texts(css(".figures strong"))[0].to_int() else panic("it's a number")) - 95
+  set_limit(tab, "Pitch", 25)
+  opened = (jarring_joins(tab).to_int() else panic("it's a number")) - 95
   expect progress(tab)
     == "0 of the originals’ 95 jarring joins are fixed, and {opened} of today’s are new."
 

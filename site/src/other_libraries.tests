@@ -1,11 +1,12 @@
 // Reads the page for libraries, limits and previews other than those that it opens with, and
 // compares it with the plain model.
-import csv
-import json
 import random
-import test_tabs { BrowserTab, css, open_tab }
+import test_tabs { BrowserTab, css }
 import ./directions { carry_out }
-import ./downloads { download, offers }
+import ./helpers/page {
+  Scene, click_session, headline, listed_clips, open_scene, selection_reach, show_levels,
+}
+import ./helpers/sheets { download, download_lines, offers }
 import ./library { Library, invent }
 import ./model { Listing }
 import ./prompts { ClipId, Mix, Prompt }
@@ -14,23 +15,12 @@ import ./steps { Remedy, Step }
 
 with test_tabs
 
-// `retakes` is how many are previewed.
-pub data Scene { seed: Int, limits: Limits = Limits {}, retakes: Int = 0 }
-
 // The first levels a clip that opens a join with one that was fine, and the others have leftovers.
 const scenes: List<Scene> = [
   Scene { seed: 32 },
   Scene { seed: 64, retakes: 5 },
   Scene { seed: 15, limits: Limits { loudness: 3, pitch: 3, speed: 4 }, retakes: 10 },
 ]
-
-pub fn open_scene(scene: Scene) -> BrowserTab {
-  tab = open_tab("/")
-  tab.store(:local, "settings", "\{\"seed\":{scene.seed},\"limits\":{json.encode(scene.limits)}}")
-  tab.reload()
-  tab.type("Retakes to preview", "{scene.retakes}")
-  tab
-}
 
 fn expected_lists(scene: Scene, library: Library) -> (Listing, Listing) {
   today = Mix { sounds: library.clips.map(clip => clip.sound), limits: scene.limits }
@@ -76,7 +66,7 @@ fn changes(list: Listing, turn: Size) -> (Text, Text, Text) {
 
 fn check_rows(tab: BrowserTab, remedy: Remedy, list: Listing, library: Library) {
   expect tab.texts(css(".rank")) == List.filled_by(list.steps.size, turn => "{turn + 1}")
-  expect tab.texts(css(".step .words")) == list.steps.map(step => words([step.clip], library))
+  expect listed_clips(tab) == list.steps.map(step => words([step.clip], library))
   expect tab.texts(css(".credit")) == list.steps.map(step => {
     fixed = "{step.fixes.size.with_noun("join", "joins")} fixed"
     if step.opens.is_empty() { fixed } else { "{fixed} opens {step.opens.size}" }
@@ -119,9 +109,7 @@ fn check_download(
   library: Library,
   retakes_first: List<Step>?,
 ) {
-  tab.click(offer)
-  file = tab.downloads().last() else panic("nothing was downloaded")
-  rows = csv.rows(file.text(), ',').map(row => row.join("|"))
+  rows = download_lines(tab, offer)
   expect rows.size == 1 + list.steps.size + list.leftovers.size
   expect rows[0]
     == "Rank|Clip|Session|Loudness|Pitch|Speed|Joins fixed|Joins opened|Check it in"
@@ -201,7 +189,7 @@ fn check_both_sheets(tab: BrowserTab, scene: Scene) {
   library = invent(scene.seed)
   notice = tab.texts(css(".preview-notice"))
   retakes = download(tab).filter(row => row["Rank"].to_int() is not none)
-  tab.click(css("[role=tab]", showing: "Level adjustments"))
+  show_levels(tab)
   levels = download(tab)
   expect tab.texts(css(".preview-notice")) == notice
 
@@ -271,11 +259,11 @@ test "the sheet names just the joins that its retakes leave, and no dot calls th
 
 test "a loud clip gets its level adjustment, even if that opens a join with one that was fine" {
   tab = open_scene(Scene { seed: 32 })
-  tab.click(css("[role=tab]", showing: "Level adjustments"))
-  expect tab.texts(css(".step .words")).has("have a tail?")
+  show_levels(tab)
+  expect listed_clips(tab).has("have a tail?")
 
   tab.click("Preview these adjustments")
-  expect tab.texts(css(".figures strong")) == ["122", "237", "149,603", "0"]
+  expect headline(tab) == ["122", "237", "149,603", "0"]
 }
 
 test "library 84 leaves 2 jarring joins over, and the retakes leave just those" {
@@ -284,7 +272,7 @@ test "library 84 leaves 2 jarring joins over, and the retakes leave just those" 
   expect tab.texts(css(".leftovers .sentence")) == ["seven shells", "eight shells"]
 
   tab.type("Retakes to preview", "20")
-  expect tab.texts(css(".figures strong"))[..2] == ["2", "4"]
+  expect headline(tab)[..2] == ["2", "4"]
   expect tab.count(css(".leftovers .seam.is-jarring")) == 2
 
   tab.click("I can see seven shells")
@@ -318,7 +306,7 @@ test "a leftover that doesn't jar today names the step that opens it" {
 
 fn check_selection(tab: BrowserTab, clips: [ClipId], library: Library, mix: Mix) {
   affected = library.prompts.filter(prompt => prompt.clips.any(clip => clips.has(clip)))
-  expect tab.texts(css(".reach"))[0]
+  expect selection_reach(tab)
     .starts_with("{clips.size} clips in {affected.size} prompts, heard {plays(affected)} times")
   expect tab.count(css(".chart-pitch .dot:not(.faded)")) == clips.size
   for (label, verdict) in [
@@ -342,7 +330,7 @@ test "in a preview, the headline, each session and each brush show the model's f
   verdicts =
     model.joins_of(library.prompts).map(it => model.verdict([it.join.first, it.join.second], mix))
   jarring = judged(:jarring, library.prompts, mix)
-  expect tab.texts(css(".figures strong")) == [
+  expect headline(tab) == [
     "{verdicts.count(it => it == :jarring)}",
     "{jarring.size}",
     plays(jarring),
@@ -353,7 +341,7 @@ test "in a preview, the headline, each session and each brush show the model's f
 
   ids = List.filled_by(library.clips.size, id => ClipId(id))
   for row, session in library.sessions {
-    tab.click(css(".session", showing: session.name))
+    click_session(tab, session.name)
     check_selection(tab, ids.filter(id => library.clips[id].session == row), library, mix)
   }
 

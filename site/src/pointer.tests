@@ -1,4 +1,5 @@
 import test_tabs { BrowserTab, css, open_blank_tab, open_tab }
+import ./helpers/page { click_session, selection_reach, selection_title }
 
 with test_tabs
 
@@ -21,43 +22,41 @@ fn drag(tab: BrowserTab, chart: Str, from: F64, to: F64) {
   tab.pointer_up()
 }
 
-fn title(tab: BrowserTab) -> Text { tab.texts(css("#affected-title"))[0] }
-
-fn reach(tab: BrowserTab) -> Text { tab.texts(css(".reach"))[0] }
-
 test "a brush selects the clips under it, and stops at the chart's edge" {
   tab = open_tab("/")
   drag(tab, pitch_chart, 0.65, 1.1)
-  expect title(tab) == "Prompts with clips from +1.2 to +4.0 semitones"
-  expect reach(tab) == "8 clips in 108 prompts, heard 75,686 times a week (19% of all plays)."
+  expect selection_title(tab) == "Prompts with clips from +1.2 to +4.0 semitones"
+  expect selection_reach(tab)
+    == "8 clips in 108 prompts, heard 75,686 times a week (19% of all plays)."
   expect tab.attribute(css(".brush"), "x") == "65%"
     and tab.attribute(css(".brush"), "width") == "35%"
 
   point(tab, pitch_chart, 0.2)
-  expect title(tab) == "Prompts with clips from +1.2 to +4.0 semitones"
+  expect selection_title(tab) == "Prompts with clips from +1.2 to +4.0 semitones"
 }
 
 test "brushes and a session narrow each other, and a click clears one chart's brush" {
   tab = open_tab("/")
   drag(tab, pitch_chart, 0.35, -0.1)
-  expect reach(tab).starts_with("17 clips in 34 prompts, heard 43,767 times")
+  expect selection_reach(tab).starts_with("17 clips in 34 prompts, heard 43,767 times")
   drag(tab, speed_chart, 0.3, 0.9)
-  expect reach(tab).starts_with("10 clips in 22 prompts, heard 18,325 times")
-  tab.click(css(".session", showing: "Bedtime"))
-  expect reach(tab) == "No clips are in this selection. Widen it, or clear it."
+  expect selection_reach(tab).starts_with("10 clips in 22 prompts, heard 18,325 times")
+  click_session(tab, "Bedtime")
+  expect selection_reach(tab) == "No clips are in this selection. Widen it, or clear it."
   drag(tab, speed_chart, 0.9, 0.9)
-  expect title(tab) == "Prompts with clips from the Bedtime session and −4.0 to −1.2 semitones"
+  expect selection_title(tab)
+    == "Prompts with clips from the Bedtime session and −4.0 to −1.2 semitones"
 }
 
 test "Escape in the middle of a drag brings back the selection from before it" {
   tab = open_tab("/")
   drag(tab, pitch_chart, 0.65, 0.9)
   begin_drag(tab, pitch_chart, 0.1, 0.4)
-  expect title(tab) == "Prompts with clips from −3.2 to −0.8 semitones"
+  expect selection_title(tab) == "Prompts with clips from −3.2 to −0.8 semitones"
   tab.press("escape")
   point(tab, pitch_chart, 0.3)
   tab.pointer_up()
-  expect title(tab) == "Prompts with clips from +1.2 to +3.2 semitones"
+  expect selection_title(tab) == "Prompts with clips from +1.2 to +3.2 semitones"
 }
 
 test "a touch that the browser takes over leaves no brush" {
@@ -68,13 +67,13 @@ test "a touch that the browser takes over leaves no brush" {
   tab.finger_move(pitch_chart, 70.0, 17.0)
   expect tab.count(css(".brush")) == 1
   tab.cancel_touch()
-  expect title(tab) == "All prompts"
+  expect selection_title(tab) == "All prompts"
 }
 
 test "clicking a dot ties it to its neighbors, and colors the ties that are over a limit" {
   tab = open_tab("/")
   tab.click(css(`.chart-loudness [data-tip^="“white”"]`))
-  expect title(tab) == "Prompts with “white”"
+  expect selection_title(tab) == "Prompts with “white”"
 
   // It follows four questions and comes before six shapes. Only one of those is much quieter.
   expect tab.count(css(".chart-loudness .tie")) == 10
@@ -88,7 +87,7 @@ test "a slider brushes too, takes in the clips at its very edge, and lets a pick
   tab = open_tab("/")
   tab.click(css(`.chart-loudness [data-tip^="“white”"]`))
   tab.type("Pitch from", "23")
-  expect reach(tab).starts_with("3 clips in 33 prompts, heard 23,983 times")
+  expect selection_reach(tab).starts_with("3 clips in 33 prompts, heard 23,983 times")
   tab.type("Pitch to", "23")
-  expect reach(tab).starts_with("1 clip in 11 prompts")
+  expect selection_reach(tab).starts_with("1 clip in 11 prompts")
 }

@@ -1,9 +1,7 @@
-import test_tabs { BrowserTab, css, open_tab }
-import ./takes_dialog { log_take, press_for }
+import test_tabs { css, open_tab }
+import ./helpers/page { headline, log_take, press_for, show_levels }
 
 with test_tabs
-
-fn figures(tab: BrowserTab) -> Text { tab.texts(css(".figures strong")).join(" | ") }
 
 test "the bars show the jarring plays that are left after each retake" {
   tab = open_tab("/")
@@ -21,13 +19,13 @@ test "previewing retakes changes the figures, the dots and the prompts, but not 
   tab = open_tab("/")
   list = tab.texts(css(".step"))
   tab.type("Retakes to preview", "2")
-  expect figures(tab) == "102 | 164 | 87,923 | 141"
+  expect headline(tab) == ["102", "164", "87,923", "141"]
   expect tab.attribute(css(`.chart-pitch .is-smooth[data-tip^="“polar bear”"]`), "cx") == "50%"
   expect tab.texts(css("td .sentence"))[0] == "Where is the seal"
   expect tab.texts(css(".step")) == list and tab.count(css(".step.is-smooth")) == 2
 
   tab.click("Back to today")
-  expect figures(tab) == "134 | 217 | 135,257 | 130"
+  expect headline(tab) == ["134", "217", "135,257", "130"]
   expect tab.value("Retakes to preview") == "0" and not tab.is_visible("Back to today")
 }
 
@@ -35,7 +33,7 @@ test "leveling alone clears the uneven joins, and none of the jarring ones" {
   tab = open_tab("/")
   tab.click("Level adjustments (16)")
   tab.click("Preview these adjustments")
-  expect figures(tab) == "134 | 217 | 135,257 | 0"
+  expect headline(tab) == ["134", "217", "135,257", "0"]
 
   tab.click("Back to today")
   expect not tab.is_checked("Preview these adjustments")
@@ -49,7 +47,7 @@ test "the level list follows the retakes, and the two together make every prompt
 
   tab.click("Preview these adjustments")
   expect tab.is_visible("Previewing 17 retakes and 15 level adjustments")
-  expect figures(tab) == "0 | 0 | 0 | 0" and tab.texts(css(".example")) == ["None"]
+  expect headline(tab) == ["0", "0", "0", "0"] and tab.texts(css(".example")) == ["None"]
 }
 
 test "a previewed sound's reading says so, and doesn't name the take that it started from" {
@@ -57,7 +55,7 @@ test "a previewed sound's reading says so, and doesn't name the take that it sta
   tab = open_tab("/")
   log_take(tab, "polar bear", "+5.0", "0", "0")
   press_for(tab, "polar bear", "Sign off")
-  tab.click(css("[role=tab]", showing: "Level adjustments"))
+  show_levels(tab)
   tab.click("Preview these adjustments")
   dot = css(`.chart-loudness [data-tip^="“polar bear”"]`)
   expect tab.texts(css(".readings")) == ["“polar bear” +0.2 dB, 0 semitones, 0 wpm, in the preview"]

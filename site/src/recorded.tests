@@ -1,8 +1,9 @@
 // What Recorded says that each take has fixed. The first six tests are the owner's cases.
 import test_tabs { BrowserTab, css, open_tab }
-import ./lists { progress }
-import ./take_form { retake_list }
-import ./takes_dialog { log_take, press_for }
+import ./helpers/page {
+  click_session, listed_clips, log_take, press_for, progress, record_as_aimed, recorded_credits,
+  set_limit,
+}
 
 with test_tabs
 
@@ -12,45 +13,35 @@ fn open_recorded() -> BrowserTab {
   tab
 }
 
-// Each row's words, and then its figure if it has one.
-fn rows(tab: BrowserTab) -> Text {
-  tab.texts(css(".recorded .words, .recorded .credit")).join(", ")
-}
-
-fn set_speed_limit(tab: BrowserTab, limit: Int) {
-  tab.click("Clash limits")
-  tab.type("Speed limit", "{limit}")
-  tab.press("escape")
-}
-
 test "a take's figure outlasts a preview, a selection, a sign-off and a reload" {
   set_time_limit(120s)
   tab = open_recorded()
   log_take(tab, "Show me the", "+0.2", "+0.3", "+1")
-  expect rows(tab) == "Show me the, 23 joins fixed"
+  expect recorded_credits(tab) == "Show me the, 23 joins fixed"
 
   tab.click("Retakes (16)")
   tab.type("Retakes to preview", "5")
   tab.click("Recorded")
-  expect tab.is_visible("Previewing 5 retakes") and rows(tab) == "Show me the, 23 joins fixed"
+  expect tab.is_visible("Previewing 5 retakes")
+    and recorded_credits(tab) == "Show me the, 23 joins fixed"
 
-  tab.click(css(".session", showing: "Bedtime"))
-  expect rows(tab) == "Show me the, 23 joins fixed"
+  click_session(tab, "Bedtime")
+  expect recorded_credits(tab) == "Show me the, 23 joins fixed"
 
   press_for(tab, "Show me the", "Sign off")
-  expect rows(tab) == "Show me the, 23 joins fixed"
+  expect recorded_credits(tab) == "Show me the, 23 joins fixed"
 
   tab.reload()
   tab.click("Recorded")
-  expect rows(tab) == "Show me the, 23 joins fixed"
+  expect recorded_credits(tab) == "Show me the, 23 joins fixed"
 }
 
 test "a figure follows the limits" {
   set_time_limit(120s)
   tab = open_recorded()
   log_take(tab, "Show me the", "+0.2", "+0.3", "+1")
-  set_speed_limit(tab, 30)
-  expect rows(tab) == "Show me the, 10 joins fixed"
+  set_limit(tab, "Speed", 30)
+  expect recorded_credits(tab) == "Show me the, 10 joins fixed"
   expect progress(tab)
     == "10 of the originals’ 94 jarring joins are fixed, and 3 of today’s are new."
 }
@@ -59,13 +50,13 @@ test "a figure follows the take in use, and take 1 has none" {
   set_time_limit(120s)
   tab = open_recorded()
   log_take(tab, "polar bear", "+0.2", "+1.4", "+3")
-  expect rows(tab) == "polar bear, 5 joins fixed"
+  expect recorded_credits(tab) == "polar bear, 5 joins fixed"
   log_take(tab, "polar bear", "0", "0", "0")
-  expect rows(tab) == "polar bear, 8 joins fixed"
+  expect recorded_credits(tab) == "polar bear, 8 joins fixed"
   press_for(tab, "polar bear", "Use take 2")
-  expect rows(tab) == "polar bear, 5 joins fixed"
+  expect recorded_credits(tab) == "polar bear, 5 joins fixed"
   press_for(tab, "polar bear", "Use take 1")
-  expect rows(tab) == "polar bear"
+  expect recorded_credits(tab) == "polar bear"
 }
 
 test "each take has its own figure, even one that fixed nothing" {
@@ -73,10 +64,10 @@ test "each take has its own figure, even one that fixed nothing" {
   tab = open_recorded()
   for words in ["polar bear", "seal", "ten"] { log_take(tab, words, "0", "0", "0") }
   good = "seal, 8 joins fixed, polar bear, 8 joins fixed, ten, 8 joins fixed"
-  expect rows(tab) == good
+  expect recorded_credits(tab) == good
 
   log_take(tab, "lion", "0", "−3.0", "0")
-  expect rows(tab) == "lion, 0 joins fixed, {good}"
+  expect recorded_credits(tab) == "lion, 0 joins fixed, {good}"
   expect progress(tab)
     == "24 of the originals’ 134 jarring joins are fixed, and 9 of today’s are new."
 }
@@ -85,7 +76,7 @@ test "the joins that a take opened aren't subtracted" {
   set_time_limit(120s)
   tab = open_recorded()
   log_take(tab, "white", "0", "0", "0")
-  expect rows(tab) == "white, 7 joins fixed"
+  expect recorded_credits(tab) == "white, 7 joins fixed"
   expect progress(tab)
     == "7 of the originals’ 134 jarring joins are fixed, and 2 of today’s are new."
 }
@@ -95,7 +86,7 @@ test "one join is singular, and a signed-off original has no figure" {
   tab = open_recorded()
   log_take(tab, "W", "0", "−0.7", "0")
   press_for(tab, "snowflakes", "Sign off")
-  expect rows(tab) == "snowflakes, W, 1 join fixed"
+  expect recorded_credits(tab) == "snowflakes, W, 1 join fixed"
 }
 
 test "a join that needs two takes goes to the one that was logged second, at any limits" {
@@ -108,13 +99,13 @@ test "a join that needs two takes goes to the one that was logged second, at any
   tab.reload()
   tab.click("Recorded")
   for it in [tab, other] {
-    expect rows(it).replace(" joins fixed", "")
+    expect recorded_credits(it).replace(" joins fixed", "")
       == "penguin, 8, walrus, 8, seal, 8, polar bear, 8, reindeer, 8, puffin, 8, Show me the, 29"
     expect progress(it).starts_with("77 of ")
   }
 
-  set_speed_limit(tab, 30)
-  expect rows(tab).replace(" joins fixed", "")
+  set_limit(tab, "Speed", 30)
+  expect recorded_credits(tab).replace(" joins fixed", "")
     == "penguin, 9, walrus, 9, seal, 8, polar bear, 8, reindeer, 8, puffin, 9, Show me the, 10"
   expect progress(tab).starts_with("61 of ")
 }
@@ -125,15 +116,15 @@ test "a clip keeps a join through new takes and deletions, and lends it while on
   shared = "lion, 1 join fixed, Show me the, 22 joins fixed"
   log_take(tab, "lion", "0", "0", "+14")
   log_take(tab, "Show me the", "+0.2", "+0.3", "+1")
-  expect rows(tab) == shared
+  expect recorded_credits(tab) == shared
   log_take(tab, "lion", "0", "0", "+10")
-  expect rows(tab) == shared
+  expect recorded_credits(tab) == shared
   press_for(tab, "lion", "Delete take 2")
-  expect rows(tab) == shared
+  expect recorded_credits(tab) == shared
   press_for(tab, "lion", "Use take 1")
-  expect rows(tab) == "lion, Show me the, 23 joins fixed"
+  expect recorded_credits(tab) == "lion, Show me the, 23 joins fixed"
   press_for(tab, "lion", "Use take 3")
-  expect rows(tab) == shared
+  expect recorded_credits(tab) == shared
 }
 
 test "a take gets nothing for a join that was fixed already" {
@@ -141,20 +132,17 @@ test "a take gets nothing for a join that was fixed already" {
   tab = open_recorded()
   log_take(tab, "Show me the", "+0.2", "+0.3", "+1")
   log_take(tab, "lion", "0", "0", "+14")
-  expect rows(tab) == "lion, 0 joins fixed, Show me the, 23 joins fixed"
+  expect recorded_credits(tab) == "lion, 0 joins fixed, Show me the, 23 joins fixed"
 }
 
 test "all 17 retakes, logged in order as aimed, show what they fixed of the originals' joins" {
   set_time_limit(240s)
   tab = open_tab("/")
-  for words in retake_list(tab) {
-    tab.click("Log a take of “{words}”")
-    for button in ["Save take", "Sign off", "Close"] { tab.click(button) }
-  }
+  for words in listed_clips(tab) { record_as_aimed(tab, words) }
 
   tab.click("Recorded")
   for row in ["Show me the, 23 joins", "polar bear, 9 joins", "snowflakes, 7 joins"] {
-    expect rows(tab).contains(row)
+    expect recorded_credits(tab).contains(row)
   }
 
   expect progress(tab).starts_with("134 of ")
@@ -172,11 +160,11 @@ test "a join between two takes counts once, whichever tab logs or signs off whic
   }
 
   for tab in tabs {
-    expect rows(tab) == both and progress(tab).starts_with("32 of the originals’ 134 ")
+    expect recorded_credits(tab) == both and progress(tab).starts_with("32 of the originals’ 134 ")
   }
 
   press_for(tabs[0], takes[first].0, "Sign off")
-  for tab in tabs { expect rows(tab) == both }
+  for tab in tabs { expect recorded_credits(tab) == both }
 }
 
 // These are "lion" and "Show me the", saved as they were before there were figures.
@@ -190,12 +178,12 @@ test "takes that were already saved get figures, and a neighbor's needless take 
   tab.store(:unsent, "takes", saved)
   tab.reload()
   tab.click("Recorded")
-  expect rows(tab) == "lion, 0 joins fixed, Show me the, 23 joins fixed"
+  expect recorded_credits(tab) == "lion, 0 joins fixed, Show me the, 23 joins fixed"
 
   // Alone, that take would have fixed the join between them.
   press_for(tab, "Show me the", "Withdraw sign-off")
   press_for(tab, "Show me the", "Use take 1")
-  expect rows(tab) == "lion, 1 join fixed, Show me the"
+  expect recorded_credits(tab) == "lion, 1 join fixed, Show me the"
 }
 
 test "a figure fits beside Signed off on a phone, and is read with its row" {

@@ -2,7 +2,7 @@
 // press.
 import random
 import test_tabs { BrowserTab, css, open_tab, wait }
-import ./take_form { enter, entries, open_takes }
+import ./helpers/page { enter, entries, open_takes, take_fields }
 
 with test_tabs
 
@@ -93,7 +93,7 @@ test "whatever came before, Sign off asks just when there's unsaved typing, and 
         in_use = 1
       }
       else => {
-        field = ["Loudness (dB)", "Pitch (semitones)", "Speed (wpm)"][rng.below(3)]
+        field = take_fields[rng.below(3)]
         tab.type(field, "{rng.between(1, 4)}")
         is_typed = true
       }

@@ -3,11 +3,10 @@
 import json
 import random { Rng }
 import test_tabs { BrowserTab, css }
-import ./close_up { open_prompt }
+import ./helpers/page { Scene, open_prompt, open_scene, show_levels }
 import ./library { Library, invent }
 import ./logbook { Logbook }
 import ./model { Listing }
-import ./other_libraries { Scene, open_scene }
 import ./prompts { ClipId, Join, Mix }
 import ./sound { Limits, Sound }
 
@@ -41,7 +40,7 @@ fn show(tab: BrowserTab, seed: Int, previewed: Size, is_leveled: Bool, edit rng:
   retakes = model.listing(:retake, library.prompts, today)
   var mix = copy retakes.stages[previewed]
   if is_leveled {
-    tab.click(css("[role=tab]", showing: "Level adjustments"))
+    show_levels(tab)
     tab.click("Preview these adjustments")
     mix = model.listing(:level, library.prompts, mix).stages.last() else panic("it has a start")
   }

@@ -1,34 +1,11 @@
 // The figures here are from the owner's cases.
-import test_tabs { BrowserTab, css, open_tab }
+import test_tabs { css, open_tab }
+import ./helpers/page {
+  enter, entries, forecast, headline, jarring_joins, listed_clips, open_takes, save_and_close,
+  take_fields,
+}
 
 with test_tabs
-
-pub fn figures(tab: BrowserTab) -> List<Text> { tab.texts(css(".figures strong")) }
-
-pub fn retake_list(tab: BrowserTab) -> List<Text> { tab.texts(css(".step .words")) }
-
-pub fn open_takes(tab: BrowserTab, words: Str) {
-  tab.type("Find a clip", words)
-  tab.press("enter")
-  tab.click("Takes and sign-off")
-}
-
-const fields: List<Text> = ["Loudness (dB)", "Pitch (semitones)", "Speed (wpm)"]
-
-pub fn entries(tab: BrowserTab) -> List<Text> { fields.map(field => tab.value(field)) }
-
-// Gives what the form then says.
-pub fn enter(tab: BrowserTab, loudness: Str, pitch: Str, speed: Str) -> Text {
-  for at, text in [loudness, pitch, speed] { tab.type(fields[at], text) }
-  forecast(tab)
-}
-
-fn forecast(tab: BrowserTab) -> Text { tab.texts(css(".outcome"))[0] }
-
-pub fn save_and_close(tab: BrowserTab) {
-  tab.click("Save take")
-  tab.click("Close")
-}
 
 test "a retake's form starts at its aim, whatever the preview, and saving it makes a new today" {
   previewed = each(0, 5)
@@ -43,11 +20,11 @@ test "a retake's form starts at its aim, whatever the preview, and saving it mak
   expect tab.is_visible("Take 2 is now in use.") and not tab.is_visible("Save take")
   tab.click("Close")
   expect not tab.is_visible("Back to today") and tab.is_visible("Prompts with “Show me the”")
-  expect figures(tab) == ["111", "174", "101,744", "135"]
-  expect retake_list(tab).size == 16 and retake_list(tab)[0] == "polar bear"
+  expect headline(tab) == ["111", "174", "101,744", "135"]
+  expect listed_clips(tab).size == 16 and listed_clips(tab)[0] == "polar bear"
 
   tab.reload()
-  expect figures(tab) == ["111", "174", "101,744", "135"]
+  expect headline(tab) == ["111", "174", "101,744", "135"]
 }
 
 test "a take that misses its aim stays on the list, with directions from that take" {
@@ -55,8 +32,8 @@ test "a take that misses its aim stays on the list, with directions from that ta
   tab.click("Log a take of “polar bear”")
   expect enter(tab, "+0.2", "+1.4", "+3") == "This take fixes 5 jarring joins, and opens 0."
   save_and_close(tab)
-  expect figures(tab)[0] == "129"
-  expect retake_list(tab).size == 17 and retake_list(tab)[13] == "polar bear"
+  expect jarring_joins(tab) == "129"
+  expect listed_clips(tab).size == 17 and listed_clips(tab)[13] == "polar bear"
   expect tab.texts(css(".direction"))[13]
     == "Match house voice: 0.2 dB quieter, 1.4 semitones lower, 3 wpm slower"
   expect tab.texts(css(".credit"))[13] == "3 joins fixed"
@@ -65,7 +42,7 @@ test "a take that misses its aim stays on the list, with directions from that ta
   expect tab.is_visible("Log take 3") and entries(tab) == ["0", "0", "0"]
   expect forecast(tab) == "This take fixes 3 jarring joins, and opens 0."
   save_and_close(tab)
-  expect figures(tab)[0] == "126" and retake_list(tab).size == 16
+  expect jarring_joins(tab) == "126" and listed_clips(tab).size == 16
 }
 
 test "a clip that isn't on the list starts at its take in use, and not as it's previewed" {
@@ -99,14 +76,15 @@ test "a value that doesn't fit its chart is refused beside its field, and the en
   for (wrong, text) in [
     (0, "8.1"), (0, "1.25"), (0, "loud"), (0, ""), (1, "−4.1"), (2, "2.5"), (2, "51"),
   ] {
-    tab.type(fields[wrong], text)
+    tab.type(take_fields[wrong], text)
     tab.click("Save take")
     expect tab.texts(css(".refusal")).join("") == sentences[wrong]
     expect tab.texts(css(".field-{Measure.all[wrong].name} .refusal")) == [sentences[wrong]]
-    expect tab.is_focused(fields[wrong]) and tab.attribute(fields[wrong], "aria-invalid") == "true"
+    expect tab.is_focused(take_fields[wrong])
+      and tab.attribute(take_fields[wrong], "aria-invalid") == "true"
     expect forecast(tab) == "Correct the measurements to see what this take would fix."
     expect tab.is_visible("Log take 2")
-    tab.type(fields[wrong], "0")
+    tab.type(take_fields[wrong], "0")
   }
 
   _ = enter(tab, "−8", "+4.0", "-50")

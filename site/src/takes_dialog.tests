@@ -1,26 +1,11 @@
 // The figures here are from the owner's cases.
 import test_tabs { BrowserTab, css, open_tab }
-import ./other_libraries { Scene, open_scene }
-import ./take_form { enter, entries, figures, open_takes, retake_list, save_and_close }
+import ./helpers/page {
+  Scene, enter, entries, headline, jarring_joins, listed_clips, log_take, open_scene, open_takes,
+  press_for, record_as_aimed, save_and_close, take_rows,
+}
 
 with test_tabs
-
-pub fn log_take(tab: BrowserTab, words: Str, loudness: Str, pitch: Str, speed: Str) {
-  open_takes(tab, words)
-  _ = enter(tab, loudness, pitch, speed)
-  save_and_close(tab)
-}
-
-// Presses one of the dialog's buttons, and closes it again.
-pub fn press_for(tab: BrowserTab, words: Str, button: Str) {
-  open_takes(tab, words)
-  tab.click(button)
-  tab.click("Close")
-}
-
-pub fn take_rows(tab: BrowserTab) -> List<Text> {
-  tab.texts(css(".take-table td")).chunks(5).map(row => row.join(" ").trim())
-}
 
 fn deletable(tab: BrowserTab) -> List<Int> {
   [1, 2, 3, 4].filter(number => tab.is_visible("Delete take {number}"))
@@ -45,11 +30,13 @@ test "only a take that's neither in use nor the original can be deleted" {
 
 test "a bad take puts a good clip on the list, and take 1 puts everything back" {
   tab = open_tab("/")
-  (first_figures, first_list) = (figures(tab), tab.texts(css(".step")))
+  (first_figures, first_list) = (headline(tab), tab.texts(css(".step")))
   open_takes(tab, "lion")
   expect enter(tab, "0", "−3.0", "0") == "This take fixes 0 jarring joins, and opens 9."
   save_and_close(tab)
-  expect figures(tab)[0] == "143" and retake_list(tab).size == 18 and retake_list(tab)[1] == "lion"
+  expect jarring_joins(tab) == "143"
+    and listed_clips(tab).size == 18
+    and listed_clips(tab)[1] == "lion"
   expect tab.texts(css(".credit b"))[1] == "10"
 
   tab.type("Retakes to preview", "3")
@@ -58,7 +45,7 @@ test "a bad take puts a good clip on the list, and take 1 puts everything back" 
   expect take_rows(tab)[1] == "2 0 −3.0 0 Use" and not tab.is_visible("Back to today")
   expect take_rows(tab)[0] == "1 {entries(tab).join(" ")} In use"
   tab.click("Close")
-  expect figures(tab) == first_figures and tab.texts(css(".step")) == first_list
+  expect headline(tab) == first_figures and tab.texts(css(".step")) == first_list
 }
 
 test "a signed-off clip leaves the list, and comes back when that's withdrawn" {
@@ -66,13 +53,13 @@ test "a signed-off clip leaves the list, and comes back when that's withdrawn" {
   first_list = tab.texts(css(".step"))
   tab.type("Retakes to preview", "3")
   press_for(tab, "snowflakes", "Sign off")
-  expect figures(tab)[0] == "134" and retake_list(tab).size == 14
-  expect not retake_list(tab).any(words => words is "snowflakes" | "seven" | "eight")
+  expect jarring_joins(tab) == "134" and listed_clips(tab).size == 14
+  expect not listed_clips(tab).any(words => words is "snowflakes" | "seven" | "eight")
   expect tab.is_visible("23 joins left over")
 
   tab.type("Retakes to preview", "3")
   press_for(tab, "snowflakes", "Withdraw sign-off")
-  expect figures(tab)[0] == "134" and tab.texts(css(".step")) == first_list
+  expect jarring_joins(tab) == "134" and tab.texts(css(".step")) == first_list
 }
 
 test "while a clip is signed off, its takes can't be added to, switched or deleted" {
@@ -110,17 +97,12 @@ test "a clip's dots stay in its row, and show a later take and a sign-off" {
 test "logging 15 of library 56's retakes as aimed, and signing them off, leaves the other 11" {
   set_time_limit(240s)
   tab = open_scene(Scene { seed: 56 })
-  (clips, rows) = (retake_list(tab), tab.texts(css(".step .about, .step .credit")))
+  (clips, rows) = (listed_clips(tab), tab.texts(css(".step .about, .step .credit")))
   expect clips.size == 26
-  for words in clips[..15] {
-    tab.click("Log a take of “{words}”")
-    tab.click("Save take")
-    tab.click("Sign off")
-    tab.click("Close")
-  }
+  for words in clips[..15] { record_as_aimed(tab, words) }
 
   expect tab.texts(css(".step .about, .step .credit")) == rows[2 * 15..]
-  expect retake_list(tab)[0] == "I can see"
+  expect listed_clips(tab)[0] == "I can see"
   expect tab.texts(css(".credit"))[0] == "6 joins fixed opens 3"
   expect tab.count(css(".leftovers")) == 0
 }
@@ -130,7 +112,7 @@ test "the keyboard can log, switch, delete and sign off, and never loses its pla
   tab.press_in("Log a take of “Show me the”", "enter")
   expect tab.is_focused("Loudness (dB)")
   tab.press("enter")
-  expect figures(tab)[0] == "111" and tab.is_focused("Log another take")
+  expect jarring_joins(tab) == "111" and tab.is_focused("Log another take")
   tab.press("enter")
   expect take_rows(tab).size == 2 and tab.is_focused("Loudness (dB)")
 
