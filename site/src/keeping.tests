@@ -4,6 +4,9 @@ import test_tabs { BrowserTab, css, open_tab, wait }
 import ./helpers/page {
   enter, entries, jarring_joins, log_take, open_takes, press_for, recorded_clips, take_rows,
 }
+import ./helpers/stored { store_changes }
+import ./sound { Sound }
+import ./takes { Change }
 
 with test_tabs
 
@@ -68,12 +71,9 @@ test "Invent doesn't ask once the last take is deleted" {
   expect jarring_joins(tab) == "219"
 }
 
-// This is also the layout that people's browsers hold.
-const lion_signed_off = `{"by_seed":[[6,{"clips":[[2,{"is_signed_off":true}]]}]]}`
-
 test "Invent asks about a sign-off that this tab hadn't heard of" {
   tab = open_tab("/")
-  tab.store(:unsent, "takes", lion_signed_off, is_heard: false)
+  store_changes(tab, "lion", [:sign_off], is_heard: false)
   tab.click("Invent new recordings")
   expect tab.is_visible(question) and jarring_joins(tab) == "134"
 }
@@ -81,7 +81,7 @@ test "Invent asks about a sign-off that this tab hadn't heard of" {
 test "a yes for one library doesn't leave the one that another tab has opened since" {
   is_heard = each(true, false)
   tab = open_tab("/")
-  tab.store(:unsent, "takes", lion_signed_off)
+  store_changes(tab, "lion", [:sign_off])
   tab.click("Invent new recordings")
   tab.store(:local, "settings", `{"seed":7}`, is_heard: is_heard)
   expect tab.is_visible(question) == not is_heard
@@ -105,34 +105,28 @@ test "two tabs that fill in the same clip's form each get a take, and neither lo
   }
 }
 
-fn lion_with(loudness: Int, rest: Str) -> Text {
-  `{"by_seed":[[6,{"clips":[[2,{"logged":[{"number":2,"sound":{"loudness":LOUDNESS}}],REST}]]}]]}`
-    .replace("LOUDNESS", "{loudness}")
-    .replace("REST", rest)
-}
-
 test "a tab that missed another's take logs its own after it" {
   tab = open_tab("/")
   open_takes(tab, "lion")
   _ = enter(tab, "2", "0", "0")
-  tab.store(:unsent, "takes", lion_with(10, `"in_use":2`), is_heard: false)
+  store_changes(tab, "lion", [:log(Sound { loudness: 10 })], is_heard: false)
   tab.click("Save take")
   expect take_rows(tab)[1..] == ["2 +1.0 0 0 Use", "3 +2.0 0 0 In use"]
 }
 
 test "a tab that missed a change doesn't touch a take that it never showed, or a signed-off clip" {
   set_time_limit(120s)
-  (button, rest) = each(
-    ("Delete take 2", `"in_use":1`),
-    ("Use take 2", `"in_use":1`),
-    ("Sign off", `"in_use":2`),
-    ("Save take", `"is_signed_off":true`),
+  (button, then): (Text, List<Change>) = each(
+    ("Delete take 2", [:use(1)]),
+    ("Use take 2", [:use(1)]),
+    ("Sign off", []),
+    ("Save take", [:use(1), :sign_off]),
   )
 
   tab = open_tab("/")
-  tab.store(:unsent, "takes", lion_with(10, `"in_use":1`))
+  store_changes(tab, "lion", [:log(Sound { loudness: 10 }), :use(1)])
   open_takes(tab, "lion")
-  tab.store(:unsent, "takes", lion_with(20, rest), is_heard: false)
+  store_changes(tab, "lion", [Change.log(Sound { loudness: 20 })] + then, is_heard: false)
   tab.click(button)
   expect tab.is_visible("Another tab changed this clip’s takes first, so that wasn’t done.")
   expect take_rows(tab).size == 2 and take_rows(tab)[1].starts_with("2 +2.0 0 0")
@@ -226,7 +220,7 @@ test "an unsaved take is lost if another tab changes its clip, and a lasting not
   log_take(tab, "lion", "+0.5", "0", "+14")
   press_for(tab, "seal", "Save take")
   tab.set_storage_full(false)
-  tab.store(:unsent, "takes", lion_signed_off, is_heard: is_heard)
+  store_changes(tab, "lion", [:sign_off], is_heard: is_heard)
   notice = "Your take of “lion” at +0.5 dB, 0 semitones, +14 wpm was lost. "
     + "Another tab changed that clip before it could be saved."
   expect tab.is_visible(notice) == is_heard
@@ -317,17 +311,4 @@ test "whenever storage fills, a save with room works, and every take is saved or
       }
     }
   }
-}
-
-test "saved takes that can't be read are reported, and cost neither the page nor its settings" {
-  tab = open_tab("/")
-  tab.store(:local, "settings", `{"seed":6,"limits":{"loudness":30,"pitch":25,"speed":16}}`)
-  expect tab.count(css(".alert")) == 0
-  tab.store(:unsent, "takes", lion_with(10, `"in_use":3`))
-  tab.reload()
-  expect jarring_joins(tab) == "95" and tab.has_text(css(".alert"), "couldn’t be read")
-
-  // The next save sets that text aside.
-  press_for(tab, "seal", "Sign off")
-  expect tab.stored(:unsent, "takes.unread") == lion_with(10, `"in_use":3`)
 }

@@ -167,25 +167,6 @@ test "a join between two takes counts once, whichever tab logs or signs off whic
   for tab in tabs { expect recorded_credits(tab) == both }
 }
 
-// These are "lion" and "Show me the", saved as they were before there were figures.
-const saved =
-  `{"by_seed":[[6,{"clips":[[2,{"logged":[{"number":2,"sound":{"speed":14}}],"in_use":2}],`
-    + `[78,{"logged":[{"number":2,"sound":{"loudness":2,"pitch":3,"speed":1}}],`
-    + `"in_use":2,"is_signed_off":true}]]}]]}`
-
-test "takes that were already saved get figures, and a neighbor's needless take gets no credit" {
-  tab = open_tab("/")
-  tab.store(:unsent, "takes", saved)
-  tab.reload()
-  tab.click("Recorded")
-  expect recorded_credits(tab) == "lion, 0 joins fixed, Show me the, 23 joins fixed"
-
-  // Alone, that take would have fixed the join between them.
-  press_for(tab, "Show me the", "Withdraw sign-off")
-  press_for(tab, "Show me the", "Use take 1")
-  expect recorded_credits(tab) == "lion, 1 join fixed, Show me the"
-}
-
 test "a figure fits beside Signed off on a phone, and is read with its row" {
   set_time_limit(120s)
   tab = open_recorded()

@@ -3,6 +3,8 @@
 import random
 import test_tabs { BrowserTab, css, open_tab, wait }
 import ./helpers/page { enter, entries, open_takes, take_fields }
+import ./helpers/stored { store_changes }
+import ./sound { Sound }
 
 with test_tabs
 
@@ -39,8 +41,7 @@ test "a yes signs off the take that it named, and no other" {
   tab.double_click("Sign off")
   expect is_asking(tab) and not is_signed_off(tab)
 
-  take_2 = `{"by_seed":[[6,{"clips":[[2,{"logged":[{"number":2,"sound":{}}],"in_use":2}]]}]]}`
-  tab.store(:unsent, "takes", take_2, is_heard: is_heard)
+  store_changes(tab, "lion", [:log(Sound {})], is_heard: is_heard)
   expect is_asking(tab) == not is_heard
   if not is_heard { tab.click("Sign off take 1") }
   expect not is_signed_off(tab) and entries(tab) == ["1", "0", "0"]

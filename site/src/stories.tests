@@ -1,9 +1,9 @@
 // Reads what the dots and the close-ups say for drawn takes and previews, and compares it with the
 // plain model.
-import json
 import random { Rng }
 import test_tabs { BrowserTab, css }
 import ./helpers/page { Scene, open_prompt, open_scene, show_levels }
+import ./helpers/stored { store_logbook }
 import ./library { Library, invent }
 import ./logbook { Logbook }
 import ./model { Listing }
@@ -35,7 +35,7 @@ fn show(tab: BrowserTab, seed: Int, previewed: Size, is_leveled: Bool, edit rng:
     retaken.push(clip)
   }
 
-  tab.store(:unsent, "takes", "\{\"by_seed\":[[{seed},{json.encode(logbook)}]]}")
+  store_logbook(tab, seed, logbook)
   tab.type("Retakes to preview", "{previewed}")
   retakes = model.listing(:retake, library.prompts, today)
   var mix = copy retakes.stages[previewed]
