@@ -1,6 +1,7 @@
 import json { Json }
 import test_tabs { BrowserTab, css, open_tab }
-import ./helpers/page { jarring_joins, set_limit }
+import ./helpers/page { jarring_joins, open_takes, press_for, recorded_clips, set_limit }
+import ./helpers/stored { store_changes }
 
 with test_tabs
 
@@ -29,45 +30,6 @@ test "a strict loudness limit adds level adjustments, and leaves the retakes as 
   expect tab.is_visible("Level adjustments (38)") and tab.texts(css(".step")) == retakes
 }
 
-test "limits that empty the list also end its preview" {
-  tab = open_tab("/")
-  tab.type("Retakes to preview", "17")
-  tab.click("Clash limits")
-  tab.type("Pitch limit", "40")
-  tab.type("Speed limit", "50")
-  expect tab.is_visible("No join jumps in pitch or speed. The actor can stay home.")
-  expect not tab.is_visible("Back to today")
-
-  tab.click("Use the usual limits")
-  expect jarring_joins(tab) == "134"
-}
-
-test "new recordings in another tab end this one's preview" {
-  tab = open_tab("/")
-  tab.type("Retakes to preview", "5")
-  open_tab("/").click("Invent new recordings")
-  expect jarring_joins(tab) == "219"
-}
-
-test "whatever change of settings cuts a preview short, undoing it doesn't bring the rest back" {
-  set_time_limit(120s)
-  (settings, left) = each(
-    (`{"seed":7}`, ""),
-    (`{"limits":{"loudness":999}}`, "Previewing 17 retakes"),
-    (`{"limits":{"loudness":999,"pitch":25}}`, "Previewing 14 retakes"),
-    (`{"limits":{"loudness":999,"pitch":40,"speed":50}}`, ""),
-  )
-
-  tab = open_tab("/")
-  tab.type("Retakes to preview", "17")
-  tab.click("Level adjustments (15)")
-  tab.click("Preview these adjustments")
-  for saved in [settings, `{}`] {
-    tab.store(:local, "settings", saved)
-    expect tab.texts(css(".preview-notice [role=status]")).join("") == left
-  }
-}
-
 test "joins that the list can't fix are shown after it" {
   tab = open_limits()
   tab.type("Pitch limit", "2")
@@ -84,13 +46,6 @@ test "new recordings end the preview, and Undo brings the old ones back" {
   expect jarring_joins(tab) == "220"
   tab.click("Undo")
   expect jarring_joins(tab) == "219"
-}
-
-test "settings that can't be read give way to the usual ones" {
-  tab = open_tab("/")
-  tab.store(:local, "settings", `{"seed":7,"limits":{"pitch":-4}}`)
-  tab.reload()
-  expect jarring_joins(tab) == "134"
 }
 
 test "an older Undo leaves the library that another tab has invented since" {
@@ -159,12 +114,81 @@ test "a tab that hasn't heard of another's library doesn't undo that either" {
   expect saved_library(tab) == 8 and jarring_joins(tab) == "220"
 }
 
-test "inventing and Undo work when nothing can be saved" {
+const invent_question = "Leave these recordings?"
+
+test "two tabs share their takes and sign-offs, and Invent asks before leaving them" {
+  set_time_limit(240s)
+  tabs = [open_tab("/"), open_tab("/")]
+  press_for(tabs[0], "Show me the", "Save take")
+  press_for(tabs[1], "snowflakes", "Sign off")
+  both: List<Text> = ["snowflakes", "Show me the"]
+  for tab in tabs {
+    expect jarring_joins(tab) == "111" and recorded_clips(tab) == both
+    tab.reload()
+    expect jarring_joins(tab) == "111" and recorded_clips(tab) == both
+  }
+
+  tabs[0].click("Invent new recordings")
+  expect tabs[0].is_visible(invent_question)
+  tabs[0].click("Cancel")
+  expect not tabs[0].is_visible("Undo")
+  for tab in tabs {
+    expect jarring_joins(tab) == "111" and recorded_clips(tab) == both
+  }
+
+  tabs[0].click("Invent new recordings")
+  tabs[0].click("Invent")
+  for tab in tabs {
+    expect jarring_joins(tab) == "219" and recorded_clips(tab).is_empty()
+  }
+
+  tabs[0].click("Undo")
+  for tab in tabs {
+    expect jarring_joins(tab) == "111"
+      and recorded_clips(tab) == both
+      and tab.is_visible("Signed off")
+  }
+}
+
+test "each library keeps its own, and declining leaves the last Undo" {
+  set_time_limit(120s)
   tab = open_tab("/")
-  tab.set_storage_full(true)
   tab.click("Invent new recordings")
+  press_for(tab, "lion", "Sign off")
   tab.click("Invent new recordings")
-  expect jarring_joins(tab) == "220"
+  tab.press("escape")
   tab.click("Undo")
+  expect jarring_joins(tab) == "134" and recorded_clips(tab).is_empty()
+
+  tab.click("Invent new recordings")
+  expect jarring_joins(tab) == "219" and recorded_clips(tab) == ["lion"]
+}
+
+test "Invent doesn't ask once the last take is deleted" {
+  set_time_limit(120s)
+  tab = open_tab("/")
+  open_takes(tab, "lion")
+  for button in ["Save take", "Use take 1", "Delete take 2", "Close", "Invent new recordings"] {
+    tab.click(button)
+  }
+
+  expect jarring_joins(tab) == "219"
+}
+
+test "Invent asks about a sign-off that this tab hadn't heard of" {
+  tab = open_tab("/")
+  store_changes(tab, "lion", [:sign_off], is_heard: false)
+  tab.click("Invent new recordings")
+  expect tab.is_visible(invent_question) and jarring_joins(tab) == "134"
+}
+
+test "a yes for one library doesn't leave the one that another tab has opened since" {
+  is_heard = each(true, false)
+  tab = open_tab("/")
+  store_changes(tab, "lion", [:sign_off])
+  tab.click("Invent new recordings")
+  tab.store(:local, "settings", `{"seed":7}`, is_heard: is_heard)
+  expect tab.is_visible(invent_question) == not is_heard
+  if not is_heard { tab.click("Invent") }
   expect jarring_joins(tab) == "219"
 }

@@ -1,5 +1,5 @@
 import test_tabs { css, open_tab }
-import ./helpers/page { headline, log_take, press_for, show_levels }
+import ./helpers/page { headline, jarring_joins, log_take, press_for, show_levels }
 
 with test_tabs
 
@@ -65,4 +65,57 @@ test "a previewed sound's reading says so, and doesn't name the take that it sta
   expect tab.texts(css(".readings"))
     == ["“polar bear” +5.0 dB, 0 semitones, 0 wpm, signed off on take 2"]
   expect tab.attribute(dot, "data-tip") == "“polar bear” +5.0 dB, signed off on take 2"
+}
+
+test "limits that empty the list also end its preview" {
+  tab = open_tab("/")
+  tab.type("Retakes to preview", "17")
+  tab.click("Clash limits")
+  tab.type("Pitch limit", "40")
+  tab.type("Speed limit", "50")
+  expect tab.is_visible("No join jumps in pitch or speed. The actor can stay home.")
+  expect not tab.is_visible("Back to today")
+
+  tab.click("Use the usual limits")
+  expect jarring_joins(tab) == "134"
+}
+
+test "new recordings in another tab end this one's preview" {
+  tab = open_tab("/")
+  tab.type("Retakes to preview", "5")
+  open_tab("/").click("Invent new recordings")
+  expect jarring_joins(tab) == "219"
+}
+
+test "whatever change of settings cuts a preview short, undoing it doesn't bring the rest back" {
+  set_time_limit(120s)
+  (settings, left) = each(
+    (`{"seed":7}`, ""),
+    (`{"limits":{"loudness":999}}`, "Previewing 17 retakes"),
+    (`{"limits":{"loudness":999,"pitch":25}}`, "Previewing 14 retakes"),
+    (`{"limits":{"loudness":999,"pitch":40,"speed":50}}`, ""),
+  )
+
+  tab = open_tab("/")
+  tab.type("Retakes to preview", "17")
+  tab.click("Level adjustments (15)")
+  tab.click("Preview these adjustments")
+  for saved in [settings, `{}`] {
+    tab.store(:local, "settings", saved)
+    expect tab.texts(css(".preview-notice [role=status]")).join("") == left
+  }
+}
+
+test "another tab's take ends this one's preview, and takes outlast a change of limits" {
+  set_time_limit(120s)
+  (first, second) = (open_tab("/"), open_tab("/"))
+  first.type("Retakes to preview", "5")
+  press_for(second, "Show me the", "Save take")
+  expect jarring_joins(first) == "111" and not first.is_visible("Back to today")
+
+  first.click("Clash limits")
+  first.type("Pitch limit", "25")
+  first.click("Use the usual limits")
+  second.reload()
+  expect jarring_joins(second) == "111"
 }

@@ -2,7 +2,7 @@
 import test_tabs { BrowserTab, css, open_tab }
 import ./helpers/page {
   Scene, enter, entries, headline, jarring_joins, listed_clips, log_take, open_scene, open_takes,
-  press_for, record_as_aimed, save_and_close, take_rows,
+  press_for, record_as_aimed, recorded_clips, save_and_close, take_rows,
 }
 
 with test_tabs
@@ -143,4 +143,15 @@ test "the dialog and its table fit on a phone, and so does the page behind" {
   for part in ["html", ".takes-dialog", ".take-table > *"] {
     expect not tab.overflows_horizontally(css(part))
   }
+}
+
+test "a form closes when its library does, and stays closed when that comes back" {
+  set_time_limit(120s)
+  (first, second) = (open_tab("/"), open_tab("/"))
+  open_takes(first, "lion")
+  second.click("Invent new recordings")
+  expect not first.is_visible("Save take")
+  expect first.is_visible("The recordings have changed, so the takes of the old ones were closed.")
+  second.click("Undo")
+  expect not first.is_visible("Save take") and recorded_clips(first).is_empty()
 }

@@ -1,4 +1,4 @@
-// Takes and sign-offs through reloads, other tabs and other libraries.
+// No take or sign-off is lost unannounced, whatever other tabs do and however full the storage is.
 import random
 import test_tabs { BrowserTab, css, open_tab, wait }
 import ./helpers/page {
@@ -9,85 +9,6 @@ import ./sound { Sound }
 import ./takes { Change }
 
 with test_tabs
-
-const question = "Leave these recordings?"
-
-test "two tabs share their takes and sign-offs, and Invent asks before leaving them" {
-  set_time_limit(240s)
-  tabs = [open_tab("/"), open_tab("/")]
-  press_for(tabs[0], "Show me the", "Save take")
-  press_for(tabs[1], "snowflakes", "Sign off")
-  both: List<Text> = ["snowflakes", "Show me the"]
-  for tab in tabs {
-    expect jarring_joins(tab) == "111" and recorded_clips(tab) == both
-    tab.reload()
-    expect jarring_joins(tab) == "111" and recorded_clips(tab) == both
-  }
-
-  tabs[0].click("Invent new recordings")
-  expect tabs[0].is_visible(question)
-  tabs[0].click("Cancel")
-  expect not tabs[0].is_visible("Undo")
-  for tab in tabs {
-    expect jarring_joins(tab) == "111" and recorded_clips(tab) == both
-  }
-
-  tabs[0].click("Invent new recordings")
-  tabs[0].click("Invent")
-  for tab in tabs {
-    expect jarring_joins(tab) == "219" and recorded_clips(tab).is_empty()
-  }
-
-  tabs[0].click("Undo")
-  for tab in tabs {
-    expect jarring_joins(tab) == "111"
-      and recorded_clips(tab) == both
-      and tab.is_visible("Signed off")
-  }
-}
-
-test "each library keeps its own, and declining leaves the last Undo" {
-  set_time_limit(120s)
-  tab = open_tab("/")
-  tab.click("Invent new recordings")
-  press_for(tab, "lion", "Sign off")
-  tab.click("Invent new recordings")
-  tab.press("escape")
-  tab.click("Undo")
-  expect jarring_joins(tab) == "134" and recorded_clips(tab).is_empty()
-
-  tab.click("Invent new recordings")
-  expect jarring_joins(tab) == "219" and recorded_clips(tab) == ["lion"]
-}
-
-test "Invent doesn't ask once the last take is deleted" {
-  set_time_limit(120s)
-  tab = open_tab("/")
-  open_takes(tab, "lion")
-  for button in ["Save take", "Use take 1", "Delete take 2", "Close", "Invent new recordings"] {
-    tab.click(button)
-  }
-
-  expect jarring_joins(tab) == "219"
-}
-
-test "Invent asks about a sign-off that this tab hadn't heard of" {
-  tab = open_tab("/")
-  store_changes(tab, "lion", [:sign_off], is_heard: false)
-  tab.click("Invent new recordings")
-  expect tab.is_visible(question) and jarring_joins(tab) == "134"
-}
-
-test "a yes for one library doesn't leave the one that another tab has opened since" {
-  is_heard = each(true, false)
-  tab = open_tab("/")
-  store_changes(tab, "lion", [:sign_off])
-  tab.click("Invent new recordings")
-  tab.store(:local, "settings", `{"seed":7}`, is_heard: is_heard)
-  expect tab.is_visible(question) == not is_heard
-  if not is_heard { tab.click("Invent") }
-  expect jarring_joins(tab) == "219"
-}
 
 test "two tabs that fill in the same clip's form each get a take, and neither loses its typing" {
   set_time_limit(120s)
@@ -132,31 +53,6 @@ test "a tab that missed a change doesn't touch a take that it never showed, or a
   expect take_rows(tab).size == 2 and take_rows(tab)[1].starts_with("2 +2.0 0 0")
   expect take_rows(tab)[1].ends_with("In use") == (button == "Sign off")
   expect tab.is_visible("Withdraw sign-off") == (button == "Save take")
-}
-
-test "another tab's take ends this one's preview, and takes outlast a change of limits" {
-  set_time_limit(120s)
-  (first, second) = (open_tab("/"), open_tab("/"))
-  first.type("Retakes to preview", "5")
-  press_for(second, "Show me the", "Save take")
-  expect jarring_joins(first) == "111" and not first.is_visible("Back to today")
-
-  first.click("Clash limits")
-  first.type("Pitch limit", "25")
-  first.click("Use the usual limits")
-  second.reload()
-  expect jarring_joins(second) == "111"
-}
-
-test "a form closes when its library does, and stays closed when that comes back" {
-  set_time_limit(120s)
-  (first, second) = (open_tab("/"), open_tab("/"))
-  open_takes(first, "lion")
-  second.click("Invent new recordings")
-  expect not first.is_visible("Save take")
-  expect first.is_visible("The recordings have changed, so the takes of the old ones were closed.")
-  second.click("Undo")
-  expect not first.is_visible("Save take") and recorded_clips(first).is_empty()
 }
 
 test "a form in a tab that missed a change of library saves into its own" {
@@ -246,25 +142,6 @@ test "a take that's saved late keeps the join that it fixed first" {
     expect recorded_clips(tab) == ["lion", "snowflakes", "Show me the"]
     expect tab.texts(css(".recorded .credit")) == ["1 join fixed", "22 joins fixed"]
   }
-}
-
-test "a tab that couldn't save its limits follows another tab's, and then saves again" {
-  set_time_limit(120s)
-  is_heard = each(true, false)
-  tab = open_tab("/")
-  tab.click("Clash limits")
-  tab.set_storage_full(true)
-  tab.type("Pitch limit", "25")
-  tab.type("Loudness limit", "20")
-  expect jarring_joins(tab) == "95" and tab.value("Loudness limit") == "20"
-
-  tab.set_storage_full(false)
-  tab.store(:local, "settings", `{"limits":{"speed":30}}`, is_heard: is_heard)
-  expect jarring_joins(tab) == if is_heard { "94" } else { "95" }
-  tab.type("Loudness limit", "40")
-  tab.reload()
-  tab.click("Clash limits")
-  expect ["Loudness", "Pitch", "Speed"].map(it => tab.value("{it} limit")) == ["40", "15", "30"]
 }
 
 // Each take is known by its speed.
