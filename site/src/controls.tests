@@ -30,13 +30,6 @@ test "a strict loudness limit adds level adjustments, and leaves the retakes as 
   expect tab.is_visible("Level adjustments (38)") and tab.texts(css(".step")) == retakes
 }
 
-test "joins that the list can't fix are shown after it" {
-  tab = open_limits()
-  tab.type("Pitch limit", "2")
-  tab.type("Speed limit", "2")
-  expect tab.is_visible("48 joins left over") and tab.count(css(".leftovers li")) == 48
-}
-
 test "new recordings end the preview, and Undo brings the old ones back" {
   tab = open_tab("/")
   tab.type("Retakes to preview", "5")

@@ -1,10 +1,33 @@
-import test_tabs { open_tab }
+import test_tabs { css, open_tab }
 import ./helpers/page { Scene, jarring_joins, log_take, open_scene, press_for, show_levels }
-import ./helpers/sheets { cells_under, download, offers }
+import ./helpers/sheets { cells_under, download, download_lines, download_rows, offers }
 
 with test_tabs
 
 fn ranks(count: Size) -> List<Text> { List.filled_by(count, turn => "{turn + 1}") }
+
+test "each list downloads as a spreadsheet" {
+  tab = open_tab("/")
+  retakes = download_lines(tab, "Download 17 retakes")
+  tab.click("Level adjustments (16)")
+  levels = download_lines(tab, "Download for no retakes")
+  expect tab.downloads().map(file => file.name) == ["retake-list.csv", "level-list.csv"]
+
+  expect retakes.size == 18
+  expect retakes[2]
+    == "2|polar bear|Snow|1.5 dB quieter|2.2 semitones lower|10 wpm slower|9|0|Where is the polar bear|1"
+  expect levels[1].starts_with("1|Can you spot the|Ocean|4.8 dB louder|same pitch|same speed|16|5|")
+}
+
+test "the level list says which retakes it's for, and so does its sheet" {
+  tab = open_tab("/")
+  tab.click("Level adjustments (16)")
+  rows = download_rows(tab, "Download for no retakes")
+  expect rows[0][9..] == ["Retakes made first", "Take"] and rows[1][9..] == ["0", "1"]
+  expect tab.texts(css(".preview small")) == [
+    "They’re for the clips as they sound today. Retakes change them, so first preview those that you’ll record.",
+  ]
+}
 
 test "with no preview, the sheets are for all the retakes, and a second level sheet is for none" {
   tab = open_tab("/")

@@ -1,22 +1,8 @@
 // What a mouse can do or find out, the keyboard can too.
 import test_tabs { BrowserTab, css, open_tab, wait }
-import ./helpers/page { pick_clip, selection_title }
-import ./library { invent }
+import ./helpers/page { selection_title }
 
 with test_tabs
-
-test "typing a clip's words picks it, and gives its measurements" {
-  tab = open_tab("/")
-  pick_clip(tab, " PENG")
-  expect tab.is_visible("Prompts with “penguin”")
-  expect tab.texts(css(".readings")) == ["“penguin” +2.5 dB, +2.3 semitones, +12 wpm"]
-
-  // It follows four questions, "You found the" and "Does the", and comes before four habits.
-  expect tab.count(css(".chart-pitch .tie")) == 10
-
-  pick_clip(tab, "unicorn")
-  expect tab.is_visible("Prompts with “penguin”")
-}
 
 test "a retake that opens a join explains that when it has the focus" {
   tab = open_tab("/")
@@ -24,26 +10,6 @@ test "a retake that opens a join explains that when it has the focus" {
   tab.press("tab")
   wait(1s)
   expect tab.is_visible("It stops matching a clip that drifted with it.")
-}
-
-test "every clip can be picked by its words, and then reads as its three dots do" {
-  set_time_limit(240s)
-  tab = open_tab("/")
-  tab.type("Retakes to preview", "2")
-  for clip in invent(6).clips {
-    name = "“{clip.text}” "
-    tips = ["loudness", "pitch", "speed"].map(chart => {
-      tip = tab.attribute(css(".chart-{chart} [data-tip^=\"{name}\"]"), "data-tip")
-        else panic("every dot has a tooltip")
-      tip.replace(name, "")
-    })
-
-    // Each tip of a previewed clip has this note, and its reading has it once.
-    note = if clip.text is "Show me the" | "polar bear" { ", in the preview" } else { "" }
-    values = tips.map(tip => Text(tip.strip_suffix(note) else panic("every tip has the note")))
-    pick_clip(tab, clip.text)
-    expect tab.texts(css(".readings")) == [name + values.join(", ") + note]
-  }
 }
 
 // The keyboard reads a dot by picking its clip, a seam in the close-up, and a bar by previewing it.

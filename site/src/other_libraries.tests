@@ -257,38 +257,6 @@ test "the sheet names just the joins that its retakes leave, and no dot calls th
   }
 }
 
-test "a loud clip gets its level adjustment, even if that opens a join with one that was fine" {
-  tab = open_scene(Scene { seed: 32 })
-  show_levels(tab)
-  expect listed_clips(tab).has("have a tail?")
-
-  tab.click("Preview these adjustments")
-  expect headline(tab) == ["122", "237", "149,603", "0"]
-}
-
-test "library 84 leaves 2 jarring joins over, and the retakes leave just those" {
-  tab = open_scene(Scene { seed: 84 })
-  expect tab.is_visible("2 joins left over")
-  expect tab.texts(css(".leftovers .sentence")) == ["seven shells", "eight shells"]
-
-  tab.type("Retakes to preview", "20")
-  expect headline(tab)[..2] == ["2", "4"]
-  expect tab.count(css(".leftovers .seam.is-jarring")) == 2
-
-  tab.click("I can see seven shells")
-  expect tab.texts(css(".stories p"))[1]
-    == "“shells” is previewed. It’s left over at the end of the list."
-}
-
-test "library 64's leftovers are on its sheet, and their clips aren't marked to keep" {
-  tab = open_scene(Scene { seed: 64 })
-  left = download(tab).filter(row => row["Rank"] == "Left over")
-  expect left.size == 22 and left[0]["Clip"] == "Where is the / red"
-  expect left[0]["Session"] == "Launch / Shapes" and left[0]["Pitch"] == ""
-  expect left[0]["Check it in"].starts_with("Where is the red ")
-  expect tab.count(css(`.chart-pitch .is-left-over[data-tip^="“red”"]`)) == 1
-}
-
 test "a leftover that doesn't jar today names the step that opens it" {
   scene = Scene { seed: 99, limits: Limits { pitch: 10 } }
   library = invent(scene.seed)

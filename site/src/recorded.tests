@@ -1,8 +1,8 @@
-// What Recorded says that each take has fixed. The first six tests are the owner's cases.
+// Recorded's rows, its count of progress, and what it says that each take has fixed.
 import test_tabs { BrowserTab, css, open_tab }
 import ./helpers/page {
-  click_session, listed_clips, log_take, press_for, progress, record_as_aimed, recorded_credits,
-  set_limit,
+  click_session, jarring_joins, listed_clips, log_take, press_for, progress, record_as_aimed,
+  recorded_credits, set_limit,
 }
 
 with test_tabs
@@ -11,6 +11,54 @@ fn open_recorded() -> BrowserTab {
   tab = open_tab("/")
   tab.click("Recorded")
   tab
+}
+
+test "Recorded says how to begin, and then lists each clip with a take or a sign-off" {
+  set_time_limit(120s)
+  tab = open_tab("/")
+  tab.click("Recorded")
+  expect tab.is_visible(css(".how-to-begin")) and tab.count(css(".recorded")) == 0
+
+  press_for(tab, "Show me the", "Save take")
+  press_for(tab, "snowflakes", "Sign off")
+  expect not tab.is_visible(css(".how-to-begin"))
+  expect tab.texts(css(".recorded")) == [
+    "snowflakes Take 1: +3.3 dB, +1.9 semitones, +13 wpm Signed off",
+    "Show me the Take 2: +0.2 dB, +0.3 semitones, +1 wpm 23 joins fixed",
+  ]
+  expect progress(tab)
+    == "23 of the originals’ 134 jarring joins are fixed, and none of today’s is new."
+
+  for _ in 0..2 {
+    tab.click(css(".recorded", showing: "Show me the"))
+    expect tab.is_visible("Prompts with “Show me the”")
+  }
+
+  tab.click("Takes of “snowflakes”")
+  tab.click("Withdraw sign-off")
+  tab.click("Close")
+  expect tab.texts(css(".recorded .words")) == ["Show me the"]
+}
+
+test "progress counts new joins too, at the current limits, and never counts a preview" {
+  set_time_limit(120s)
+  tab = open_tab("/")
+  log_take(tab, "lion", "0", "−3.0", "0")
+  tab.type("Retakes to preview", "5")
+  tab.click("Recorded")
+  expect progress(tab)
+    == "0 of the originals’ 134 jarring joins are fixed, and 9 of today’s are new."
+
+  tab.click("Back to today")
+  set_limit(tab, "Pitch", 25)
+  opened = (jarring_joins(tab).to_int() else panic("it's a number")) - 95
+  expect progress(tab)
+    == "0 of the originals’ 95 jarring joins are fixed, and {opened} of today’s are new."
+
+  press_for(tab, "lion", "Use take 1")
+  expect progress(tab)
+    == "0 of the originals’ 95 jarring joins are fixed, and none of today’s is new."
+  expect tab.texts(css(".recorded"))[0].starts_with("lion Take 1: ")
 }
 
 test "a take's figure outlasts a preview, a selection, a sign-off and a reload" {
