@@ -1,8 +1,7 @@
 import ./directions { carry_out }
+import ./helpers/small_cases { small_logbook, small_script }
 import ./library { Clip, invent }
-import ./logbook { small_logbook }
 import ./model
-import ./plan { small_script }
 import ./prompts { ClipId, Prompt }
 import ./sound { Limits, Sound }
 import ./steps { Remedy }

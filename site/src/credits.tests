@@ -1,8 +1,9 @@
 import random
+import ./helpers/small_cases { small_change, small_logbook, small_script }
 import ./library { invent }
-import ./logbook { Logbook, small_change, small_logbook }
+import ./logbook { Logbook }
 import ./model
-import ./plan { Plan, small_script }
+import ./plan { Plan }
 import ./prompts { Prompt, heard_joins }
 import ./sound { Limits, Sound }
 

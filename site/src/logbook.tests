@@ -1,30 +1,8 @@
-import random { Rng }
+import ./helpers/small_cases { small_logbook, small_script }
 import ./library { invent }
 import ./model
-import ./plan { small_script }
 import ./prompts { Prompt, heard_joins }
-import ./sound { Limits, Sound }
-
-pub fn small_change(edit rng: Rng) -> Change {
-  match rng.below(7) {
-    0 => :sign_off
-    1 => :withdraw
-    2 => :use(rng.below(4))
-    3 => :delete(rng.below(4))
-    else => :log(Sound { pitch: rng.between(-3, 3), speed: rng.between(-2, 2) })
-  }
-}
-
-// Tries some changes, of which many are refused.
-pub fn small_logbook(seed: u32) -> Logbook {
-  var rng = random.new(seed), logbook = Logbook {}
-  for _ in 0..rng.below(20) {
-    change = small_change(edit rng)
-    _ = logbook.apply(rng.below(7), change, Moment.epoch())
-  }
-
-  logbook
-}
+import ./sound { Limits }
 
 test "the retake list is the one that the plain model makes from the takes in use" (
   seed: u32,

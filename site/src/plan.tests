@@ -1,6 +1,7 @@
 import random
+import ./helpers/small_cases { small_script }
 import ./model
-import ./prompts { Prompt, heard_joins }
+import ./prompts { heard_joins }
 import ./sound { Limits, Sound, house_voice }
 
 const limits = Limits { loudness: 30, pitch: 15, speed: 20 }
@@ -130,25 +131,6 @@ test "a clash in loudness alone is leveled, and calls nobody back" {
 test "a clip that plays beside no other is left alone, however far it strays" {
   expect retakes([join(0, 1)], [0, 5, 90]).is_empty()
   expect retakes([], []).is_empty()
-}
-
-// A few clips, so that ties, repeats and clips that follow themselves are all common.
-pub fn small_script(seed: u32) -> (List<Prompt>, Mix) {
-  var rng = random.new(seed)
-  sounds = List.filled_by(7, _ => Sound {
-    loudness: rng.between(-4, 4),
-    pitch: rng.between(-3, 3),
-    speed: rng.between(-2, 2),
-  })
-
-  prompts = List.filled_by(rng.below(9), _ => Prompt {
-    game: "Test",
-    clips: List.filled_by(rng.below(5), _ => Size(rng.below(7))),
-    plays: u32(rng.below(3)),
-  })
-
-  tight = Limits { loudness: rng.below(4), pitch: rng.below(4), speed: rng.below(4) }
-  (prompts, Mix { sounds, limits: tight })
 }
 
 fn small_library(seed: u32) -> (Map<Join, Int>, Mix) {

@@ -1,5 +1,5 @@
 import random
-import ./logbook { small_change }
+import ./helpers/small_cases { small_change }
 import ./sound { Sound }
 
 fn at(seconds: u32) -> Moment { Moment.from_seconds(seconds) }
