@@ -56,6 +56,22 @@ test "a search finds a prompt by its words" {
   expect tab.texts(css(".plays")) == ["5,426"] and tab.texts(css("td .verdict")) == ["Smooth"]
 }
 
+test "the table's filters narrow each other, and leave the line above it alone" {
+  set_time_limit(120s)
+  tab = open_tab("/")
+  for (column, choice) in [("Game", "Counting"), ("Sounds", "Uneven")] {
+    tab.click("Filter by {column}")
+    tab.click(choice)
+    tab.press("escape")
+  }
+
+  (prompts, plays) = (tab.texts(css("td .sentence")), tab.texts(css(".plays")))
+  expect prompts.size == 8
+  expect prompts[0] == "Can you count five shells" and plays[0] == "3,501"
+  expect prompts[7] == "I can see three shells" and plays[7] == "490"
+  expect selection_reach(tab).starts_with("87 clips in 568 prompts")
+}
+
 test "the bars are sized by plays" {
   tab = open_tab("/")
   click_session(tab, "Snow")

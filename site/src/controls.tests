@@ -157,6 +157,16 @@ test "each library keeps its own, and declining leaves the last Undo" {
   expect jarring_joins(tab) == "219" and recorded_clips(tab) == ["lion"]
 }
 
+test "Invent's question counts the clips that have takes or sign-offs, and not the takes" {
+  set_time_limit(120s)
+  tab = open_tab("/")
+  press_for(tab, "lion", "Sign off")
+  for _ in 0..2 { press_for(tab, "seal", "Save take") }
+  tab.click("Invent new recordings")
+  expect tab.is_visible(invent_question)
+  expect tab.has_text(css("dialog[open]"), "You have takes or sign-offs for 2 clips.")
+}
+
 test "Invent doesn't ask once the last take is deleted" {
   set_time_limit(120s)
   tab = open_tab("/")

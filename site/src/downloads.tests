@@ -69,6 +69,19 @@ test "with 5 retakes previewed, both sheets are for just those" {
   expect tab.is_visible("Previewing 5 retakes")
 }
 
+test "with 1 retake previewed, the buttons say so in the singular, and both sheets are for it" {
+  tab = open_scene(Scene { seed: 6, retakes: 1 })
+  expect offers(tab) == ["Download 1 retake"]
+  expect cells_under("Clip", download(tab))
+    == ["Show me the", "16 retakes are left out, and 111 joins still jar"]
+
+  show_levels(tab)
+  expect offers(tab) == ["Download for after 1 retake"]
+  levels = download(tab)
+  expect levels.size == 16 and levels[14]["Clip"] == "snowflakes"
+  expect levels[14]["Check it in"] == "Can you count seven snowflakes (still clashes)"
+}
+
 test "a sheet with the whole retake list ends with its leftovers" {
   tab = open_scene(Scene { seed: 64, retakes: each(0, 20) })
   expect cells_under("Rank", download(tab)) == ranks(20) + List<Text>.filled(22, "Left over")

@@ -1,5 +1,5 @@
 import test_tabs { css, open_tab }
-import ./helpers/page { pick_clip }
+import ./helpers/page { pick_clip, selection_title }
 import ./library { invent }
 
 with test_tabs
@@ -15,6 +15,15 @@ test "typing a clip's words picks it, and gives its measurements" {
 
   pick_clip(tab, "unicorn")
   expect tab.is_visible("Prompts with “penguin”")
+}
+
+test "a curly apostrophe finds a straight one, and words that no clip has say so" {
+  tab = open_tab("/")
+  pick_clip(tab, "that’s")
+  expect selection_title(tab) == "Prompts with “That's right!”"
+
+  tab.type("Find a clip", "unicorn")
+  expect tab.is_visible("No clip has those words.")
 }
 
 test "every clip can be picked by its words, and then reads as its three dots do" {

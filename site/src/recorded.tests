@@ -175,6 +175,15 @@ test "a clip keeps a join through new takes and deletions, and lends it while on
   expect recorded_credits(tab) == shared
 }
 
+test "a later take at the original pitch and speed lends its join too" {
+  set_time_limit(120s)
+  tab = open_recorded()
+  log_take(tab, "lion", "0", "0", "+14")
+  log_take(tab, "Show me the", "+0.2", "+0.3", "+1")
+  log_take(tab, "lion", "+5.0", "−0.1", "+2")
+  expect recorded_credits(tab) == "lion, 0 joins fixed, Show me the, 23 joins fixed"
+}
+
 test "a take gets nothing for a join that was fixed already" {
   set_time_limit(120s)
   tab = open_recorded()

@@ -129,6 +129,35 @@ test "an unsaved take is lost if another tab changes its clip, and a lasting not
   expect tab.texts(css(".recorded .about"))[0].starts_with("lion Take 1")
 }
 
+test "every kind of change that's lost has a notice of its own" {
+  set_time_limit(120s)
+  (first, second) = (open_tab("/"), open_tab("/"))
+  first.set_storage_full(true)
+  open_takes(first, "lion")
+  _ = enter(first, "+0.5", "0", "+14")
+  for button in [
+    "Save take", "Use take 1", "Delete take 2", "Sign off", "Withdraw sign-off", "Close",
+  ] {
+    first.click(button)
+  }
+
+  first.set_storage_full(false)
+  press_for(second, "lion", "Save take")
+  for change in [
+    "take of “lion” at +0.5 dB, 0 semitones, +14 wpm",
+    "switch of “lion” to take 1",
+    "deletion of take 2 of “lion”",
+    "sign-off of “lion”",
+    "withdrawal of the sign-off of “lion”",
+  ] {
+    expect first.is_visible(
+      "Your {change} was lost. Another tab changed that clip before it could be saved."
+    )
+  }
+
+  expect first.screen().split_text("was lost.").list().size == 1 + 5
+}
+
 test "a take that's saved late keeps the join that it fixed first" {
   set_time_limit(120s)
   (first, second) = (open_tab("/"), open_tab("/"))

@@ -32,6 +32,15 @@ test "Sign off asks about a form that was changed, and declining keeps what was 
   expect tab.is_visible("Signed off on take 1.") and not is_asking(tab)
 }
 
+test "Sign off asks even if the typing ends where the form started" {
+  tab = open_tab("/")
+  open_takes(tab, "Show me the")
+  start = entries(tab)
+  for speed in ["5", "+1"] { tab.type("Speed (wpm)", speed) }
+  tab.click("Sign off")
+  expect entries(tab) == start and tab.is_visible("Sign off take 1?")
+}
+
 test "a yes signs off the take that it named, and no other" {
   set_time_limit(120s)
   is_heard = each(true, false)
