@@ -5,6 +5,8 @@ import widgets/floating
 import widgets/menus
 import widgets/toasts
 import ./axis { axis_of }
+import ./saved_settings
+import ./saved_takes
 import ./sound { Limits, Measure }
 import ./studio
 
@@ -19,8 +21,8 @@ pub view Controls() {
         for measure in Measure.all { <LimitSlider measure={measure}/> }
         <button
           class="small"
-          disabled={studio.limits == Limits {}}
-          on.click={studio.reset_limits()}
+          disabled={saved_settings.limits == Limits {}}
+          on.click={saved_settings.reset_limits()}
         >
           "Use the usual limits"
         </button>
@@ -32,7 +34,7 @@ pub view Controls() {
 
 view LimitSlider(measure: Measure) {
   axis = axis_of(measure)
-  limit = studio.limits.get(measure)
+  limit = saved_settings.limits.get(measure)
   amount = "{axis.digits(limit)} {axis.unit}"
 
   <label>
@@ -44,9 +46,15 @@ view LimitSlider(measure: Measure) {
       min="1"
       max={axis.reach}
       value={limit}
-      on.input={studio.set_limit(measure, value)}
+      on.input={saved_settings.set_limit(measure, value)}
     />
   </label>
+}
+
+// The question is about what's saved, even if this tab was frozen while another changed that.
+fn catch_up() {
+  saved_settings.catch_up()
+  saved_takes.catch_up()
 }
 
 // The seed of the library that this tab last asked about leaving.
@@ -55,10 +63,10 @@ var asked_about: u32? = none
 action ask_to_invent() {
   skip if running
 
-  studio.catch_up()
+  catch_up()
   if studio.recorded.is_empty() { return invent_another() }
 
-  @asked_about = studio.seed
+  @asked_about = saved_settings.seed
   detail = "You have takes or sign-offs for {studio.recorded.size.with_noun("clip", "clips")}. "
     + "The new recordings start without them, and only Undo, while it shows, brings them back."
   if await dialog.confirm(
@@ -67,14 +75,14 @@ action ask_to_invent() {
     accept: "Invent",
     is_destructive: true,
   ) {
-    studio.catch_up()
-    if @asked_about == studio.seed { invent_another() }
+    catch_up()
+    if @asked_about == saved_settings.seed { invent_another() }
   }
 }
 
 // A yes wouldn't be about the library that another tab has opened since.
 task withdraw_question {
-  run while @asked_about != studio.seed
+  run while @asked_about != saved_settings.seed
 
   ask_to_invent.stop()
 }
@@ -85,16 +93,16 @@ var invented: u32? = none
 action invent_another() {
   restart if running
 
-  seed = studio.invent_library()
+  seed = saved_settings.invent_library()
   @invented = seed
   if await toasts.show_with_button("Every clip has new measurements.", "Undo") {
-    studio.undo_library(seed)
+    saved_settings.undo_library(seed)
   }
 }
 
 // Once another tab has changed the library, this one's Undo goes for good.
 task withdraw_undo {
-  run while @invented != studio.seed
+  run while @invented != saved_settings.seed
 
   invent_another.stop()
 }

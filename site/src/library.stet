@@ -34,6 +34,9 @@ pub fn Library.sentence(self, clips: [ClipId]) -> Text {
   clips.map(clip => @clips[clip].text).join(" ")
 }
 
+// Each clip's words, which are the same in every library.
+pub const clip_words: List<Text> = invent(0).clips.map(clip => clip.text)
+
 pub fn invent(seed: Int) -> Library {
   var rng = random.new(seed)
   sessions = invent_sessions(edit rng)

@@ -36,3 +36,7 @@ test "every clip fits on the charts" (seed: u32) {
     expect Measure.all.all(measure => clip.sound.get(measure).abs() <= axis_of(measure).reach)
   }
 }
+
+test "every library's clips have the same words" (seed: u32) {
+  expect invent(seed).clips.map(clip => clip.text) == clip_words
+}

@@ -1,62 +1,28 @@
 // The library that's open, and all that's worked out from it.
-import json { Json }
-import storage
-import widgets/toasts
 import ./credits { credits }
 import ./library { invent }
-import ./logbook { Logbook }
 import ./plan { Plan }
 import ./prompts { ClipId, heard_joins }
-import ./sound { Limits, Measure }
+import ./saved_settings
+import ./saved_takes
 import ./steps { Remedy }
-import ./takes { Change, Takes }
+import ./takes { Takes }
 import ./tally { Tally }
-import ./unsaved { Unsaved, merge }
-import ./wording
-
-data Settings { seed: u32 = 6, limits: Limits = Limits {} }
-Settings is Json
-
-data Logbooks { by_seed: Map<u32, Logbook> = Map() }
-Logbooks is Json
 
 // The page can show the library as it would be after the first few retakes, and after leveling.
 type Preview { retakes: Size = 0, is_leveled: Bool = false }
 
 var asked_for = Preview {}
 
-// Once a slot's save has failed, it ignores other tabs, and its `change` fails until a reload if
-// one of them has saved. So each key has one slot that only reads and one that only sets, and what
-// couldn't be saved waits in a var.
-live saved_settings =
-  storage.slot("settings", Settings {}, on.outside_change: @unsaved_settings = none)
-
-live settings_writer = storage.slot("settings", Settings {})
-var unsaved_settings: Settings? = none
-live settings = @unsaved_settings else @saved_settings.value
-
-// These are kept apart from the settings, so that no change to those can cost a take.
-live saved_takes =
-  storage.slot("takes", Logbooks {}, area: :unsent, on.outside_change: report_losses())
-
-live takes_writer = storage.slot("takes", Logbooks {}, area: :unsent, shows_notice: false)
-var unsaved_takes = List<Unsaved>()
-live merged = merge(@saved_takes.value.by_seed, @unsaved_takes)
-
-pub live are_takes_unsaved = not @unsaved_takes.is_empty()
-pub live are_takes_unreadable = @saved_takes.is_unreadable
-
-pub live seed = @settings.seed
-pub live limits = @settings.limits
-pub live library = invent(@seed)
+pub live library = invent(saved_settings.seed)
 pub live heard = heard_joins(@library.prompts)
-pub live logbook = @merged.logbook(@seed)
+pub live logbook = saved_takes.logbook_of(saved_settings.seed)
 
 pub live recorded = List
   .filled_by(@library.clips.size, clip => ClipId(clip))
   .filter(clip => not @logbook.takes_of(clip).is_untouched())
 
-pub live originals = @library.mix(@limits)
+pub live originals = @library.mix(saved_settings.limits)
 pub live retakes = @logbook.retakes(@heard, @originals)
 pub live today = @retakes.stages[0]
 live leftovers = @retakes.leftovers()
@@ -97,7 +63,7 @@ live in_use = List.filled_by(@library.clips.size, clip => {
 
 // These two are tasks because another tab can change the settings and the takes too.
 task end_preview_with_its_takes {
-  restart on @seed, @in_use
+  restart on saved_settings.seed, @in_use
 
   end_preview()
 }
@@ -107,79 +73,6 @@ task forget_steps_that_left_the_lists {
 
   @asked_for = Preview { retakes: @retakes_done, is_leveled: @levels_done > 0 }
 }
-
-// A tab that was frozen may not have heard what the others saved.
-pub fn catch_up() {
-  @saved_settings.read_again()
-  @saved_takes.read_again()
-}
-
-fn report_losses() {
-  for it in @merged.lost {
-    notice = wording.loss(it.change, @library.clips[it.clip].text)
-    toasts.show(notice, kind: :error, duration: 0s)
-  }
-
-  @unsaved_takes = @merged.kept
-}
-
-fn change_settings(make_change: fn(edit Settings)) {
-  @saved_settings.read_again()
-  var changed = copy @settings
-  make_change(edit changed)
-  @settings_writer.set(changed)
-  @saved_settings.read_again()
-  @unsaved_settings = if @settings_writer.has_failed { changed } else { none }
-}
-
-// Returns the new library's seed. This and its undoing go by what's saved, since a tab that was
-// frozen may not have heard of another's library.
-pub fn invent_library() -> u32 {
-  change_settings(it => it.seed = it.seed +% 1)
-  @seed
-}
-
-pub fn undo_library(invented: u32) {
-  change_settings(it => {
-    if it.seed == invented { it.seed = invented -% 1 }
-  })
-}
-
-// Changes what's saved for the library with this seed, whichever is open by now. Returns false, and
-// says why, if another tab's change is in the way.
-pub fn change_takes(seed: u32, clip: ClipId, change: Change) -> Bool {
-  seen = copy @logbook.takes_of(clip)
-  @saved_takes.read_again()
-  report_losses()
-  latest = @merged.logbook(seed)
-  before = latest.takes_of(clip)
-
-  // A new take goes after any that this tab missed. The other changes are about the takes that it
-  // showed, and a number may mean another take by now.
-  if not ((change is :log(_) or before == seen) and before.allows(change)) {
-    toasts.show("Another tab changed this clip’s takes first, so that wasn’t done.", kind: :warning)
-    return false
-  }
-
-  @unsaved_takes.push(Unsaved {
-    seed,
-    clip,
-    change,
-    before,
-    made_at: latest.time_of_next(Clock.now()),
-  })
-
-  @takes_writer.set(Logbooks { by_seed: @merged.by_seed })
-  if not @takes_writer.has_failed { @unsaved_takes.clear() }
-  @saved_takes.read_again()
-  true
-}
-
-pub fn set_limit(measure: Measure, limit: Size) {
-  change_settings(it => it.limits.set(measure, limit))
-}
-
-pub fn reset_limits() { change_settings(it => it.limits = Limits {}) }
 
 pub fn preview_retakes(count: Size) { @asked_for.retakes = count }
 

@@ -1,6 +1,7 @@
 // The form for a new take's measurements, which says what the take would do before it's saved.
 import ./axis { axis_of }
 import ./prompts { ClipId }
+import ./saved_takes
 import ./sound { Measure, Sound }
 import ./steps { try_take }
 import ./studio
@@ -28,7 +29,8 @@ pub view TakeForm(seed: u32, clip: ClipId, edit typed: List<Text>?) {
       return Window.focus("take-{Measure.all[wrong].name}")
     }
 
-    @is_saved = studio.change_takes(seed, clip, :log(@sound else panic("every field was read")))
+    @is_saved =
+      saved_takes.change_takes(seed, clip, :log(@sound else panic("every field was read")))
     if not @is_saved { return }
     @typed = none
     Window.focus("log-another")

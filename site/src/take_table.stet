@@ -4,6 +4,7 @@ import icons { Icon }
 import extra/data_table
 import ./axis { axis_of }
 import ./prompts { ClipId }
+import ./saved_takes
 import ./sound { Measure, Sound }
 import ./studio
 
@@ -46,7 +47,7 @@ view Actions(seed: u32, clip: ClipId, number: Size) {
       <button
         class="small"
         aria-label="Use take {number}"
-        on.click={_ = studio.change_takes(seed, clip, :use(number))}
+        on.click={_ = saved_takes.change_takes(seed, clip, :use(number))}
       >
         "Use"
       </button>
@@ -55,7 +56,7 @@ view Actions(seed: u32, clip: ClipId, number: Size) {
       <button
         class="small ghost icon"
         aria-label="Delete take {number}"
-        on.click={_ = studio.change_takes(seed, clip, :delete(number))}
+        on.click={_ = saved_takes.change_takes(seed, clip, :delete(number))}
       >
         <Icon name={icons.trash_2}/>
       </button>

@@ -4,6 +4,8 @@ import widgets/dialog
 import widgets/toasts
 import ./picker
 import ./prompts { ClipId }
+import ./saved_settings
+import ./saved_takes
 import ./saving_alert { SavingAlert }
 import ./studio
 import ./take_form { TakeForm }
@@ -17,7 +19,7 @@ var opened: Opened? = none
 
 pub fn open(clip: ClipId) {
   picker.pick_clip(clip)
-  @opened = Opened { seed: studio.seed, clip }
+  @opened = Opened { seed: saved_settings.seed, clip }
   if not studio.logbook.takes_of(clip).is_signed_off { Window.focus("take-loudness") }
 }
 
@@ -27,7 +29,7 @@ fn close() {
 }
 
 task close_with_its_library {
-  run while @opened is some(it) and it.seed != studio.seed
+  run while @opened is some(it) and it.seed != saved_settings.seed
 
   toasts.show(
     "The recordings have changed, so the takes of the old ones were closed.",
@@ -96,7 +98,7 @@ view SignOff(seed: u32, clip: ClipId, has_unsaved_typing: Bool) {
 }
 
 fn press(seed: u32, clip: ClipId, change: Change) {
-  _ = studio.change_takes(seed, clip, change)
+  _ = saved_takes.change_takes(seed, clip, change)
   Window.focus("sign-off")
 }
 

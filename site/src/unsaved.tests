@@ -46,6 +46,22 @@ test "changes that are saved late leave what saving each at once would have" (se
   expect merged.logbook(6) == at_once and merged.lost.is_empty()
 }
 
+test "a tab that's behind can only log a take, which goes after the one that it missed" {
+  var theirs = Logbook {}
+  expect theirs.apply(0, :log(Sound {}), at(5))
+  saved = Map.of([theirs], it => (u32(6), it))
+  var merged = merge(saved, [])
+  for change in [Change.use(1), Change.sign_off, Change.withdraw] {
+    expect not merged.make_change(6, 0, change, Takes(), at(1)) and merged == merge(saved, [])
+  }
+
+  expect merged.make_change(6, 0, :log(Sound { speed: 1 }), Takes(), at(1))
+  expect merged.takes_of(6, 0).in_use == 3 and merged.kept.map(it => it.made_at) == [at(5)]
+
+  // So if it can't be saved, the page still shows it.
+  expect merged == merge(saved, merged.kept)
+}
+
 test "a new change comes last, even if the clock has been put back" {
   var logbook = Logbook {}
   for (clip, seconds) in [(0, 9), (1, 5), (2, 9), (3, 10)] {
