@@ -1,6 +1,7 @@
 // The prompts that the selected clips are in, and how often children hear them.
 import icons { Icon }
 import ./picker
+import ./preview
 import ./prompt_table { PromptTable }
 import ./selection { prompts_with, tally_with }
 import ./sound { Verdict }
@@ -10,7 +11,7 @@ import ./wording { percent, verdict_label }
 
 pub view Affected() {
   live prompts = prompts_with(picker.clips, studio.library.prompts)
-  live tally = tally_with(picker.clips, studio.library.prompts, studio.mix)
+  live tally = tally_with(picker.clips, studio.library.prompts, preview.mix)
 
   <section class="panel" aria-labelledby="affected-title" tabindex="-1">
     <header>

@@ -7,7 +7,7 @@ import ./charts { Charts }
 import ./controls { Controls }
 import ./lists { Lists }
 import ./pointer
-import ./preview { PreviewNotice }
+import ./preview_controls { PreviewNotice }
 import ./saving_alert { SavingAlert }
 import ./summary { Summary }
 import ./takes_dialog { TakesDialog }

@@ -5,9 +5,6 @@
   column-gap: 0.5rem;
 }
 
-.legend .later-take::before { box-sizing: border-box; width: 11px; height: 11px; border: 2px solid var(--foreground); }
-.legend .signed-off::before { box-sizing: border-box; width: 12px; height: 12px; border: 1px solid var(--foreground); border-radius: 2px; }
-
 /* The sessions start below a chart's title and ticks, so that each lines up with its row. */
 .sessions { display: grid; padding-top: 42px; }
 h3 { margin: 0; height: 24px; font-size: 0.95rem; line-height: 24px; text-align: center; }

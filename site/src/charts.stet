@@ -2,6 +2,7 @@
 import locale
 import ./axis { axis_of }
 import ./finder { Finder }
+import ./legend { Legend }
 import ./picker
 import ./plot { Plot, row_height }
 import ./sound { Measure }
@@ -19,11 +20,7 @@ pub view Charts() {
           "Drag across a chart, or click a session or a dot. Zero is the house voice, set at launch."
         </p>
       </hgroup>
-      <ul class="legend">
-        for fate in studio.Fate.all { <li class={fate.tone}>{fate.label}</li> }
-        <li class="later-take">"Later take"</li>
-        <li class="signed-off">"Signed off"</li>
-      </ul>
+      <Legend/>
     </header>
     <div class="segmented chart-switch" role="group" aria-label="Chart to show">
       for measure in Measure.all {

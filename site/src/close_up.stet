@@ -3,6 +3,7 @@ import icons { Icon }
 import locale
 import widgets/dialog
 import ./axis { axis_of }
+import ./preview
 import ./prompts { ClipId, Join, Prompt }
 import ./sentence { Sentence }
 import ./sound { Measure }
@@ -36,7 +37,7 @@ pub view CloseUp(prompt: Prompt, on.close) {
 
 view Take(clip: ClipId) {
   session = studio.library.session_of(clip)
-  source = match studio.takes_shown(clip)?.in_use {
+  source = match preview.takes_shown(clip)?.in_use {
     none => "previewed"
     some(1) => locale.date(session.date)
     some(number) => "take {number}"
@@ -50,14 +51,14 @@ view Take(clip: ClipId) {
 
 view Contour(prompt: Prompt, measure: Measure) {
   axis = axis_of(measure)
-  sounds = prompt.clips.map(clip => studio.mix.sounds[clip])
+  sounds = prompt.clips.map(clip => preview.mix.sounds[clip])
   width = 100.0 / F64(sounds.size)
 
   // The bottom quarter is kept for the labels.
   heights = sounds.map(sound => 75.0 - 0.72 * axis.place(sound.get(measure)))
 
   <h3>
-    {axis.title}<small>" limit {axis.digits(studio.mix.limits.get(measure))} {axis.unit}"</small>
+    {axis.title}<small>" limit {axis.digits(preview.mix.limits.get(measure))} {axis.unit}"</small>
   </h3>
   <svg class="contour-{measure.name}" height="104">
     for i, y in heights key i {
@@ -72,8 +73,8 @@ view Contour(prompt: Prompt, measure: Measure) {
     for i, join in prompt.joins() key i {
       x = width * F64(i + 1)
       <g
-        class="gap is-{studio.mix.judge(join).name}"
-        class.over={studio.mix.jumps_in(measure, join)}
+        class="gap is-{preview.mix.judge(join).name}"
+        class.over={preview.mix.jumps_in(measure, join)}
       >
         <line x1="{x - 2.0}%" x2="{x + 2.0}%" y1="{heights[i]}%" y2="{heights[i + 1]}%"/>
         <text x="{x}%" y="92%">{change(measure, sounds[i], sounds[i + 1])}</text>
@@ -83,7 +84,7 @@ view Contour(prompt: Prompt, measure: Measure) {
 }
 
 view Story(join: Join) {
-  verdict = studio.mix.judge(join)
+  verdict = preview.mix.judge(join)
 
   <li>
     <Sentence clips={[join.first, join.second]}/>
@@ -96,7 +97,7 @@ view Story(join: Join) {
 fn later_sounds(join: Join) -> Text? {
   named = [join.first, join.second].filter_map(clip => {
     words = studio.library.clips[clip].text
-    match studio.takes_shown(clip)?.in_use {
+    match preview.takes_shown(clip)?.in_use {
       none => "“{words}” is previewed"
       some(1) => none
       some(number) => "“{words}” is on take {number}"
@@ -114,11 +115,11 @@ fn time_apart(join: Join) -> Text {
 }
 
 fn cure(join: Join) -> Text {
-  (plan, name) = match studio.mix.judge(join) {
+  (plan, name) = match preview.mix.judge(join) {
     :smooth if studio.today.judge(join) != :smooth => return "The preview fixed it."
     :smooth => return "There’s nothing to fix."
     :jarring => (studio.retakes, "Retake")
-    :uneven => (studio.levels, "Level adjustment")
+    :uneven => (preview.levels, "Level adjustment")
   }
 
   turn = plan.steps.find_where(step => step.fixes.has(join))

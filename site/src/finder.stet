@@ -2,6 +2,7 @@
 import icons { Icon }
 import widgets/combobox
 import ./picker
+import ./preview
 import ./prompts { ClipId }
 import ./studio
 import ./takes_dialog
@@ -50,6 +51,6 @@ fn clips_saying(typed: Str) -> List<ClipId> {
 }
 
 fn readings(clip: ClipId) -> Text {
-  note = take_note(studio.takes_shown(clip))
-  "“{studio.library.clips[clip].text}” {measurements(studio.mix.sounds[clip])}{note}"
+  note = take_note(preview.takes_shown(clip))
+  "“{studio.library.clips[clip].text}” {measurements(preview.mix.sounds[clip])}{note}"
 }

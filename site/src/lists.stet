@@ -6,7 +6,8 @@ import widgets/tabs
 import ./call_sheet { level_sheet, retake_sheet }
 import ./picker
 import ./plan { Plan }
-import ./preview { LevelPreview, RetakePreview }
+import ./preview
+import ./preview_controls { LevelPreview, RetakePreview }
 import ./prompts { ClipId, Join }
 import ./sentence { Sentence }
 import ./steps { Remedy, Step }
@@ -30,7 +31,7 @@ pub view Lists() {
     >
       view label(tab) {
         match tab {
-          :list(remedy) => "{wording.list_title(remedy)} ({studio.plan_for(remedy).steps.size})"
+          :list(remedy) => "{wording.list_title(remedy)} ({preview.plan_for(remedy).steps.size})"
           :recorded => "Recorded"
         }
       }
@@ -45,7 +46,7 @@ pub view Lists() {
 }
 
 view StepList(remedy: Remedy) {
-  live plan = studio.plan_for(remedy)
+  live plan = preview.plan_for(remedy)
 
   match remedy {
     :retake => <RetakePreview/>
@@ -122,18 +123,18 @@ view RecordedRow(clip: ClipId) {
 view RetakeDownload() {
   if is_clear(studio.retakes) { return }
 
-  count = studio.retakes_to_record
+  count = preview.retakes_to_record
 
   <Download remedy={:retake} retakes={count} label={count.with_noun("retake", "retakes")}/>
 }
 
 // The first is always the one that goes with the retake sheet, even if it has nothing to adjust.
 view LevelDownloads() {
-  count = studio.retakes_to_record
+  count = preview.retakes_to_record
 
   <div class="row">
     <Download remedy={:level} retakes={count} label={for_retakes(count)}/>
-    if studio.retakes_done == 0 and count > 0 {
+    if preview.retakes_done == 0 and count > 0 {
       <Download remedy={:level} retakes={0} label={for_retakes(0)}/>
     }
   </div>
@@ -187,7 +188,7 @@ view StepRow(rank: Int, step: Step, direction: Str, effect: Str, remedy: Remedy)
   <li>
     <button
       class="step plain is-{remedy.cures.name}"
-      class.is-smooth={rank <= studio.steps_done(remedy)}
+      class.is-smooth={rank <= preview.steps_done(remedy)}
       aria-pressed={picker.selection.clip == step.clip}
       data-tip={
         if step.opens.is_empty() { none } else { "It stops matching a clip that drifted with it." }

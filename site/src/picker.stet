@@ -2,6 +2,7 @@
 import browser
 import widgets/range_slider { Range }
 import ./axis { axis_of }
+import ./preview
 import ./prompts { ClipId }
 import ./selection { Selection }
 import ./sound { Measure }
@@ -9,7 +10,7 @@ import ./studio
 
 pub var selection = Selection {}
 
-pub live clips = @selection.clips(studio.library, studio.mix)
+pub live clips = @selection.clips(studio.library, preview.mix)
 pub live is_narrowed = @selection != Selection {}
 
 // Picking a clip replaces the selection, and selecting anything else lets the clip go.

@@ -1,8 +1,10 @@
 // One measure's dots, and the pointer's gestures on them.
 import ./axis { axis_of }
+import ./legend { fate_of }
 import ./library { Library }
 import ./picker
 import ./pointer
+import ./preview
 import ./prompts { ClipId }
 import ./sound { Measure }
 import ./studio
@@ -23,7 +25,7 @@ fn dot_heights(library: Library) -> List<F64> {
 }
 
 fn across(clip: ClipId, measure: Measure) -> F64 {
-  axis_of(measure).place(studio.mix.sounds[clip].get(measure))
+  axis_of(measure).place(preview.mix.sounds[clip].get(measure))
 }
 
 pub view Plot(measure: Measure) {
@@ -81,8 +83,8 @@ view Links(clip: ClipId, measure: Measure) {
   for i, join in @joins key i {
     other = join.other(clip)
     <line
-      class="tie is-{studio.mix.judge(join).name}"
-      class.over={studio.mix.jumps_in(measure, join)}
+      class="tie is-{preview.mix.judge(join).name}"
+      class.over={preview.mix.jumps_in(measure, join)}
       x1="{across(clip, measure)}%"
       y1={@heights[clip]}
       x2="{across(other, measure)}%"
@@ -93,7 +95,7 @@ view Links(clip: ClipId, measure: Measure) {
 
 view Dot(clip: ClipId, measure: Measure) {
   axis = axis_of(measure)
-  reading = axis.reading(studio.mix.sounds[clip].get(measure))
+  reading = axis.reading(preview.mix.sounds[clip].get(measure))
   takes = studio.logbook.takes_of(clip)
   radius = if picker.selection.clip == clip { 7.0 } else { 4.5 }
 
@@ -110,13 +112,13 @@ view Dot(clip: ClipId, measure: Measure) {
     />
   }
   <circle
-    class="dot {studio.fate_of(clip).tone}"
+    class="dot {fate_of(clip).tone}"
     class.later-take={takes.in_use != 1}
     class.faded={not picker.clips.has(clip)}
     cx="{across(clip, measure)}%"
     cy={@heights[clip]}
     r={radius}
-    data-tip="“{studio.library.clips[clip].text}” {reading}{take_note(studio.takes_shown(clip))}"
+    data-tip="“{studio.library.clips[clip].text}” {reading}{take_note(preview.takes_shown(clip))}"
     on.pointerdown={pointer.press_dot(clip)}
   />
 }

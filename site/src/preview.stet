@@ -1,98 +1,73 @@
-// The controls for trying the lists out, and the notice that says when the page is doing that.
+// The page can show the library as it would be after the first few retakes, and after leveling.
+// This has how far that preview goes, and what follows from it.
+import ./plan { Plan }
+import ./prompts { ClipId }
+import ./saved_settings
+import ./steps { Remedy }
 import ./studio
-import ./tally { Count }
-import ./wording { percent }
+import ./takes { Takes }
 
-pub view RetakePreview() {
-  live last = studio.retakes.steps.size
-  live tallest = studio.still_jarring.map(count => count.plays).max() else 0
+type Preview { retakes: Size = 0, is_leveled: Bool = false }
 
-  if @last == 0 { return }
+var asked_for = Preview {}
 
-  <div class="preview">
-    <p class="payoff">{payoff(studio.still_jarring, studio.retakes_done)}</p>
-    <div class="bars" role="img" aria-label="Jarring plays that are left after each retake">
-      for done, count in studio.still_jarring key done {
-        // A click on a bar is only a shortcut to the slider, which also takes the keys.
-        <span
-          class="bar is-jarring"
-          role="presentation"
-          on.click={studio.preview_retakes(done)}
-          class.current={done == studio.retakes_done}
-          style.height="{count.plays * 100 / @tallest}%"
-          data-tip="{count.plays.with_commas()} jarring plays a week after {done.with_noun("retake", "retakes")}"
-        ></span>
-      }
-    </div>
-    <input
-      type="range"
-      aria-label="Retakes to preview"
-      min="0"
-      max={@last}
-      value={studio.retakes_done}
-      on.input={studio.preview_retakes(value)}
-    />
-    <div class="ends">
-      <span>"Today"</span><span>"Slide to preview"</span><span>"All {@last}"</span>
-    </div>
-  </div>
+pub live retakes_done: Size = min(@asked_for.retakes, studio.retakes.steps.size)
+
+// Levels are set last, since a retake changes which joins are left with only a jump in loudness.
+pub live levels = Plan(:level, studio.heard, studio.retakes.stages[@retakes_done])
+pub live levels_done: Size = if @asked_for.is_leveled { @levels.steps.size } else { 0 }
+
+// How the clips sound in the preview. Every figure, chart and prompt is drawn from this.
+pub live mix = @levels.stages[@levels_done]
+
+// How many retakes the sheets are for.
+pub live retakes_to_record: Size = if @retakes_done > 0 {
+  @retakes_done
+} else {
+  studio.retakes.steps.size
 }
 
-// `left` has the prompts that still jar after each number of retakes.
-fn payoff(left: [Count], done: Size) -> Text {
-  today = left[0].plays
+// The takes that a clip's sound in `mix` comes from, or none if the preview has changed it.
+pub fn takes_shown(clip: ClipId) -> Takes? {
+  if @mix.sounds[clip] == studio.today.sounds[clip] { studio.logbook.takes_of(clip) } else { none }
+}
 
-  // Until someone slides, this shows how few retakes it takes to get halfway.
-  count = if done > 0 {
-    done
-  } else {
-    left.find_where(it => it.plays * 2 <= today) else (left.size - 1)
+pub fn plan_for(remedy: Remedy) -> Plan {
+  match remedy {
+    :retake => studio.retakes
+    :level => @levels
   }
-
-  saved = today - left[count].plays
-  "After {count.with_noun("retake", "retakes")}, jarring plays {if saved < 0 { "rise" } else { "fall" }} by {percent(saved.abs(), today)}."
 }
 
-pub view LevelPreview() {
-  if studio.levels.steps.is_empty() { return }
-
-  <div class="preview">
-    <label>
-      <input
-        type="checkbox"
-        role="switch"
-        checked={studio.levels_done > 0}
-        on.change={studio.preview_levels(checked)}
-      />
-      "Preview these adjustments"
-    </label>
-    <small>
-      if studio.retakes_done == 0 {
-        "They’re for the clips as they sound today."
-      } else {
-        "They’re for the clips as they’d sound after {studio.retakes_done.with_noun("retake", "retakes")}."
-      }
-      if studio.retakes_done < studio.retakes.steps.size {
-        " Retakes change them, so first preview those that you’ll record."
-      }
-    </small>
-  </div>
+pub fn steps_done(remedy: Remedy) -> Size {
+  match remedy {
+    :retake => @retakes_done
+    :level => @levels_done
+  }
 }
 
-pub view PreviewNotice() {
-  (retakes, levels) = (studio.retakes_done, studio.levels_done)
+pub fn set_retakes(count: Size) { @asked_for.retakes = count }
 
-  if retakes + levels == 0 { return }
+pub fn set_leveled(is_leveled: Bool) { @asked_for.is_leveled = is_leveled }
 
-  <div class="preview-notice">
-    <span role="status">
-      "Previewing "
-      if retakes > 0 { {retakes.with_noun("retake", "retakes")} }
-      if retakes > 0 and levels > 0 { " and " }
-      if levels > 0 {
-        {levels.with_noun("level adjustment", "level adjustments")}
-      }
-    </span>
-    <button class="small primary" on.click={studio.end_preview()}>"Back to today"</button>
-  </div>
+pub fn end() { @asked_for = Preview {} }
+
+// Each clip's take in use, its sound and whether it's signed off. Deleting a take changes none of
+// those, and nor do the limits.
+live in_use = List.filled_by(studio.library.clips.size, clip => {
+  takes = studio.logbook.takes_of(clip)
+  (takes.in_use, studio.today.sounds[clip], takes.is_signed_off)
+})
+
+// These two are tasks because another tab can change the settings and the takes too.
+task end_with_its_takes {
+  restart on saved_settings.seed, @in_use
+
+  end()
+}
+
+task forget_steps_that_left_the_lists {
+  restart on @retakes_done, @levels_done
+
+  @asked_for = Preview { retakes: @retakes_done, is_leveled: @levels_done > 0 }
 }

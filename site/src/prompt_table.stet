@@ -3,6 +3,7 @@ import fields
 import extra/data_table { FilterOption, Query }
 import ./close_up { CloseUp }
 import ./picker
+import ./preview
 import ./sentence { Sentence }
 import ./sound { Verdict }
 import ./studio
@@ -74,7 +75,7 @@ fn row_for(id: Size) -> Row {
     id,
     sentence,
     game: prompt.game,
-    verdict: studio.mix.judge_prompt(prompt),
+    verdict: preview.mix.judge_prompt(prompt),
     plays: prompt.plays,
   }
 }

@@ -1,6 +1,7 @@
 // A prompt's words, with a mark at each join that shows how it sounds.
 import icons { Icon }
 import ./picker
+import ./preview
 import ./prompts { ClipId, Join }
 import ./studio
 import ./wording { jumps }
@@ -19,8 +20,8 @@ pub view Sentence(clips: [ClipId]) {
 }
 
 view Seam(join: Join) {
-  verdict = studio.mix.judge(join)
-  description = jumps(join, studio.mix)
+  verdict = preview.mix.judge(join)
+  description = jumps(join, preview.mix)
 
   <span class="seam is-{verdict.name}" role="img" aria-label={description} data-tip={description}>
     match verdict {

@@ -1,4 +1,5 @@
 // The figures along the top, which are always for the whole library.
+import ./preview
 import ./sentence { Sentence }
 import ./sound { Verdict }
 import ./studio
@@ -6,10 +7,10 @@ import ./tally { Tally, count_joins, most_heard_jarring }
 import ./wording { percent }
 
 pub view Summary() {
-  live tally = Tally(studio.library.prompts, studio.mix)
+  live tally = Tally(studio.library.prompts, preview.mix)
   live total = @tally.total()
-  live jarring_joins = count_joins(:jarring, studio.heard, studio.mix)
-  live uneven_joins = count_joins(:uneven, studio.heard, studio.mix)
+  live jarring_joins = count_joins(:jarring, studio.heard, preview.mix)
+  live uneven_joins = count_joins(:uneven, studio.heard, preview.mix)
 
   <dl class="figures">
     <Figure label="Jarring joins" value={@jarring_joins} verdict={:jarring}>
@@ -30,7 +31,7 @@ pub view Summary() {
 
 // An example shows a newcomer what the figures are counting.
 view WorstPrompt() {
-  live worst = most_heard_jarring(studio.library.prompts, studio.mix)
+  live worst = most_heard_jarring(studio.library.prompts, preview.mix)
 
   <div class="worst is-jarring" class.is-smooth={@worst is none}>
     <dt>"Most heard jarring prompt"</dt>
