@@ -3,6 +3,7 @@ import icons { Icon }
 import locale
 import widgets/dialog
 import ./axis { axis_of }
+import ./plan { Plan }
 import ./preview
 import ./prompts { ClipId, Join, Prompt }
 import ./sentence { Sentence }
@@ -25,7 +26,7 @@ pub view CloseUp(prompt: Prompt, on.close) {
     </header>
     <div class="score">
       <div class="takes">
-        for i, clip in prompt.clips key i { <Take clip={clip}/> }
+        for i, clip in prompt.clips key i { <ClipLabel clip={clip}/> }
       </div>
       for measure in Measure.all { <Contour prompt={prompt} measure={measure}/> }
     </div>
@@ -35,12 +36,12 @@ pub view CloseUp(prompt: Prompt, on.close) {
   </dialog.Dialog>
 }
 
-view Take(clip: ClipId) {
+view ClipLabel(clip: ClipId) {
   session = studio.library.session_of(clip)
-  source = match preview.takes_shown(clip)?.in_use {
-    none => "previewed"
-    some(1) => locale.date(session.date)
-    some(number) => "take {number}"
+  source = match preview.source_of(clip) {
+    :original => locale.date(session.date)
+    :later_take(it) => "take {it.number}"
+    :previewed => "previewed"
   }
 
   <div>
@@ -97,10 +98,10 @@ view Story(join: Join) {
 fn later_sounds(join: Join) -> Text? {
   named = [join.first, join.second].filter_map(clip => {
     words = studio.library.clips[clip].text
-    match preview.takes_shown(clip)?.in_use {
-      none => "“{words}” is previewed"
-      some(1) => none
-      some(number) => "“{words}” is on take {number}"
+    match preview.source_of(clip) {
+      :original => none
+      :later_take(it) => "“{words}” is on take {it.number}"
+      :previewed => "“{words}” is previewed"
     }
   })
 
@@ -115,13 +116,16 @@ fn time_apart(join: Join) -> Text {
 }
 
 fn cure(join: Join) -> Text {
-  (plan, name) = match preview.mix.judge(join) {
-    :smooth if studio.today.judge(join) != :smooth => return "The preview fixed it."
-    :smooth => return "There’s nothing to fix."
-    :jarring => (studio.retakes, "Retake")
-    :uneven => (preview.levels, "Level adjustment")
+  match preview.mix.judge(join) {
+    :jarring => step_that_fixes(join, studio.retakes, "Retake")
+    :uneven => step_that_fixes(join, preview.levels, "Level adjustment")
+    :smooth if studio.today.judge(join) == :smooth => "There’s nothing to fix."
+    :smooth => "The preview fixed it."
   }
+}
 
+// `name` is what the list calls its steps.
+fn step_that_fixes(join: Join, plan: Plan, name: Str) -> Text {
   turn = plan.steps.find_where(step => step.fixes.has(join))
     else return "It’s left over at the end of the list."
   effect = if plan.stages[turn + 1].judge(join) == :uneven {

@@ -51,6 +51,6 @@ fn clips_saying(typed: Str) -> List<ClipId> {
 }
 
 fn readings(clip: ClipId) -> Text {
-  note = take_note(preview.takes_shown(clip))
+  note = take_note(preview.source_of(clip), studio.logbook.takes_of(clip).is_signed_off)
   "“{studio.library.clips[clip].text}” {measurements(preview.mix.sounds[clip])}{note}"
 }

@@ -16,6 +16,16 @@ import ./takes { Change, Takes }
 pub data Swap { clip: ClipId, replaced: Sound?, made_at: Moment }
 pub Swap is Json
 
+// The swap that takes a clip off the take that's in use in `before`.
+fn Swap.new(clip: ClipId, before: Takes, made_at: Moment) -> Swap {
+  claim result.clip == clip and result.made_at == made_at
+  claim every original: Sound {
+    (result.replaced else original) == before.sound_in_use(original)
+  }
+
+  Swap { clip, replaced: if before.source() is :later_take(it) { it.sound } else { none }, made_at }
+}
+
 // A clip that isn't in `clips` has only its original, and isn't signed off. The swaps are in the
 // order they were made, and takes that an earlier version of the page saved have none.
 pub data Logbook { clips: Map<ClipId, Takes> = Map(), swaps: List<Swap> = [] }
@@ -43,18 +53,18 @@ pub fn Logbook.apply(edit self, clip: ClipId, change: Change, made_at: Moment) -
 
   // Every save and switch is put on record, and nothing else changes that record.
   claim if result and change is :log(_) | :use(_) {
-    swap = Swap { clip, replaced: before.takes_of(clip).logged_sound_in_use(), made_at }
+    swap = Swap(clip, before.takes_of(clip), made_at)
     if every it in before.swaps { it.made_at <= made_at } { @swaps == before.swaps + [swap] }
   } else {
     @swaps == before.swaps
   }
 
-  replaced = @takes_of(clip).logged_sound_in_use()
+  swap = Swap(clip, @takes_of(clip), made_at)
   if not @clips.get_or_insert(clip, Takes()).apply(change) { return false }
 
   if change is :log(_) | :use(_) {
     previous = @swaps.find_last_where(it => it.made_at <= made_at or it.clip == clip)
-    @swaps.insert((previous else -1) + 1, Swap { clip, replaced, made_at })
+    @swaps.insert((previous else -1) + 1, swap)
   }
 
   true

@@ -97,6 +97,7 @@ view Dot(clip: ClipId, measure: Measure) {
   axis = axis_of(measure)
   reading = axis.reading(preview.mix.sounds[clip].get(measure))
   takes = studio.logbook.takes_of(clip)
+  note = take_note(preview.source_of(clip), takes.is_signed_off)
   radius = if picker.selection.clip == clip { 7.0 } else { 4.5 }
 
   if takes.is_signed_off {
@@ -118,7 +119,7 @@ view Dot(clip: ClipId, measure: Measure) {
     cx="{across(clip, measure)}%"
     cy={@heights[clip]}
     r={radius}
-    data-tip="“{studio.library.clips[clip].text}” {reading}{take_note(preview.takes_shown(clip))}"
+    data-tip="“{studio.library.clips[clip].text}” {reading}{note}"
     on.pointerdown={pointer.press_dot(clip)}
   />
 }

@@ -5,7 +5,7 @@ import ./prompts { ClipId }
 import ./saved_settings
 import ./steps { Remedy }
 import ./studio
-import ./takes { Takes }
+import ./takes { Source }
 
 type Preview { retakes: Size = 0, is_leveled: Bool = false }
 
@@ -27,9 +27,10 @@ pub live retakes_to_record: Size = if @retakes_done > 0 {
   studio.retakes.steps.size
 }
 
-// The takes that a clip's sound in `mix` comes from, or none if the preview has changed it.
-pub fn takes_shown(clip: ClipId) -> Takes? {
-  if @mix.sounds[clip] == studio.today.sounds[clip] { studio.logbook.takes_of(clip) } else { none }
+// Where a clip's sound in `mix` comes from.
+pub fn source_of(clip: ClipId) -> Source {
+  if @mix.sounds[clip] != studio.today.sounds[clip] { return :previewed }
+  studio.logbook.takes_of(clip).source()
 }
 
 pub fn plan_for(remedy: Remedy) -> Plan {

@@ -19,6 +19,9 @@ pub type Takes {
 
 pub Takes is Json
 
+// Where a clip's sound comes from. A previewed one is no take's, since it hasn't been recorded.
+pub type Source = original | later_take(Take) | previewed
+
 pub type Change = log(Sound) | use(Size) | delete(Size) | sign_off | withdraw
 
 pub fn Takes.new() -> Takes {
@@ -29,6 +32,20 @@ pub fn Takes.new() -> Takes {
 
 pub fn Takes.is_untouched(self) -> Bool { @logged.is_empty() and not @is_signed_off }
 
+// The take in use.
+pub fn Takes.source(self) -> Source {
+  claim if @in_use == 1 {
+    result == :original
+  } else {
+    result is :later_take(it) and it.number == @in_use and @logged.has(it)
+  }
+
+  if @in_use == 1 { return :original }
+  :later_take(
+    @logged.first_where(it => it.number == @in_use) else panic("the take in use is logged")
+  )
+}
+
 pub fn Takes.sound_in_use(self, original: Sound) -> Sound {
   claim if @in_use == 1 {
     result == original
@@ -36,16 +53,7 @@ pub fn Takes.sound_in_use(self, original: Sound) -> Sound {
     @logged.has(Take { number: @in_use, sound: result })
   }
 
-  if @in_use == 1 { return original }
-  found = @logged.first_where(it => it.number == @in_use) else panic("the take in use is logged")
-  found.sound
-}
-
-// This is none on take 1.
-pub fn Takes.logged_sound_in_use(self) -> Sound? {
-  claim every original: Sound { (result else original) == @sound_in_use(original) }
-
-  @logged.first_where(it => it.number == @in_use)?.sound
+  if @source() is :later_take(it) { it.sound } else { original }
 }
 
 // One above the highest.

@@ -4,7 +4,7 @@ import ./plan { Plan }
 import ./prompts { Join, Mix }
 import ./sound { Measure, Sound, Verdict, house_voice }
 import ./steps { Remedy }
-import ./takes { Change, Takes }
+import ./takes { Change, Source }
 import ./tally { Progress }
 
 // Rounding never turns a few into none, or most into all.
@@ -45,12 +45,13 @@ pub fn measurements(sound: Sound) -> Text {
   Measure.all.map(measure => axis_of(measure).reading(sound.get(measure))).join(", ")
 }
 
-// What follows a clip's measurements, which is nothing for an original that isn't signed off.
-// `shown` is none if they're the preview's.
-pub fn take_note(shown: Takes?) -> Text {
-  takes = shown else return ", in the preview"
-  if takes.is_signed_off { return ", signed off on take {takes.in_use}" }
-  if takes.in_use == 1 { "" } else { ", on take {takes.in_use}" }
+// What follows a clip's measurements.
+pub table take_note(source: Source, is_signed_off: Bool) -> Text {
+  :original       | false => ""
+  :original       | true  => ", signed off on take 1"
+  :later_take(it) | false => ", on take {it.number}"
+  :later_take(it) | true  => ", signed off on take {it.number}"
+  :previewed      | _     => ", in the preview"
 }
 
 // Has a lost take's measurements, so that it can be logged again.
