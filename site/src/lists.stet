@@ -231,7 +231,7 @@ view Leftovers(plan: Plan) {
   <div class="leftovers">
     <h3>"{joins.size.with_noun("join", "joins")} left over"</h3>
     <p>"The list found no safe fix for these, so judge them by ear."</p>
-    if not plan.history.signed_off.is_empty() { <WithoutSignOffs/> }
+    if not plan.eligibility.signed_off.is_empty() { <WithoutSignOffs/> }
     <ul>
       for i, join in joins key i {
         <li>

@@ -7,7 +7,7 @@ import ./plan {
 import ./prompts { ClipId, Join, Mix }
 import ./ranking { has_clash, may_retake }
 import ./sound { Sound }
-import ./steps { History, Step }
+import ./steps { Eligibility, Step }
 import ./takes { Change, Takes }
 
 // A save or a switch, which put another of a clip's takes into use. `replaced` is how the clip
@@ -84,7 +84,7 @@ pub fn Logbook.today(self, originals: Mix) -> Mix {
   Mix { sounds, limits: originals.limits }
 }
 
-fn Logbook.history(self, joins: [Join], originals: Mix) -> History {
+fn Logbook.eligibility(self, joins: [Join], originals: Mix) -> Eligibility {
   proved require originals.covers(joins)
   spec ids = range_list(0, originals.sounds.size)
   claim result.signed_off == ids.filter(clip => @takes_of(clip).is_signed_off)
@@ -93,7 +93,7 @@ fn Logbook.history(self, joins: [Join], originals: Mix) -> History {
   )
 
   clips = List.filled_by(originals.sounds.size, clip => ClipId(clip))
-  History {
+  Eligibility {
     signed_off: clips.filter(clip => @takes_of(clip).is_signed_off),
     jarred_at_first: clips.filter(
       clip => @takes_of(clip).in_use == 1 and is_in_clash(clip, :retake, joins, originals)
@@ -112,7 +112,7 @@ pub fn Logbook.retakes(self, heard: Map<Join, Int>, originals: Mix) -> Plan {
     takes = @takes_of(clip)
     jars_today = has_clash(clip, :retake, result.joins, result.stages[0])
     jarred_at_first = has_clash(clip, :retake, result.joins, originals)
-    may_retake(clip, result.joins, result.stages[0], result.history)
+    may_retake(clip, result.joins, result.stages[0], result.eligibility)
       == (not takes.is_signed_off and (jars_today or (takes.in_use == 1 and jarred_at_first)))
   }
 
@@ -123,7 +123,7 @@ pub fn Logbook.retakes(self, heard: Map<Join, Int>, originals: Mix) -> Plan {
     }
   }
 
-  Plan(:retake, heard, @today(originals), @history(heard.keys(), originals))
+  Plan(:retake, heard, @today(originals), @eligibility(heard.keys(), originals))
 }
 
 // The clips of these retakes sound as aimed and are signed off. The others are on take 1, and
@@ -201,7 +201,7 @@ pub proof fn loudness_of_takes_has_no_say(
           == has_clash(clip, :retake, heard.keys(), b_originals)
       }
 
-      prove one.history == other.history
+      prove one.eligibility == other.eligibility
       lists_agree(one, other, heard)
     }
   }

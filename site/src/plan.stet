@@ -3,7 +3,7 @@ import ./group_levels { group_levels, is_group_median }
 import ./prompts { ClipId, Join, Mix }
 import ./ranking { Turn, beats, has_clash, may_retake }
 import ./sound { Offset, Sound, house_voice }
-import ./steps { History, Remedy, Step, median_sound, neighbors, options }
+import ./steps { Eligibility, Remedy, Step, median_sound, neighbors, options }
 
 part proofs/loudness
 part proofs/plan
@@ -12,7 +12,7 @@ part proofs/resuming
 pub type Plan {
   pub readonly remedy: Remedy,
   pub readonly joins: List<Join>,
-  pub readonly history: History,
+  pub readonly eligibility: Eligibility,
   pub readonly steps: List<Step>,
   // `stages[n]` is how the clips sound after the first n steps.
   pub readonly stages: List<Mix>,
@@ -41,7 +41,7 @@ pub type Plan {
   }
   // Only a clip that may be retaken is, and every retake is worth taking.
   claim if @remedy == :retake {
-    every step in @steps { may_retake(step.clip, @joins, @stages[0], @history) }
+    every step in @steps { may_retake(step.clip, @joins, @stages[0], @eligibility) }
   }
   claim if @remedy == :retake {
     every step in @steps { step.fixes.size > step.opens.size }
@@ -50,8 +50,8 @@ pub type Plan {
   claim if @remedy == :retake {
     every step in @steps {
       every join in step.opens {
-        may_retake(join.first, @joins, @stages[0], @history)
-          and may_retake(join.second, @joins, @stages[0], @history)
+        may_retake(join.first, @joins, @stages[0], @eligibility)
+          and may_retake(join.second, @joins, @stages[0], @eligibility)
       }
     }
   }
@@ -80,10 +80,10 @@ pub type Plan {
   claim every step in @steps { not @waiting.has(step.clip) }
   claim every clip in @waiting {
     clip < @stages[0].sounds.size
-      and (@remedy == :level or may_retake(clip, @joins, @stages[0], @history))
+      and (@remedy == :level or may_retake(clip, @joins, @stages[0], @eligibility))
   }
   claim every clip in 0..@stages[0].sounds.size {
-    if @remedy == :level or may_retake(clip, @joins, @stages[0], @history) {
+    if @remedy == :level or may_retake(clip, @joins, @stages[0], @eligibility) {
       @waiting.has(clip) or @steps.any(step => step.clip == clip)
     }
   }
@@ -92,14 +92,14 @@ pub fn Plan.new(
   remedy: Remedy,
   heard: Map<Join, Int>,
   start: Mix,
-  history: History = History {},
+  eligibility: Eligibility = Eligibility {},
 ) -> Plan {
   require every join, _ in heard {
     join.first < start.sounds.size and join.second < start.sounds.size
   }
 
   claim result.remedy == remedy and result.joins == heard.keys() and result.stages[0] == start
-  claim result.history == history
+  claim result.eligibility == eligibility
   claim result.is_ranked(heard) and result.turn(result.steps.size).ends_the_list()
 
   // A fader can fix any clash in loudness alone, so the level adjustments leave none.
@@ -109,8 +109,8 @@ pub fn Plan.new(
 
   joins = heard.keys()
   levels = group_levels(joins, start)
-  waiting = eligible_clips(remedy, joins, start, history)
-  var plan = Plan { remedy, joins, history, steps: [], stages: [start], levels, waiting }
+  waiting = eligible_clips(remedy, joins, start, eligibility)
+  var plan = Plan { remedy, joins, eligibility, steps: [], stages: [start], levels, waiting }
   while plan.best_step(heard) is some(step) {
     // Each step so far won its turn, and adding another doesn't change those turns.
     invariant plan.is_ranked(heard)
@@ -127,16 +127,16 @@ pub fn Plan.new(
 
 // Change any clips' loudness, or its limit, and the retake list has the same clips in the same
 // order. Each has the same credit, opens the same joins, and aims for the same pitch and speed.
-pub proof fn loudness_has_no_say(heard: Map<Join, Int>, a: Mix, b: Mix, history: History) {
+pub proof fn loudness_has_no_say(heard: Map<Join, Int>, a: Mix, b: Mix, eligibility: Eligibility) {
   require differ_only_in_loudness(a, b)
   require every join, _ in heard { join.first < a.sounds.size and join.second < a.sounds.size }
-  claim if Plan.new(:retake, heard, a, history) returns one
-      and Plan.new(:retake, heard, b, history) returns other {
+  claim if Plan.new(:retake, heard, a, eligibility) returns one
+      and Plan.new(:retake, heard, b, eligibility) returns other {
     are_same_retakes(one.steps, other.steps)
   }
 
-  if Plan.new(:retake, heard, a, history) returns one
-      and Plan.new(:retake, heard, b, history) returns other {
+  if Plan.new(:retake, heard, a, eligibility) returns one
+      and Plan.new(:retake, heard, b, eligibility) returns other {
     lists_agree(one, other, heard)
   }
 }
@@ -167,7 +167,7 @@ pub spec fn Plan.turn(self, done: Int) -> Turn {
     joins: @joins,
     levels: @levels,
     start: @stages[0],
-    history: @history,
+    eligibility: @eligibility,
     earlier: @steps[..done],
     now: @stages[done],
   }
@@ -233,17 +233,25 @@ pub fn is_in_clash(clip: ClipId, remedy: Remedy, joins: [Join], mix: Mix) -> Boo
 
 // Any clip may be leveled, even one that's signed off. The actor is only called back for one that
 // jars, or whose take did among the originals.
-fn eligible_clips(remedy: Remedy, joins: [Join], mix: Mix, history: History) -> List<ClipId> {
+fn eligible_clips(
+  remedy: Remedy,
+  joins: [Join],
+  mix: Mix,
+  eligibility: Eligibility,
+) -> List<ClipId> {
   proved require mix.covers(joins)
   claim every clip: ClipId {
     result.has(clip)
-      == (clip < mix.sounds.size and (remedy == :level or may_retake(clip, joins, mix, history)))
+      == (clip < mix.sounds.size
+        and (remedy == :level or may_retake(clip, joins, mix, eligibility)))
   }
 
   var clips = List<ClipId>()
   for clip in 0..mix.sounds.size {
-    has_jarred = is_in_clash(clip, :retake, joins, mix) or history.jarred_at_first.has(clip)
-    if remedy == :level or (has_jarred and not history.signed_off.has(clip)) { clips.push(clip) }
+    has_jarred = is_in_clash(clip, :retake, joins, mix) or eligibility.jarred_at_first.has(clip)
+    if remedy == :level or (has_jarred and not eligibility.signed_off.has(clip)) {
+      clips.push(clip)
+    }
   }
 
   clips
@@ -328,7 +336,7 @@ fn Plan.add(edit self, take step: Step) {
   }
 
   claim @remedy == old @remedy and @joins == old @joins and @stages[0] == old @stages[0]
-  claim @levels == old @levels and @history == old @history
+  claim @levels == old @levels and @eligibility == old @eligibility
   claim @steps == old @steps + [step] and @stages[..@steps.size] == old @stages
 
   after = @stages[@steps.size].with_sound(step.clip, step.aim)

@@ -14,8 +14,8 @@ fn join(first: ClipId, second: ClipId) -> Join { Join { first, second } }
 
 fn heard_once(joins: [Join]) -> Map<Join, Int> { Map.of(joins, it => (it, 1)) }
 
-fn retakes(joins: [Join], pitches: [Int], history: History = History {}) -> List<Step> {
-  Plan(:retake, heard_once(joins), pitched(pitches), history).steps
+fn retakes(joins: [Join], pitches: [Int], eligibility: Eligibility = Eligibility {}) -> List<Step> {
+  Plan(:retake, heard_once(joins), pitched(pitches), eligibility).steps
 }
 
 test "one stray question is retaken, and not the three names that follow it" {
@@ -63,19 +63,19 @@ test "a clip that jars nowhere isn't dragged in, so the others match its neighbo
 }
 
 test "a clip that jarred only among the originals may still be dragged in" {
-  history = History { jarred_at_first: [3] }
-  steps = retakes([join(0, 1), join(0, 2), join(0, 3)], [30, 0, 0, 32], history)
+  eligibility = Eligibility { jarred_at_first: [3] }
+  steps = retakes([join(0, 1), join(0, 2), join(0, 3)], [30, 0, 0, 32], eligibility)
   expect steps.map(step => (step.clip, step.opens.size)) == [(0, 1), (3, 0)]
 }
 
 test "a signed-off clip isn't retaken, so its neighbors match it" {
-  steps = retakes([join(0, 1), join(0, 2)], [30, 0, 0], History { signed_off: [0] })
+  steps = retakes([join(0, 1), join(0, 2)], [30, 0, 0], Eligibility { signed_off: [0] })
   expect steps.map(step => (step.clip, step.aim.pitch)) == [(1, 30), (2, 30)]
 }
 
 test "no retake opens a join with a signed-off clip, though that clip jars" {
   joins = [join(0, 1), join(0, 2), join(0, 3), join(3, 4)]
-  steps = retakes(joins, [30, 0, 0, 32, 0], History { signed_off: [3] })
+  steps = retakes(joins, [30, 0, 0, 32, 0], Eligibility { signed_off: [3] })
   expect steps.map(step => (step.clip, step.aim.pitch)) == [(1, 30), (2, 30), (4, 32)]
 }
 
@@ -145,12 +145,12 @@ test "a list is the one that the plain model makes" (seed: u32, remedy: Remedy) 
     == model.listing(remedy, prompts, start)
 }
 
-test "so is a list with a history" (seed: u32, remedy: Remedy) {
+test "so is a list with sign-offs, and clips that jarred at first" (seed: u32, remedy: Remedy) {
   (prompts, start) = small_script(seed)
   var rng = random.new(seed +% 1)
   signed_off = List.filled_by(rng.below(4), _ => ClipId(rng.below(7)))
   jarred_at_first = List.filled_by(rng.below(7), _ => ClipId(rng.below(7)))
-  plan = Plan(remedy, heard_joins(prompts), start, History { signed_off, jarred_at_first })
+  plan = Plan(remedy, heard_joins(prompts), start, Eligibility { signed_off, jarred_at_first })
   expect model.Listing { steps: plan.steps, stages: plan.stages, leftovers: plan.leftovers() }
     == model.listing(remedy, prompts, start, signed_off, jarred_at_first)
 }

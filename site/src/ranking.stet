@@ -2,7 +2,7 @@
 // bookkeeping, so that a slip there can't change the rule too.
 import ./prompts { ClipId, Join, Mix }
 import ./sound { Offset, house_voice }
-import ./steps { History, Remedy, Step, plays_of }
+import ./steps { Eligibility, Remedy, Step, plays_of }
 
 // A list that began at `start`, and whose `earlier` steps have brought the clips to `now`.
 pub spec data Turn {
@@ -10,7 +10,7 @@ pub spec data Turn {
   joins: [Join],
   levels: [Offset],
   start: Mix,
-  history: History,
+  eligibility: Eligibility,
   earlier: [Step],
   now: Mix,
 }
@@ -24,14 +24,14 @@ pub spec fn has_clash(clip: ClipId, remedy: Remedy, joins: [Join], mix: Mix) -> 
 }
 
 // A list that begins at `start` may retake this clip, or open a jarring join with it.
-pub spec fn may_retake(clip: ClipId, joins: [Join], start: Mix, history: History) -> Bool {
-  not history.signed_off.has(clip)
-    and (has_clash(clip, :retake, joins, start) or history.jarred_at_first.has(clip))
+pub spec fn may_retake(clip: ClipId, joins: [Join], start: Mix, eligibility: Eligibility) -> Bool {
+  not eligibility.signed_off.has(clip)
+    and (has_clash(clip, :retake, joins, start) or eligibility.jarred_at_first.has(clip))
 }
 
 pub spec fn Turn.is_waiting(self, clip: ClipId) -> Bool {
   clip < @start.sounds.size
-    and (@remedy == :level or may_retake(clip, @joins, @start, @history))
+    and (@remedy == :level or may_retake(clip, @joins, @start, @eligibility))
     and every step in @earlier { step.clip != clip }
 }
 

@@ -41,9 +41,9 @@ fn Remedy.matching(self, sound: Sound, target: Sound) -> Sound {
   }
 }
 
-// What a retake list has to know about the clips, besides how they sound today. `jarred_at_first`
-// has those that are still on take 1, and that jarred among the originals.
-pub data History { signed_off: List<ClipId> = [], jarred_at_first: List<ClipId> = [] }
+// What settles which clips a list may retake, besides how they sound today. `jarred_at_first` has
+// those that are still on take 1, and that jarred among the originals.
+pub data Eligibility { signed_off: List<ClipId> = [], jarred_at_first: List<ClipId> = [] }
 
 // One line of a list, which gives `clip` the sound `aim`. A clip that strayed together with some of
 // its neighbors may stop matching them, and `opens` has those joins.

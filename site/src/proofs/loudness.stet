@@ -7,7 +7,7 @@ spec fn are_twin_turns(a: Turn, b: Turn) -> Bool {
   a.remedy == :retake
     and b.remedy == :retake
     and a.joins == b.joins
-    and a.history == b.history
+    and a.eligibility == b.eligibility
     and a.levels.size == b.levels.size
     and a.joins.size <= Size.max_items()
     and a.start.covers(a.joins)
@@ -86,7 +86,7 @@ pub spec fn are_twin_lists(a: Plan, b: Plan, heard: Map<Join, Int>) -> Bool {
   a.remedy == :retake
     and b.remedy == :retake
     and a.joins == b.joins
-    and a.history == b.history
+    and a.eligibility == b.eligibility
     and differ_only_in_loudness(a.stages[0], b.stages[0])
     and a.is_ranked(heard)
     and b.is_ranked(heard)

@@ -62,7 +62,7 @@ proof fn stays_ranked(before: Plan, after: Plan, heard: Map<Join, Int>) {
 
   require after.remedy == before.remedy
     and after.joins == before.joins
-    and after.history == before.history
+    and after.eligibility == before.eligibility
     and after.levels == before.levels
     and after.steps.size == done + 1
   require after.steps[..done] == before.steps and after.stages[..done + 1] == before.stages

@@ -106,7 +106,7 @@ pub proof fn only_retaken_clips_change(plan: Plan, done: Int, heard: Map<Join, I
 
 // A clip that jars partway down the list jarred at its start.
 pub proof fn no_other_clip_jars(plan: Plan, done: Int) {
-  require plan.remedy == :retake and plan.history.jarred_at_first.is_empty()
+  require plan.remedy == :retake and plan.eligibility.jarred_at_first.is_empty()
   require 0 <= done <= plan.steps.size
   claim every join in plan.joins {
     if Remedy.retake.is_needed(join, plan.stages[done]) {
