@@ -26,7 +26,9 @@ pub live today = @retakes.stages[0]
 // The prompts that jar today, then after one retake, and so on.
 pub live still_jarring = @retakes.stages.map(stage => Tally(@library.prompts, stage).jarring)
 
-// How many of the originals' jarring joins each clip's take in use has fixed. Takes with no
-// saved order go by the originals' retake list, since a sign-off changes today's.
-pub live joins_fixed = credits(@retakes.joins, @logbook.swaps, @listed_at_first, @originals, @today)
-live listed_at_first = Plan(:retake, @heard, @originals).steps.map(step => step.clip)
+// How many of the originals' jarring joins each clip's take in use has fixed.
+pub live joins_fixed =
+  credits(@retakes.joins, @logbook.swaps, @order_of_old_takes, @originals, @today)
+
+// Takes with no saved order go by the originals' retake list, since a sign-off changes today's.
+live order_of_old_takes = Plan(:retake, @heard, @originals).steps.map(step => step.clip)

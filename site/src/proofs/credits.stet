@@ -9,7 +9,7 @@ pub proof fn a_take_keeps_its_joins(
   join: Join,
   swaps: [Swap],
   sound: Sound,
-  listed: [ClipId],
+  order_of_old_takes: [ClipId],
   originals: Mix,
   before: Mix,
 ) {
@@ -29,12 +29,12 @@ pub proof fn a_take_keeps_its_joins(
   spec owner = if before.judge(join) == :jarring {
     swap.clip
   } else {
-    last_to_fix(join, earlier, listed, originals, before)
+    last_to_fix(join, earlier, order_of_old_takes, originals, before)
   }
 
-  claim last_to_fix(join, swaps, listed, originals, after) == owner
+  claim last_to_fix(join, swaps, order_of_old_takes, originals, after) == owner
   claim if has_new_delivery(owner, originals, after) {
-    fixer_of(join, swaps, listed, originals, after) == owner
+    fixer_of(join, swaps, order_of_old_takes, originals, after) == owner
   }
 
   // Undoing the new swap gives back every earlier moment.
