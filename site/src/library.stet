@@ -1,7 +1,7 @@
 // Invents a library of recordings for the script. The same seed always gives the same library.
 import random { Rng }
 import time
-import ./prompts { ClipId, Join, Mix, Prompt, heard_joins }
+import ./prompts { ClipId, Mix, Prompt }
 import ./script { Part, Pattern }
 import ./sound { Limits, Sound }
 
