@@ -17,11 +17,10 @@ test "an adjustment that fixes nothing by itself still has a prompt to check it 
   }
 
   retakes = Plan(:retake, heard_joins(library.prompts), library.mix(Limits {}))
-  expect csv.rows(level_sheet(retakes, 0, library, Logbook {}), ',').map(row => row.join("|"))[1..]
-    == [
-      "1|Tap the|Launch|4.0 dB louder|same pitch|same speed|0|0|Tap the cow (still clashes)|0|1",
-      "2|cow|Farm|4.0 dB quieter|same pitch|same speed|1|0|Tap the cow|0|1",
-    ]
+  expect rows_of(level_sheet(retakes, 0, library, Logbook {})).map(row => row.join("|")) == [
+    "1|Tap the|Launch|4.0 dB louder|same pitch|same speed|0|0|Tap the cow (still clashes)|0|1",
+    "2|cow|Farm|4.0 dB quieter|same pitch|same speed|1|0|Tap the cow|0|1",
+  ]
 }
 
 // Each clip says its own number, so a sentence on a sheet can be read back.
