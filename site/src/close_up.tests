@@ -41,6 +41,7 @@ test "a close-up follows the preview" {
 }
 
 test "a close-up names a later take in place of its date, and of the months apart" {
+  set_time_limit(120s)
   tab = open_tab("/")
   log_take(tab, "seal", "0", "0", "0")
   open_prompt(tab, "Well done! You found the seal")

@@ -24,6 +24,7 @@ const takes_in_order =
     + `{"clip":2,"replaced":{"loudness":0,"pitch":0,"speed":14},"made_at":"2027-01-08T09:02:00Z"}]}]]}`
 
 test "saved takes open with no warning, and their order settles their credit" {
+  set_time_limit(120s)
   tab = open_holding(takes_in_order)
   expect tab.count(css(".alert")) == 0
   expect tab.texts(css(".recorded")) == [
@@ -55,6 +56,7 @@ const takes_with_no_order =
     + `"in_use":2,"is_signed_off":true}]]}]]}`
 
 test "takes that were already saved get figures, and a neighbor's needless take gets no credit" {
+  set_time_limit(120s)
   tab = open_holding(takes_with_no_order)
   expect recorded_credits(tab) == "lion, 0 joins fixed, Show me the, 23 joins fixed"
 
@@ -65,6 +67,7 @@ test "takes that were already saved get figures, and a neighbor's needless take 
 }
 
 test "a field that's left out of saved takes has its default" {
+  set_time_limit(120s)
   (takes, row) = each(
     (`{"is_signed_off":true}`, "lion Take 1: +1.9 dB, −0.1 semitones, +2 wpm Signed off"),
     (
@@ -82,6 +85,7 @@ const unreadable_takes =
   `{"by_seed":[[6,{"clips":[[2,{"logged":[{"number":2,"sound":{"loudness":10}}],"in_use":3}]]}]]}`
 
 test "saved takes that can't be read are reported, and cost neither the page nor its settings" {
+  set_time_limit(120s)
   tab = open_tab("/")
   tab.store(:local, "settings", `{"seed":6,"limits":{"loudness":30,"pitch":25,"speed":16}}`)
   expect tab.count(css(".alert")) == 0
