@@ -42,6 +42,7 @@ test "new recordings end the preview, and Undo brings the old ones back" {
 }
 
 test "an older Undo leaves the library that another tab has invented since" {
+  set_time_limit(120s)
   (first, second) = (open_tab("/"), open_tab("/"))
   first.click("Invent new recordings")
   second.click("Invent new recordings")

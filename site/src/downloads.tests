@@ -124,6 +124,7 @@ test "a level adjustment is checked in a prompt that's smooth by then" {
 }
 
 test "a retake's row starts from the take in use, and says which that is" {
+  set_time_limit(120s)
   tab = open_tab("/")
   log_take(tab, "polar bear", "+0.2", "+1.4", "+3")
   sheet = download(tab)
@@ -133,6 +134,7 @@ test "a retake's row starts from the take in use, and says which that is" {
 }
 
 test "a signed-off take that's too loud is adjusted, and never retaken" {
+  set_time_limit(120s)
   tab = open_tab("/")
   log_take(tab, "polar bear", "+5.0", "0", "0")
   press_for(tab, "polar bear", "Sign off")

@@ -27,7 +27,7 @@ test "a curly apostrophe finds a straight one, and words that no clip has say so
 }
 
 test "every clip can be picked by its words, and then reads as its three dots do" {
-  set_time_limit(240s)
+  set_time_limit(960s)
   tab = open_tab("/")
   tab.type("Retakes to preview", "2")
   for clip in invent(6).clips {

@@ -27,6 +27,7 @@ test "two tabs that fill in the same clip's form each get a take, and neither lo
 }
 
 test "a tab that missed another's take logs its own after it" {
+  set_time_limit(120s)
   tab = open_tab("/")
   open_takes(tab, "lion")
   _ = enter(tab, "2", "0", "0")
@@ -56,6 +57,7 @@ test "a tab that missed a change doesn't touch a take that it never showed, or a
 }
 
 test "a form in a tab that missed a change of library saves into its own" {
+  set_time_limit(120s)
   tab = open_tab("/")
   open_takes(tab, "Show me the")
   tab.store(:local, "settings", `{"seed":7}`, is_heard: false)

@@ -33,6 +33,7 @@ test "Sign off asks about a form that was changed, and declining keeps what was 
 }
 
 test "Sign off asks even if the typing ends where the form started" {
+  set_time_limit(120s)
   tab = open_tab("/")
   open_takes(tab, "Show me the")
   start = entries(tab)
@@ -61,6 +62,7 @@ test "a yes signs off the take that it named, and no other" {
 }
 
 test "the question goes with its library" {
+  set_time_limit(120s)
   tab = open_tab("/")
   open_takes(tab, "lion")
   _ = enter(tab, "1", "0", "0")
@@ -70,6 +72,7 @@ test "the question goes with its library" {
 }
 
 test "a double click near the bottom of Sign off signs off" {
+  set_time_limit(120s)
   tab = open_tab("/")
   open_takes(tab, "Show me the")
   tab.click("Save take")

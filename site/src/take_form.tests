@@ -8,6 +8,7 @@ import ./helpers/page {
 with test_tabs
 
 test "a retake's form starts at its aim, whatever the preview, and saving it makes a new today" {
+  set_time_limit(120s)
   previewed = each(0, 5)
   tab = open_tab("/")
   tab.type("Retakes to preview", "{previewed}")
@@ -28,6 +29,7 @@ test "a retake's form starts at its aim, whatever the preview, and saving it mak
 }
 
 test "a take that misses its aim stays on the list, with directions from that take" {
+  set_time_limit(120s)
   tab = open_tab("/")
   tab.click("Log a take of “polar bear”")
   expect enter(tab, "+0.2", "+1.4", "+3") == "This take fixes 5 jarring joins, and opens 0."

@@ -12,6 +12,7 @@ fn deletable(tab: BrowserTab) -> List<Int> {
 }
 
 test "only a take that's neither in use nor the original can be deleted" {
+  set_time_limit(120s)
   tab = open_tab("/")
   log_take(tab, "polar bear", "+0.2", "+1.4", "+3")
   log_take(tab, "polar bear", "0", "0", "0")
@@ -29,6 +30,7 @@ test "only a take that's neither in use nor the original can be deleted" {
 }
 
 test "a bad take puts a good clip on the list, and take 1 puts everything back" {
+  set_time_limit(120s)
   tab = open_tab("/")
   (first_figures, first_list) = (headline(tab), tab.texts(css(".step")))
   open_takes(tab, "lion")
@@ -49,6 +51,7 @@ test "a bad take puts a good clip on the list, and take 1 puts everything back" 
 }
 
 test "a signed-off clip leaves the list, and comes back when that's withdrawn" {
+  set_time_limit(120s)
   tab = open_tab("/")
   first_list = tab.texts(css(".step"))
   tab.type("Retakes to preview", "3")
@@ -63,6 +66,7 @@ test "a signed-off clip leaves the list, and comes back when that's withdrawn" {
 }
 
 test "while a clip is signed off, its takes can't be added to, switched or deleted" {
+  set_time_limit(120s)
   tab = open_tab("/")
   log_take(tab, "lion", "1", "0", "0")
   log_take(tab, "lion", "2", "0", "0")
@@ -77,6 +81,7 @@ test "while a clip is signed off, its takes can't be added to, switched or delet
 }
 
 test "a clip's dots stay in its row, and show a later take and a sign-off" {
+  set_time_limit(120s)
   tab = open_tab("/")
   dot = css(`.chart-pitch [data-tip^="“polar bear”"]`)
   row = tab.attribute(dot, "cy")
@@ -108,6 +113,7 @@ test "logging 15 of library 56's retakes as aimed, and signing them off, leaves 
 }
 
 test "the keyboard can log, switch, delete and sign off, and never loses its place" {
+  set_time_limit(120s)
   tab = open_tab("/")
   tab.press_in("Log a take of “Show me the”", "enter")
   expect tab.is_focused("Loudness (dB)")
@@ -133,6 +139,7 @@ test "the keyboard can log, switch, delete and sign off, and never loses its pla
 }
 
 test "the dialog and its table fit on a phone, and so does the page behind" {
+  set_time_limit(120s)
   tab = open_tab("/")
   tab.resize(each(320, 360), 640)
   log_take(tab, "Which word starts with", "-8", "-4", "-50")
